@@ -1,0 +1,42 @@
+// Keeps every answer that the formula has given. All calls of the formula go through here, so no
+// mistake in the numerical code can repeat an input, leave the range or overspend the budget.
+
+import ./sample { Sample }
+
+pub type Ledger {
+  pub readonly low: F64,
+  pub readonly high: F64,
+  pub readonly budget: Int,
+  pub readonly samples: List<Sample> = [],
+  tried: Set<u64> = Set(),
+}
+  claim @samples.size <= @budget
+
+pub fn Ledger.new(low: F64, high: F64, budget: Int) -> Ledger {
+  require budget >= 0
+
+  Ledger { low, high, budget }
+}
+
+pub fn Ledger.has_tried(self, x: F64) -> Bool { @tried.has(key_of(x)) }
+
+pub fn Ledger.is_spent(self) -> Bool { @samples.size >= @budget }
+
+// Calls the formula, unless the budget is spent, or `x` is out of range or has been tried.
+pub fn Ledger.evaluate(edit self, x: F64, formula: fn(F64) -> F64) -> Sample? {
+  if @is_spent() or not @low <= x <= @high or @has_tried(x) { return none }
+
+  sample = Sample { x, value: call_formula(x, formula) }
+  _ = @tried.add(key_of(x))
+  @samples.push(sample)
+  sample
+}
+
+// A claim can't name a callback's calls, so claims name this function's instead. Never call the
+// formula in any other way.
+pub fn call_formula(x: F64, formula: fn(F64) -> F64) -> F64 { formula(x) }
+
+// 0.0 and -0.0 have different bits, but they're the same input.
+fn key_of(x: F64) -> u64 {
+  if x == 0.0 { 0 } else { x.bits() }
+}

@@ -1,0 +1,52 @@
+// What the caller asks for.
+
+// Describes one search.
+pub data Request {
+  // The lower end of the range. Both ends are part of it.
+  low: F64,
+  // The upper end of the range.
+  high: F64,
+  // A value counts as zero if it's no further from zero than this.
+  tolerance: F64,
+  // How closely to locate each finding, in the input's units. Zero means as closely as doubles can.
+  resolution: F64,
+  // How many evenly spaced inputs to try first, counting both ends of the range.
+  grid_points: Int,
+  // The most calls of the formula to make, counting those for the grid.
+  budget: Int,
+}
+
+// Why a request was refused. The formula hasn't been called.
+pub type BadRequest =
+  // An end isn't finite, or `low` is above `high`.
+  | bad_range
+  // The tolerance is negative or isn't finite.
+  | bad_tolerance
+  // The resolution is negative or isn't finite.
+  | bad_resolution
+  // The grid has fewer than two points.
+  | grid_too_small
+  // The budget is less than `grid_points`.
+  | budget_too_small
+
+pub fn Request.fault(self) -> BadRequest? {
+  if not (@low.is_finite() and @high.is_finite() and @low <= @high) { return :bad_range }
+  if not (@tolerance.is_finite() and @tolerance >= 0.0) { return :bad_tolerance }
+  if not (@resolution.is_finite() and @resolution >= 0.0) { return :bad_resolution }
+  if @grid_points < 2 { return :grid_too_small }
+  if @budget < @grid_points { :budget_too_small } else { none }
+}
+
+pub fn Request.grid_point(self, index: Int) -> F64 {
+  // The arithmetic below could round to either side of the upper end.
+  if F64(index) >= @gaps() { return @high }
+
+  // Multiplying first keeps round numbers round, but it overflows in a huge range.
+  offset = (@high - @low) * F64(index) / @gaps()
+  if offset.is_finite() { return @low + offset }
+
+  fraction = F64(index) / @gaps()
+  @low * (1.0 - fraction) + @high * fraction
+}
+
+fn Request.gaps(self) -> F64 { F64(@grid_points) - 1.0 }

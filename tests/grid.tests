@@ -1,0 +1,50 @@
+import ../roots { search }
+import ../src/request { Request }
+import ./helpers { checked_search, over }
+
+fn inputs(request: Request) -> List<F64> {
+  checked_search(request, _ => 1.0).samples.map(sample => sample.x)
+}
+
+test "the grid is evenly spaced, and has both ends of the range" {
+  expect inputs(over(-1.0, 1.0, 5)) == [-1.0, -0.5, 0.0, 0.5, 1.0]
+  expect inputs(over(0.1, 0.3, 2)) == [0.1, 0.3]
+  expect inputs(over(0.0, 1.0))[3] == 0.3
+}
+
+test "a range with fewer doubles than grid points has each tried once" {
+  expect inputs(over(2.0, 2.0)) == [2.0]
+  expect inputs(over(-0.0, 0.0)) == [0.0]
+  expect inputs(over(1.0, 1.0 + F64.epsilon())) == [1.0, 1.0 + F64.epsilon()]
+}
+
+test "a range may be wider than the largest double" {
+  top = F64.max_value()
+  expect inputs(over(-top, top, 3)) == [-top, 0.0, top]
+}
+
+test "a bad request is refused before any call" {
+  good = over(0.0, 1.0)
+  bad = each(-1.0, F64.nan(), F64.infinity())
+  var calls = 0
+  for (request, reason) in [
+    (Request { ..good, high: bad }, "bad_range"),
+    (Request { ..good, low: -F64.infinity() }, "bad_range"),
+    (Request { ..good, tolerance: bad }, "bad_tolerance"),
+    (Request { ..good, resolution: bad }, "bad_resolution"),
+    (Request { ..good, grid_points: 1 }, "grid_too_small"),
+    (Request { ..good, budget: 10 }, "budget_too_small"),
+  ] {
+    var refusal = ""
+    _ = search(request, x => {
+      calls += 1
+      x
+    }) catch fault {
+      refusal = fault.name
+    }
+
+    expect refusal == reason
+  }
+
+  expect calls == 0
+}

@@ -1,0 +1,33 @@
+// What the tests of whole searches share.
+
+import ../roots { Report, search }
+import ../src/request { Request }
+import ../src/sample { Sample }
+
+// A request that suits most tests.
+pub fn over(low: F64, high: F64, grid_points: Int = 11) -> Request {
+  Request { low, high, tolerance: 1e-9, resolution: 1e-9, grid_points, budget: 2000 }
+}
+
+// Searches, and checks the rules in NOTES.md against its own log of the formula's calls.
+pub fn checked_search(request: Request, formula: fn(F64) -> F64) -> Report {
+  var log = List<Sample>()
+  report = search(request, x => {
+    value = formula(x)
+    log.push(Sample { x, value })
+    value
+  })
+
+  log.sort_by(call => call.x)
+  expect log.size <= request.budget
+  expect log.all(call => request.low <= call.x <= request.high)
+  for i in 1..log.size { expect log[i - 1].x < log[i].x }
+  expect are_same(report.samples, log)
+
+  report
+}
+
+// Unlike ==, this takes a NaN to be the same as itself.
+fn are_same(a: [Sample], b: [Sample]) -> Bool {
+  a.map(each => (each.x, each.value.bits())) == b.map(each => (each.x, each.value.bits()))
+}
