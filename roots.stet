@@ -1,14 +1,10 @@
 // Searches a range for the inputs at which a costly formula reaches zero.
 
 import ./src/ledger { Ledger, call_formula }
+import ./src/pursuit { pursue }
+import ./src/report { Report }
 import ./src/request { BadRequest, Request }
-import ./src/sample { Sample }
-
-// What a search found.
-pub data Report {
-  // Every call of the formula, in order of x.
-  samples: List<Sample>,
-}
+import ./src/survey { Survey }
 
 // Searches the request's range. The formula returns NaN for an input at which it fails.
 export fn search(request: Request, formula: fn(F64) -> F64) -> Report fails BadRequest {
@@ -30,5 +26,10 @@ export fn search(request: Request, formula: fn(F64) -> F64) -> Report fails BadR
     _ = ledger.evaluate(request.grid_point(index), formula)
   }
 
-  Report { samples: ledger.samples }
+  // Each round follows all the leads that there are, and its samples may show new ones.
+  loop {
+    survey = Survey.new(request, ledger.samples)
+    for lead in survey.leads() { pursue(lead, request, edit ledger, formula) }
+    if ledger.samples.size == survey.samples.size { return Report.of(survey) }
+  }
 }

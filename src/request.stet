@@ -1,5 +1,7 @@
 // What the caller asks for.
 
+import ./sample { Sample }
+
 // Describes one search.
 pub data Request {
   // The lower end of the range. Both ends are part of it.
@@ -36,6 +38,8 @@ pub fn Request.fault(self) -> BadRequest? {
   if @grid_points < 2 { return :grid_too_small }
   if @budget < @grid_points { :budget_too_small } else { none }
 }
+
+pub fn Request.is_near_zero(self, sample: Sample) -> Bool { sample.height() <= @tolerance }
 
 pub fn Request.grid_point(self, index: Int) -> F64 {
   // The arithmetic below could round to either side of the upper end.

@@ -1,4 +1,52 @@
-// One answer of the caller's formula.
+// The formula's answers, alone and in pairs.
 
 // What the formula gave for the input `x`. The value is NaN where the formula failed.
 pub data Sample { x: F64, value: F64 }
+
+// The kinds of value. Something is to be found wherever the kind changes.
+pub type Region = undefined | minus_infinity | negative | zero | positive | plus_infinity
+
+pub fn Sample.region(self) -> Region {
+  if @value.is_nan() { return :undefined }
+  if @value == 0.0 { return :zero }
+  if @value.is_finite() {
+    return if @value < 0.0 { :negative } else { :positive }
+  }
+
+  if @value < 0.0 { :minus_infinity } else { :plus_infinity }
+}
+
+// Returns the value's distance from zero.
+pub fn Sample.height(self) -> F64 { @value.abs() }
+
+// Two samples with no other between them. `left` has the smaller x.
+pub data Gap { left: Sample, right: Sample }
+
+pub fn Gap.joining(a: Sample, b: Sample) -> Gap {
+  if a.x < b.x { Gap { left: a, right: b } } else { Gap { left: b, right: a } }
+}
+
+// This is infinite if the gap is wider than the largest double.
+pub fn Gap.width(self) -> F64 { @right.x - @left.x }
+
+pub fn Gap.middle(self) -> F64 { @left.x / 2.0 + @right.x / 2.0 }
+
+pub fn Gap.has(self, x: F64) -> Bool { @left.x < x < @right.x }
+
+// Returns false if the ends are neighboring doubles.
+pub fn Gap.has_room(self) -> Bool { @has(@middle()) }
+
+// Returns `x`, unless rounding or overflow has put it outside the gap.
+pub fn Gap.inside(self, x: F64) -> F64 {
+  if @has(x) { x } else { @middle() }
+}
+
+// Returns true if one end is negative, the other is positive, and both are finite.
+pub fn Gap.changes_sign(self) -> Bool {
+  (@left.region(), @right.region()) is (:negative, :positive) | (:positive, :negative)
+}
+
+// Returns the end whose value is nearer to zero.
+pub fn Gap.best(self) -> Sample {
+  if @right.height() < @left.height() or @left.value.is_nan() { @right } else { @left }
+}

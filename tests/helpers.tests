@@ -1,6 +1,7 @@
 // What the tests of whole searches share.
 
-import ../roots { Report, search }
+import ../roots { search }
+import ../src/report { Evidence, Report }
 import ../src/request { Request }
 import ../src/sample { Sample }
 
@@ -24,7 +25,26 @@ pub fn checked_search(request: Request, formula: fn(F64) -> F64) -> Report {
   for i in 1..log.size { expect log[i - 1].x < log[i].x }
   expect are_same(report.samples, log)
 
+  for root in report.roots {
+    expect root.value.abs() <= request.tolerance
+    expect root.evidence.samples.has(Sample { x: root.x, value: root.value })
+    check_evidence(root.evidence, log)
+  }
+
+  for i in 1..report.roots.size { expect report.roots[i - 1].x < report.roots[i].x }
+
   report
+}
+
+fn check_evidence(evidence: Evidence, log: [Sample]) {
+  expect are_same(evidence.samples, log.filter(call => evidence.low <= call.x <= evidence.high))
+  expect evidence.samples.first()?.x == evidence.low and evidence.samples.last()?.x == evidence.high
+}
+
+// Expects the report to have just these roots.
+pub fn expect_roots(report: Report, expected: [F64], margin: F64 = 1e-9) {
+  expect report.roots.size == expected.size
+  for i, root in report.roots { expect root.x.is_near(expected[i], margin) }
 }
 
 // Unlike ==, this takes a NaN to be the same as itself.

@@ -65,6 +65,18 @@ static void test_samples(void) {
   roots_drop_Report(&report);
 }
 
+static void test_roots(void) {
+  roots_Report report = checked_search(over(1, 10, 10, 100), sin);
+  EXPECT(report.roots.size == 3);
+  for (size_t i = 0; i < 3; i++) {
+    roots_Root root = report.roots.data[i];
+    EXPECT(fabs(root.x - (double)(i + 1) * M_PI) <= 1e-9 && root.value == sin(root.x));
+    EXPECT(root.evidence.samples.size == 2);
+    EXPECT(root.evidence.samples.data[0].value * root.evidence.samples.data[1].value < 0);
+  }
+  roots_drop_Report(&report);
+}
+
 static void test_refusal(void) {
   Watched never_called = {sin, NULL, 0, 0};
   roots_Request request = over(0, NAN, 5, 100);
@@ -74,6 +86,7 @@ static void test_refusal(void) {
 
 int main(void) {
   test_samples();
+  test_roots();
   test_refusal();
   puts("The C tests passed.");
 }
