@@ -2,25 +2,42 @@
 
 import ./sample { Sample }
 import ./survey { Survey }
+import ./trend { steps_to_judge }
 
 // What a search found. Each list is in order of x.
 pub data Report {
   roots: List<Root>,
+  suspects: List<Suspect>,
   // Every call of the formula.
   samples: List<Sample>,
 }
 
-// The samples that support a finding. They're all of the search's samples from `low` to `high`,
-// and the finding lies between those two inputs.
-pub data Evidence { low: F64, high: F64, samples: List<Sample> }
+// Where a finding is, and the samples that support it.
+pub data Evidence {
+  // The finding lies between these two inputs, which were both tried.
+  low: F64,
+  high: F64,
+  // All the samples from `low` to `high`. A suspect also has the nearest few on each side, which
+  // show whether the values level off or grow.
+  samples: List<Sample>,
+}
 
 // An input at which the formula's value is within tolerance of zero.
 pub data Root { x: F64, value: F64, evidence: Evidence }
 
+// A place where the formula seems to break.
+pub data Suspect { kind: SuspectKind, evidence: Evidence }
+
+pub type SuspectKind =
+  // The sign changes, but the values level off without coming within tolerance of zero.
+  | jump
+  // The sign changes, and the values keep growing on the way there.
+  | blowup
+
 pub fn Report.of(survey: Survey) -> Report {
   var roots = crossings(survey) + exact_zeros(survey)
   roots.sort_by(root => root.x)
-  Report { roots, samples: survey.samples }
+  Report { roots, suspects: breaks(survey), samples: survey.samples }
 }
 
 // Returns the sign changes whose better end is within tolerance. Two that have the same better end
@@ -47,8 +64,25 @@ fn is_crossing_at(survey: Survey, gap_index: Int, sample: Sample) -> Bool {
 fn exact_zeros(survey: Survey) -> List<Root> {
   runs(survey, sample => sample.value == 0.0).map(run => {
     middle = survey.samples[(run.first + run.last) / 2]
-    root_at(middle, evidence(survey, with_neighbors(survey, run)))
+    root_at(middle, evidence(survey, widen(survey, run, 1)))
   })
+}
+
+// Returns the sign changes that are settled, and aren't roots.
+fn breaks(survey: Survey) -> List<Suspect> {
+  var suspects = List<Suspect>()
+  for index in 0..survey.samples.size {
+    gap = survey.gap(index) else continue
+    if not gap.changes_sign() or survey.request.is_near_zero(gap.best()) { continue }
+    if survey.gap_lead(index) is not none { continue }
+
+    suspects.push(Suspect {
+      kind: if survey.trends(index, index + 1).has(:blowing_up) { :blowup } else { :jump },
+      evidence: evidence(survey, Run { first: index, last: index + 1 }, steps_to_judge),
+    })
+  }
+
+  suspects
 }
 
 fn root_at(sample: Sample, take evidence: Evidence) -> Root {
@@ -72,15 +106,16 @@ fn runs(survey: Survey, belongs: fn(Sample) -> Bool) -> List<Run> {
   found
 }
 
-// Adds the sample on each side of a run, except at an end of the range.
-fn with_neighbors(survey: Survey, run: Run) -> Run {
-  Run { first: max(run.first - 1, 0), last: min(run.last + 1, survey.samples.size - 1) }
+// Adds some samples on each side of a run, as far as the range allows.
+fn widen(survey: Survey, run: Run, margin: u8) -> Run {
+  Run { first: max(run.first - margin, 0), last: min(run.last + margin, survey.samples.size - 1) }
 }
 
-fn evidence(survey: Survey, run: Run) -> Evidence {
+fn evidence(survey: Survey, place: Run, margin: u8 = 0) -> Evidence {
+  shown = widen(survey, place, margin)
   Evidence {
-    low: survey.samples[run.first].x,
-    high: survey.samples[run.last].x,
-    samples: survey.samples[run.first..=run.last],
+    low: survey.samples[place.first].x,
+    high: survey.samples[place.last].x,
+    samples: survey.samples[shown.first..=shown.last],
   }
 }

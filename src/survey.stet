@@ -3,6 +3,7 @@
 
 import ./request { Request }
 import ./sample { Gap, Sample }
+import ./trend { Trend, steps_to_judge, trend }
 
 // The samples are in order of x.
 pub data Survey { request: Request, samples: List<Sample> }
@@ -31,9 +32,28 @@ pub fn Survey.leads(self) -> List<Lead> {
 
 pub fn Survey.gap_lead(self, index: Size) -> Lead? {
   gap = try @gap(index)
-  if gap.has_room() and gap.changes_sign() and gap.width() > @request.resolution {
+  if gap.has_room() and gap.changes_sign() and not @is_sign_change_settled(index, gap) {
     return :sign_change(gap)
   }
 
   none
+}
+
+// A sign change that's as narrow as the resolution may still be a steep root, so it's only settled
+// once it has come within tolerance, or plainly isn't going to.
+fn Survey.is_sign_change_settled(self, index: Size, gap: Gap) -> Bool {
+  if gap.width() > @request.resolution { return false }
+  if @request.is_near_zero(gap.best()) { return true }
+
+  trends = @trends(index, index + 1)
+  trends.any(side => side is not :unknown) and not trends.any(side => side is :falling | :rising)
+}
+
+// Returns the trends on the left and the right of the place between two samples.
+pub fn Survey.trends(self, first: Size, last: Size) -> [Trend; 2] {
+  require first <= last < @samples.size
+
+  left = @samples[..=first].last_items(steps_to_judge + 1).reversed()
+  right = @samples[last..].first_items(steps_to_judge + 1)
+  [trend(left, @samples[last].x), trend(right, @samples[first].x)]
 }

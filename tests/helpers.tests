@@ -1,7 +1,7 @@
 // What the tests of whole searches share.
 
 import ../roots { search }
-import ../src/report { Evidence, Report }
+import ../src/report { Evidence, Report, SuspectKind }
 import ../src/request { Request }
 import ../src/sample { Sample }
 
@@ -31,20 +31,32 @@ pub fn checked_search(request: Request, formula: fn(F64) -> F64) -> Report {
     check_evidence(root.evidence, log)
   }
 
+  for suspect in report.suspects { check_evidence(suspect.evidence, log) }
   for i in 1..report.roots.size { expect report.roots[i - 1].x < report.roots[i].x }
 
   report
 }
 
 fn check_evidence(evidence: Evidence, log: [Sample]) {
-  expect are_same(evidence.samples, log.filter(call => evidence.low <= call.x <= evidence.high))
-  expect evidence.samples.first()?.x == evidence.low and evidence.samples.last()?.x == evidence.high
+  shown = evidence.samples
+  expect are_same(shown, log.filter(call => shown[0].x <= call.x <= shown[shown.size - 1].x))
+  expect evidence.low <= evidence.high
+  expect shown.any(call => call.x == evidence.low) and shown.any(call => call.x == evidence.high)
 }
 
 // Expects the report to have just these roots.
 pub fn expect_roots(report: Report, expected: [F64], margin: F64 = 1e-9) {
   expect report.roots.size == expected.size
   for i, root in report.roots { expect root.x.is_near(expected[i], margin) }
+}
+
+// Expects the report to have just these suspects, each enclosed to within `width`.
+pub fn expect_suspects(report: Report, expected: [(SuspectKind, F64)], width: F64 = 2e-9) {
+  expect report.suspects.map(suspect => suspect.kind) == expected.map(each => each.0)
+  for i, suspect in report.suspects {
+    expect suspect.evidence.low <= expected[i].1 <= suspect.evidence.high
+    expect suspect.evidence.high - suspect.evidence.low <= width
+  }
 }
 
 // Unlike ==, this takes a NaN to be the same as itself.
