@@ -54,7 +54,7 @@ fn Brent.interpolated_step(self, to_middle: F64) -> F64 {
 // Takes in the answer for `next_input`. Returns false if the method can't go on from it, because
 // it's zero or isn't finite.
 pub fn Brent.advance(edit self, sample: Sample) -> Bool {
-  if sample.region() is not :negative | :positive { return false }
+  if not sample.is_ordinary() { return false }
 
   if sample.region() == @other.region() {
     @other = @best

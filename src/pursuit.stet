@@ -1,24 +1,76 @@
 // Spends calls on one lead.
 
 import ./brent { Brent }
+import ./dip { Dip }
 import ./ledger { Ledger }
 import ./request { Request }
 import ./survey { Lead }
-import ./sample { Gap }
+import ./sample { Gap, Sample }
 
 // How much to narrow a lead that's already within the resolution, before it's judged again.
 const zoom = 64.0
 
+// A lead that's being followed. `goal` is the width to narrow it to.
+type Pursuit =
+  | narrowing(brent: Brent, goal: F64)
+  | descending(dip: Dip, last_width: F64, goal: F64)
+  | bisecting(gap: Gap, goal: F64)
+  | probing(F64)
+
 // Follows a lead until it's narrow enough, something unexpected turns up or the budget is spent.
 // The next survey decides what's left to do.
 pub fn pursue(lead: Lead, request: Request, edit ledger: Ledger, formula: fn(F64) -> F64) {
-  :sign_change(gap) = lead
-  goal = goal_for(gap.width(), request)
-  var brent = Brent.new(gap)
+  var pursuit = Pursuit.new(lead, request)
   loop {
-    sample = ledger.evaluate(brent.next_input(goal), formula) else return
-    if not brent.advance(sample) or is_done(brent.bracket(), goal, request) { return }
+    sample = ledger.evaluate(pursuit.next_input(), formula) else return
+    if not pursuit.advance(sample, request) { return }
   }
+}
+
+fn Pursuit.new(lead: Lead, request: Request) -> Pursuit {
+  match lead {
+    :sign_change(gap) => :narrowing(Brent.new(gap), goal_for(gap.width(), request))
+    :dip(dip) => :descending(dip, F64.infinity(), goal_for(dip.width(), request))
+    :edge(gap) => :bisecting(gap, goal_for(gap.width(), request))
+    :probe(x) => :probing(x)
+  }
+}
+
+fn Pursuit.next_input(edit self) -> F64 {
+  match edit self {
+    :narrowing(brent, goal) => brent.next_input(goal)
+    :descending(dip, last_width, _) => dip.next_input(last_width)
+    :bisecting(gap, _) => gap.middle()
+    :probing(x) => x
+  }
+}
+
+// Takes in the answer for `next_input`, and returns whether to go on.
+fn Pursuit.advance(edit self, sample: Sample, request: Request) -> Bool {
+  match edit self {
+    :narrowing(brent, goal) => brent.advance(sample) and not is_done(brent.bracket(), goal, request)
+    :descending(dip, last_width, goal) => {
+      last_width = dip.width()
+      dip.advance(sample) and dip.has_room() and dip.width() > goal and dip.is_suspicious(request)
+    }
+    :bisecting(gap, goal) => {
+      move_end(edit gap, sample) and not is_done(gap, goal, request) and not request.is_flat(gap)
+    }
+    :probing(_) => false
+  }
+}
+
+// Moves the end that has the sample's kind of value to the sample. Returns false if neither has.
+fn move_end(edit gap: Gap, sample: Sample) -> Bool {
+  if sample.region() == gap.left.region() {
+    gap.left = sample
+  } else if sample.region() == gap.right.region() {
+    gap.right = sample
+  } else {
+    return false
+  }
+
+  true
 }
 
 fn goal_for(width: F64, request: Request) -> F64 {

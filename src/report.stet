@@ -1,6 +1,6 @@
 // Turns the final samples into findings.
 
-import ./sample { Sample }
+import ./sample { Gap, Sample }
 import ./survey { Survey }
 import ./trend { steps_to_judge }
 
@@ -8,6 +8,7 @@ import ./trend { steps_to_judge }
 pub data Report {
   roots: List<Root>,
   suspects: List<Suspect>,
+  unexamined: List<Stretch>,
   // Every call of the formula.
   samples: List<Sample>,
 }
@@ -23,7 +24,15 @@ pub data Evidence {
 }
 
 // An input at which the formula's value is within tolerance of zero.
-pub data Root { x: F64, value: F64, evidence: Evidence }
+pub data Root { kind: RootKind, x: F64, value: F64, evidence: Evidence }
+
+pub type RootKind =
+  // The sign changes there.
+  | crossing
+  // No change of sign was seen, as at a double root or an end of the range.
+  | touch
+  // The samples stay within tolerance for about a step of the grid or more, and x is one of them.
+  | flat
 
 // A place where the formula seems to break.
 pub data Suspect { kind: SuspectKind, evidence: Evidence }
@@ -31,13 +40,24 @@ pub data Suspect { kind: SuspectKind, evidence: Evidence }
 pub type SuspectKind =
   // The sign changes, but the values level off without coming within tolerance of zero.
   | jump
-  // The sign changes, and the values keep growing on the way there.
+  // The value is infinite, or else the sign changes and the values keep growing on the way there.
   | blowup
 
+// A stretch that the search couldn't examine, which may hide anything.
+pub data Stretch { kind: StretchKind, evidence: Evidence }
+
+pub type StretchKind =
+  // The formula failed at each input that was tried there.
+  | undefined
+
 pub fn Report.of(survey: Survey) -> Report {
-  var roots = crossings(survey) + exact_zeros(survey)
+  var roots = crossings(survey) + exact_zeros(survey) + touches(survey)
   roots.sort_by(root => root.x)
-  Report { roots, suspects: breaks(survey), samples: survey.samples }
+
+  var suspects = breaks(survey) + infinities(survey)
+  suspects.sort_by(suspect => suspect.evidence.low)
+
+  Report { roots, suspects, unexamined: failures(survey), samples: survey.samples }
 }
 
 // Returns the sign changes whose better end is within tolerance. Two that have the same better end
@@ -50,7 +70,7 @@ fn crossings(survey: Survey) -> List<Root> {
     first = if is_crossing_at(survey, index - 1, sample) { index - 1 } else { index }
     last = if is_crossing_at(survey, index, sample) { index + 1 } else { index }
     if first < last {
-      roots.push(root_at(sample, evidence(survey, Run { first, last })))
+      roots.push(root_at(:crossing, sample, evidence(survey, Run { first, last })))
     }
   }
 
@@ -64,8 +84,26 @@ fn is_crossing_at(survey: Survey, gap_index: Int, sample: Sample) -> Bool {
 fn exact_zeros(survey: Survey) -> List<Root> {
   runs(survey, sample => sample.value == 0.0).map(run => {
     middle = survey.samples[(run.first + run.last) / 2]
-    root_at(middle, evidence(survey, widen(survey, run, 1)))
+    root_at(kind_of(survey, run), middle, evidence(survey, widen(survey, run, 1)))
   })
+}
+
+// Returns a root for each run of samples near zero that has no exact zero and no sign change.
+fn touches(survey: Survey) -> List<Root> {
+  runs(survey, sample => survey.request.is_near_zero(sample)).filter_map(run => {
+    for index in run.first - 1..=run.last {
+      if survey.gap(index) is some(gap) and gap.changes_sign() { return none }
+    }
+
+    lowest = try survey.samples[run.first..=run.last].min_by(sample => sample.height())
+    if lowest.value == 0.0 { return none }
+    root_at(kind_of(survey, run), lowest, evidence(survey, widen(survey, run, 1)))
+  })
+}
+
+fn kind_of(survey: Survey, run: Run) -> RootKind {
+  if survey.request.is_wide(ends(survey, run).width()) { return :flat }
+  if ends(survey, widen(survey, run, 1)).changes_sign() { :crossing } else { :touch }
 }
 
 // Returns the sign changes that are settled, and aren't roots.
@@ -85,8 +123,20 @@ fn breaks(survey: Survey) -> List<Suspect> {
   suspects
 }
 
-fn root_at(sample: Sample, take evidence: Evidence) -> Root {
-  Root { x: sample.x, value: sample.value, evidence }
+fn infinities(survey: Survey) -> List<Suspect> {
+  runs(survey, sample => sample.region() is :minus_infinity | :plus_infinity).map(run => {
+    Suspect { kind: :blowup, evidence: evidence(survey, widen(survey, run, 1), steps_to_judge) }
+  })
+}
+
+fn failures(survey: Survey) -> List<Stretch> {
+  runs(survey, sample => sample.value.is_nan()).map(run => {
+    Stretch { kind: :undefined, evidence: evidence(survey, widen(survey, run, 1)) }
+  })
+}
+
+fn root_at(kind: RootKind, sample: Sample, take evidence: Evidence) -> Root {
+  Root { kind, x: sample.x, value: sample.value, evidence }
 }
 
 // The indexes of some consecutive samples.
@@ -109,6 +159,10 @@ fn runs(survey: Survey, belongs: fn(Sample) -> Bool) -> List<Run> {
 // Adds some samples on each side of a run, as far as the range allows.
 fn widen(survey: Survey, run: Run, margin: u8) -> Run {
   Run { first: max(run.first - margin, 0), last: min(run.last + margin, survey.samples.size - 1) }
+}
+
+fn ends(survey: Survey, run: Run) -> Gap {
+  Gap { left: survey.samples[run.first], right: survey.samples[run.last] }
 }
 
 fn evidence(survey: Survey, place: Run, margin: u8 = 0) -> Evidence {

@@ -1,6 +1,6 @@
 // What the caller asks for.
 
-import ./sample { Sample }
+import ./sample { Gap, Sample }
 
 // Describes one search.
 pub data Request {
@@ -41,6 +41,11 @@ pub fn Request.fault(self) -> BadRequest? {
 
 pub fn Request.is_near_zero(self, sample: Sample) -> Bool { sample.height() <= @tolerance }
 
+// Returns true if both ends of the gap are near zero.
+pub fn Request.is_flat(self, gap: Gap) -> Bool {
+  @is_near_zero(gap.left) and @is_near_zero(gap.right)
+}
+
 pub fn Request.grid_point(self, index: Int) -> F64 {
   // The arithmetic below could round to either side of the upper end.
   if F64(index) >= @gaps() { return @high }
@@ -51,6 +56,11 @@ pub fn Request.grid_point(self, index: Int) -> F64 {
 
   fraction = F64(index) / @gaps()
   @low * (1.0 - fraction) + @high * fraction
+}
+
+// Returns true for a whole gap of the grid, and false for either golden section of one.
+pub fn Request.is_wide(self, width: F64) -> Bool {
+  width > 0.7 * @high / @gaps() - 0.7 * @low / @gaps()
 }
 
 fn Request.gaps(self) -> F64 { F64(@grid_points) - 1.0 }

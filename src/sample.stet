@@ -16,10 +16,13 @@ pub fn Sample.region(self) -> Region {
   if @value < 0.0 { :minus_infinity } else { :plus_infinity }
 }
 
+// Returns true if the value is finite and isn't zero.
+pub fn Sample.is_ordinary(self) -> Bool { @region() is :negative | :positive }
+
 // Returns the value's distance from zero.
 pub fn Sample.height(self) -> F64 { @value.abs() }
 
-// Two samples with no other between them. `left` has the smaller x.
+// The interval between two samples. `left` has the smaller x.
 pub data Gap { left: Sample, right: Sample }
 
 pub fn Gap.joining(a: Sample, b: Sample) -> Gap {

@@ -1,6 +1,7 @@
 // Reads the samples so far, and says where to look next. It goes by the samples alone, and not by
 // how they came to be taken.
 
+import ./dip { Dip, could_reach_zero, golden_section }
 import ./request { Request }
 import ./sample { Gap, Sample }
 import ./trend { Trend, steps_to_judge, trend }
@@ -9,7 +10,13 @@ import ./trend { Trend, steps_to_judge, trend }
 pub data Survey { request: Request, samples: List<Sample> }
 
 // A place that needs more calls.
-pub type Lead = sign_change(Gap)
+pub type Lead =
+  | sign_change(Gap)
+  | dip(Dip)
+  // The boundary of a stretch where the formula is undefined, infinite or exactly zero.
+  | edge(Gap)
+  // A gap that needs just one call, at this input, to show what it holds.
+  | probe(F64)
 
 pub fn Survey.new(request: Request, samples: [Sample]) -> Survey {
   Survey { request, samples: samples.sorted_by(sample => sample.x) }
@@ -25,6 +32,7 @@ pub fn Survey.leads(self) -> List<Lead> {
   var leads = List<Lead>()
   for index in 0..@samples.size {
     if @gap_lead(index) is some(lead) { leads.push(lead) }
+    if @suspicious_dip(index) is some(dip) { leads.push(:dip(dip)) }
   }
 
   leads
@@ -32,11 +40,22 @@ pub fn Survey.leads(self) -> List<Lead> {
 
 pub fn Survey.gap_lead(self, index: Size) -> Lead? {
   gap = try @gap(index)
-  if gap.has_room() and gap.changes_sign() and not @is_sign_change_settled(index, gap) {
-    return :sign_change(gap)
+  if not gap.has_room() { return none }
+  if gap.changes_sign() {
+    return if @is_sign_change_settled(index, gap) { none } else { :sign_change(gap) }
   }
 
-  none
+  // Two samples near zero may be a flat stretch, or separate roots that the grid happened to hit.
+  // The probe is off center, since the roots of a periodic formula could be there too.
+  is_doubtful = @request.is_flat(gap) and @request.is_wide(gap.width())
+  if is_doubtful or @is_tied_dip(index, gap) {
+    return :probe(gap.inside(gap.left.x + golden_section * gap.width()))
+  }
+
+  if gap.left.region() == gap.right.region() or @is_edge_settled(index, gap) { return none }
+  if @is_lone_zero(index) { return :probe(@beside(gap.left, gap.right)) }
+  if @is_lone_zero(index + 1) { return :probe(@beside(gap.right, gap.left)) }
+  :edge(gap)
 }
 
 // A sign change that's as narrow as the resolution may still be a steep root, so it's only settled
@@ -47,6 +66,65 @@ fn Survey.is_sign_change_settled(self, index: Size, gap: Gap) -> Bool {
 
   trends = @trends(index, index + 1)
   trends.any(side => side is not :unknown) and not trends.any(side => side is :falling | :rising)
+}
+
+// A formula may reach zero just as it ceases to be defined, as a square root does, so an edge is
+// followed past the resolution while the values are falling.
+fn Survey.is_edge_settled(self, index: Size, gap: Gap) -> Bool {
+  if @request.is_flat(gap) { return true }
+  if gap.width() > @request.resolution { return false }
+  @request.is_near_zero(gap.best()) or not @trends(index, index + 1).has(:falling)
+}
+
+fn Survey.is_lone_zero(self, index: Int) -> Bool {
+  @is_zero(index) and not @is_zero(index - 1) and not @is_zero(index + 1)
+}
+
+fn Survey.is_zero(self, index: Int) -> Bool { @samples.get(index)?.value == 0.0 }
+
+// A zero has no sign, so it can hide a sign change in the gap next to it, or be one of a stretch of
+// zeros. One call right beside it shows which.
+fn Survey.beside(self, zero: Sample, neighbor: Sample) -> F64 {
+  gap = Gap.joining(zero, neighbor)
+  x = zero.x + (@request.resolution / 2.0).copysign(neighbor.x - zero.x)
+  if gap.has(x) { x } else { zero.x.nextafter(neighbor.x) }
+}
+
+// Returns the dip whose bottom is this sample, if it needs a closer look.
+pub fn Survey.suspicious_dip(self, index: Size) -> Dip? {
+  bottom = try @samples.get(index)
+  if not bottom.is_ordinary() { return none }
+
+  first = try @rim(index, index - 1)
+  last = try @rim(index, index + 1)
+  dip = Dip { left: @samples[first], bottom, right: @samples[last] }
+  if not dip.has_room() or not dip.is_suspicious(@request) { return none }
+  if dip.width() > @request.resolution { return dip }
+
+  // Like a sign change, it's followed past the resolution while it's heading for zero.
+  if not @request.is_near_zero(bottom) and @trends(first, last).has(:falling) { dip } else { none }
+}
+
+// Returns true if the gap's ends have the same value, and together are a suspicious dip's bottom.
+fn Survey.is_tied_dip(self, index: Size, gap: Gap) -> Bool {
+  if not gap.left.is_ordinary() or gap.left.value != gap.right.value { return false }
+
+  first = @rim(index, index - 1) else return false
+  last = @rim(index + 1, index + 2) else return false
+  rim_height = max(@samples[first].height(), @samples[last].height())
+  rim_height > @request.tolerance
+    and could_reach_zero(gap.left, rim_height - gap.left.height(), @request)
+}
+
+// Returns the index of a dip's rim on one side. That's the bottom's neighbor if it's further from
+// zero with the same sign, or the bottom itself if there's no finite sample beside it.
+fn Survey.rim(self, bottom: Size, beside: Int) -> Size? {
+  neighbor = @samples.get(beside) else return bottom
+  if not neighbor.value.is_finite() { return bottom }
+
+  is_rim =
+    neighbor.region() == @samples[bottom].region() and neighbor.height() > @samples[bottom].height()
+  if is_rim { beside } else { none }
 }
 
 // Returns the trends on the left and the right of the place between two samples.

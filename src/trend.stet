@@ -41,8 +41,7 @@ fn step_exponents(side: [Sample], far_end: F64) -> List<F64> {
   for index in 1..side.size {
     (inner, outer) = (side[index - 1], side[index])
     is_near = (outer.x - far_end) / (side[0].x - far_end) <= reach
-    if not is_near or outer.region() != inner.region() { break }
-    if inner.region() is not :negative | :positive { break }
+    if not (is_near and inner.is_ordinary() and outer.region() == inner.region()) { break }
 
     distance_ratio = (outer.x - far_end) / (inner.x - far_end)
     exponents.push((outer.value / inner.value).ln() / distance_ratio.ln())

@@ -32,6 +32,7 @@ pub fn checked_search(request: Request, formula: fn(F64) -> F64) -> Report {
   }
 
   for suspect in report.suspects { check_evidence(suspect.evidence, log) }
+  for stretch in report.unexamined { check_evidence(stretch.evidence, log) }
   for i in 1..report.roots.size { expect report.roots[i - 1].x < report.roots[i].x }
 
   report
@@ -56,6 +57,17 @@ pub fn expect_suspects(report: Report, expected: [(SuspectKind, F64)], width: F6
   for i, suspect in report.suspects {
     expect suspect.evidence.low <= expected[i].1 <= suspect.evidence.high
     expect suspect.evidence.high - suspect.evidence.low <= width
+  }
+}
+
+// Expects the report to have just these stretches, each enclosed to within the usual resolution.
+pub fn expect_undefined(report: Report, expected: [(F64, F64)]) {
+  expect report.unexamined.size == expected.size
+  for i, stretch in report.unexamined {
+    (low, high) = expected[i]
+    expect stretch.kind == :undefined
+    expect low - 1e-9 <= stretch.evidence.low <= low
+      and high <= stretch.evidence.high <= high + 1e-9
   }
 }
 

@@ -77,6 +77,24 @@ static void test_roots(void) {
   roots_drop_Report(&report);
 }
 
+static double troubled(double x) { return x < 3 ? log(x) / (x - 2.1) : -1; }
+
+static void test_trouble(void) {
+  roots_Report report = checked_search(over(-1, 4, 20, 500), troubled);
+  EXPECT(report.roots.size == 1 && fabs(report.roots.data[0].x - 1) <= 1e-9);
+
+  EXPECT(report.suspects.size == 2);
+  roots_Suspect pole = report.suspects.data[0], jump = report.suspects.data[1];
+  EXPECT(pole.kind == roots_SuspectKind_blowup && pole.evidence.low < 2.1 && 2.1 < pole.evidence.high);
+  EXPECT(jump.kind == roots_SuspectKind_jump && jump.evidence.low < 3 && 3 <= jump.evidence.high);
+
+  EXPECT(report.unexamined.size == 1);
+  roots_Stretch stretch = report.unexamined.data[0];
+  EXPECT(stretch.kind == roots_StretchKind_undefined && isnan(stretch.evidence.samples.data[0].value));
+  EXPECT(stretch.evidence.low == -1 && 0 <= stretch.evidence.high && stretch.evidence.high <= 1e-9);
+  roots_drop_Report(&report);
+}
+
 static void test_refusal(void) {
   Watched never_called = {sin, NULL, 0, 0};
   roots_Request request = over(0, NAN, 5, 100);
@@ -87,6 +105,7 @@ static void test_refusal(void) {
 int main(void) {
   test_samples();
   test_roots();
+  test_trouble();
   test_refusal();
   puts("The C tests passed.");
 }

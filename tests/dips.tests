@@ -1,0 +1,82 @@
+import math { pi }
+import ../src/request { Request }
+import ./helpers { checked_search, expect_roots, expect_undefined, over }
+
+test "two roots between the same two samples are both found" {
+  (at, apart) = (each(0.002, 0.312, 0.345, 0.985), each(1e-2, 1e-4, 1e-7))
+  sign = each(1.0, -1.0)
+  report = checked_search(over(0.0, 1.0), x => sign * (x - at) * (x - at - apart))
+  expect_roots(report, [at, at + apart])
+  expect report.roots.all(root => root.kind == :crossing)
+}
+
+test "a double root is one touch" {
+  report = checked_search(over(1.0, 7.0), x => x.sin().powi(2))
+  expect_roots(report, [pi, 2.0 * pi], margin: 1e-5)
+  expect report.roots.all(root => root.kind == :touch)
+  expect report.samples.size <= 11 + 2 * 16
+}
+
+test "a sharp touch is followed past the resolution" {
+  report =
+    checked_search(Request { ..over(0.0, 1.0), resolution: 1e-3 }, x => 50.0 * (x - 0.312).abs())
+  expect_roots(report, [0.312])
+}
+
+test "a dip that stops short of the tolerance isn't a root" {
+  expect_roots(checked_search(over(0.0, 1.0), x => (x - 0.312).powi(2) + 2e-9), [])
+  expect_roots(
+    checked_search(over(0.0, 1.0), x => (x - 0.312).powi(2) + 5e-10),
+    [0.312],
+    margin: 3e-5,
+  )
+}
+
+test "a dip that's far from zero costs nothing" {
+  expect checked_search(over(0.0, 1.0), x => (x - 0.312).powi(2) + 10.0).samples.size == 11
+}
+
+test "a narrow dip is found from its rim" {
+  report = checked_search(over(0.0, 1.0), x => 1.0 - 2.0 * (-((x - 0.33) / 0.015).powi(2)).exp())
+  half_width = 0.015 * 2.0.ln().sqrt()
+  expect_roots(report, [0.33 - half_width, 0.33 + half_width])
+}
+
+test "a dip exactly halfway between two samples is found" {
+  at = each(0.5, 3.5, 9.5)
+  expect_roots(checked_search(over(0.0, 10.0), x => (x - at).powi(2) - 0.01), [at - 0.1, at + 0.1])
+}
+
+test "a dip just inside an undefined stretch's edge is found" {
+  report = checked_search(over(-1.0, 1.0), x => (x.sqrt() - 0.1) * (x.sqrt() - 0.2))
+  expect_roots(report, [0.01, 0.04])
+  expect_undefined(report, [(-1.0, 0.0)])
+}
+
+test "roots on neighboring grid points are separate" {
+  power = each(1, 2)
+  report = checked_search(over(0.0, 4.0, 5), x => (pi * x).sin().powi(power))
+  expect_roots(report, [0.0, 1.0, 2.0, 3.0, 4.0])
+}
+
+test "a stretch that's within tolerance throughout is one flat root" {
+  for report in [
+    checked_search(over(0.0, 1.0), _ => 0.0),
+    checked_search(over(0.0, 1.0), _ => 1e-10),
+    checked_search(over(0.0, 100.0), x => (-x).exp()),
+  ] {
+    expect report.roots.map(root => root.kind) == [:flat]
+    expect report.samples.size <= 21
+  }
+}
+
+test "an exact zero is a crossing only if the signs around it differ" {
+  expect checked_search(over(-1.0, 1.0), x => x).roots.map(root => root.kind) == [:crossing]
+  expect checked_search(over(-1.0, 1.0), x => x * x).roots.map(root => root.kind) == [:touch]
+  expect checked_search(over(0.0, 1.0), x => x).roots.map(root => root.kind) == [:touch]
+}
+
+test "a staircase has no dips" {
+  expect checked_search(over(0.0, 10.0), x => 1.0 + ((x - 5.0).abs() / 2.0).floor()).samples.size
+    == 11
+}
