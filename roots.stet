@@ -6,6 +6,10 @@ import ./src/report { Report }
 import ./src/request { BadRequest, Request }
 import ./src/survey { Survey }
 
+// The most calls that a lead gets in the first round. That's enough for a smooth root, so a jump or
+// a pole, which takes dozens, can't use up the budget ahead of one.
+const first_turn = 12
+
 // Searches the request's range. The formula returns NaN for an input at which it fails.
 export fn search(request: Request, formula: fn(F64) -> F64) -> Report fails BadRequest {
   // No input is outside the range or is evaluated twice, and the calls never exceed the budget.
@@ -26,10 +30,13 @@ export fn search(request: Request, formula: fn(F64) -> F64) -> Report fails BadR
     _ = ledger.evaluate(request.grid_point(index), formula)
   }
 
-  // Each round follows all the leads that there are, and its samples may show new ones.
+  // Each round follows all the leads that there are, and its samples may show new ones. The turns
+  // get longer, since Brent's method starts afresh in each.
+  var turn = first_turn
   loop {
     survey = Survey.new(request, ledger.samples)
-    for lead in survey.leads() { pursue(lead, request, edit ledger, formula) }
+    for lead in survey.leads() { pursue(lead, turn, request, edit ledger, formula) }
     if ledger.samples.size == survey.samples.size { return Report.of(survey) }
+    if turn <= request.budget / 2 { turn *= 2 }
   }
 }

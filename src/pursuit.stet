@@ -17,11 +17,17 @@ type Pursuit =
   | bisecting(gap: Gap, goal: F64)
   | probing(F64)
 
-// Follows a lead until it's narrow enough, something unexpected turns up or the budget is spent.
-// The next survey decides what's left to do.
-pub fn pursue(lead: Lead, request: Request, edit ledger: Ledger, formula: fn(F64) -> F64) {
+// Follows a lead until it's narrow enough, something unexpected turns up, or `turn` calls or the
+// budget are spent. The next survey decides what's left to do.
+pub fn pursue(
+  lead: Lead,
+  turn: Int,
+  request: Request,
+  edit ledger: Ledger,
+  formula: fn(F64) -> F64,
+) {
   var pursuit = Pursuit.new(lead, request)
-  loop {
+  for _ in 0..turn {
     sample = ledger.evaluate(pursuit.next_input(), formula) else return
     if not pursuit.advance(sample, request) { return }
   }

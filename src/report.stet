@@ -49,6 +49,13 @@ pub data Stretch { kind: StretchKind, evidence: Evidence }
 pub type StretchKind =
   // The formula failed at each input that was tried there.
   | undefined
+  // The budget ran out while narrowing a sign change, so it may be a root, a jump or a pole.
+  | unfinished_sign_change
+  // The budget ran out before a dip was shown to reach zero or to stay clear of it.
+  | unfinished_dip
+  // The budget ran out before the search could see what lies between two samples, such as where an
+  // undefined stretch ends.
+  | unfinished_gap
 
 pub fn Report.of(survey: Survey) -> Report {
   var roots = crossings(survey) + exact_zeros(survey) + touches(survey)
@@ -57,7 +64,10 @@ pub fn Report.of(survey: Survey) -> Report {
   var suspects = breaks(survey) + infinities(survey)
   suspects.sort_by(suspect => suspect.evidence.low)
 
-  Report { roots, suspects, unexamined: failures(survey), samples: survey.samples }
+  var unexamined = failures(survey) + unfinished(survey)
+  unexamined.sort_by(stretch => stretch.evidence.low)
+
+  Report { roots, suspects, unexamined, samples: survey.samples }
 }
 
 // Returns the sign changes whose better end is within tolerance. Two that have the same better end
@@ -133,6 +143,28 @@ fn failures(survey: Survey) -> List<Stretch> {
   runs(survey, sample => sample.value.is_nan()).map(run => {
     Stretch { kind: :undefined, evidence: evidence(survey, widen(survey, run, 1)) }
   })
+}
+
+// Returns the leads that were left when the budget ran out.
+fn unfinished(survey: Survey) -> List<Stretch> {
+  var stretches = List<Stretch>()
+  for index in 0..survey.samples.size {
+    here = Run { first: index, last: index }
+    if survey.suspicious_dip(index) is not none {
+      stretches.push(Stretch {
+        kind: :unfinished_dip,
+        evidence: evidence(survey, widen(survey, here, 1)),
+      })
+    }
+
+    lead = survey.gap_lead(index) else continue
+    stretches.push(Stretch {
+      kind: if lead is :sign_change(_) { :unfinished_sign_change } else { :unfinished_gap },
+      evidence: evidence(survey, Run { first: index, last: index + 1 }),
+    })
+  }
+
+  stretches
 }
 
 fn root_at(kind: RootKind, sample: Sample, take evidence: Evidence) -> Root {

@@ -18,6 +18,15 @@ pub type Lead =
   // A gap that needs just one call, at this input, to show what it holds.
   | probe(F64)
 
+fn Lead.rank(self) -> Int {
+  match self {
+    :sign_change(_) => 0
+    :dip(_) => 1
+    :probe(_) => 2
+    :edge(_) => 3
+  }
+}
+
 pub fn Survey.new(request: Request, samples: [Sample]) -> Survey {
   Survey { request, samples: samples.sorted_by(sample => sample.x) }
 }
@@ -28,6 +37,7 @@ pub fn Survey.gap(self, index: Int) -> Gap? {
   Gap { left: @samples[index], right: @samples[index + 1] }
 }
 
+// Returns all the leads, with those that are likeliest to hold a root first.
 pub fn Survey.leads(self) -> List<Lead> {
   var leads = List<Lead>()
   for index in 0..@samples.size {
@@ -35,6 +45,7 @@ pub fn Survey.leads(self) -> List<Lead> {
     if @suspicious_dip(index) is some(dip) { leads.push(:dip(dip)) }
   }
 
+  leads.sort_by_int(lead => lead.rank())
   leads
 }
 
@@ -65,7 +76,8 @@ fn Survey.is_sign_change_settled(self, index: Size, gap: Gap) -> Bool {
   if @request.is_near_zero(gap.best()) { return true }
 
   trends = @trends(index, index + 1)
-  trends.any(side => side is not :unknown) and not trends.any(side => side is :falling | :rising)
+  if trends.has(:falling) { return false }
+  trends.has(:blowing_up) or (trends.has(:level) and not trends.has(:rising))
 }
 
 // A formula may reach zero just as it ceases to be defined, as a square root does, so an edge is

@@ -34,8 +34,35 @@ pub fn checked_search(request: Request, formula: fn(F64) -> F64) -> Report {
   for suspect in report.suspects { check_evidence(suspect.evidence, log) }
   for stretch in report.unexamined { check_evidence(stretch.evidence, log) }
   for i in 1..report.roots.size { expect report.roots[i - 1].x < report.roots[i].x }
+  check_nothing_is_hushed_up(report, request, log)
 
   report
+}
+
+fn check_nothing_is_hushed_up(report: Report, request: Request, log: [Sample]) {
+  roots = report.roots.map(root => root.evidence)
+  findings = roots
+    + report.suspects.map(each => each.evidence)
+    + report.unexamined.map(each => each.evidence)
+  undefined = report.unexamined.filter(each => each.kind == :undefined).map(each => each.evidence)
+  blowups = report.suspects.filter(each => each.kind == :blowup).map(each => each.evidence)
+
+  for i, call in log {
+    if call.value == 0.0 { expect encloses(roots, call, call) }
+    if call.value.abs() <= request.tolerance { expect not roots.is_empty() }
+    if call.value.is_nan() { expect encloses(undefined, call, call) }
+    if call.value.abs() == F64.infinity() { expect encloses(blowups, call, call) }
+    if i > 0 and log[i - 1].value.sign() * call.value.sign() < 0.0 {
+      expect encloses(findings, log[i - 1], call)
+    }
+  }
+
+  // It gives up on a lead only for lack of budget.
+  if undefined.size < report.unexamined.size { expect log.size == request.budget }
+}
+
+fn encloses(findings: [Evidence], left: Sample, right: Sample) -> Bool {
+  findings.any(evidence => evidence.low <= left.x and right.x <= evidence.high)
 }
 
 fn check_evidence(evidence: Evidence, log: [Sample]) {
