@@ -29,7 +29,7 @@ pub data Root { kind: RootKind, x: F64, value: F64, evidence: Evidence }
 pub type RootKind =
   // The sign changes there.
   | crossing
-  // No change of sign was seen, as at a double root or an end of the range.
+  // The sign isn't seen to differ on its two sides, as at a double root or an end of the range.
   | touch
   // The samples stay within tolerance for about a step of the grid or more, and x is one of them.
   | flat
@@ -58,63 +58,91 @@ pub type StretchKind =
   | unfinished_gap
 
 pub fn Report.of(survey: Survey) -> Report {
-  var roots = crossings(survey) + exact_zeros(survey) + touches(survey)
-  roots.sort_by(root => root.x)
-
   var suspects = breaks(survey) + infinities(survey)
   suspects.sort_by(suspect => suspect.evidence.low)
 
   var unexamined = failures(survey) + unfinished(survey)
   unexamined.sort_by(stretch => stretch.evidence.low)
 
-  Report { roots, suspects, unexamined, samples: survey.samples }
+  Report { roots: find_roots(survey), suspects, unexamined, samples: survey.samples }
 }
 
-// Returns the sign changes whose better end is within tolerance. Two that have the same better end
-// are one root.
-fn crossings(survey: Survey) -> List<Root> {
+fn find_roots(survey: Survey) -> List<Root> {
   var roots = List<Root>()
-  for index, sample in survey.samples {
-    if not survey.request.is_near_zero(sample) { continue }
-
-    first = if is_crossing_at(survey, index - 1, sample) { index - 1 } else { index }
-    last = if is_crossing_at(survey, index, sample) { index + 1 } else { index }
-    if first < last {
-      roots.push(root_at(:crossing, sample, evidence(survey, Run { first, last })))
+  for band in runs(survey, sample => survey.request.is_near_zero(sample)) {
+    clusters = clusters_in(survey, band)
+    if clusters.is_empty() { roots.push(root_in(survey, band, widen(survey, band, 1))) }
+    for cluster in clusters {
+      roots.push(root_in(survey, cluster, enclose(survey, cluster)))
     }
   }
 
   roots
 }
 
-fn is_crossing_at(survey: Survey, gap_index: Int, sample: Sample) -> Bool {
-  survey.gap(gap_index) is some(gap) and gap.changes_sign() and gap.best().x == sample.x
-}
+// Groups the exact zeros and the sign changes in a run of samples that are all within tolerance.
+// Those that are close together are one root, because rounding alone makes several out of a double
+// root.
+fn clusters_in(survey: Survey, band: Run) -> List<Run> {
+  var clusters = List<Run>()
+  for index in band.first..=band.last {
+    if not reaches_zero(survey, index) { continue }
 
-fn exact_zeros(survey: Survey) -> List<Root> {
-  runs(survey, sample => sample.value == 0.0).map(run => {
-    middle = survey.samples[(run.first + run.last) / 2]
-    root_at(kind_of(survey, run), middle, evidence(survey, widen(survey, run, 1)))
-  })
-}
-
-// Returns a root for each run of samples near zero that has no exact zero and no sign change.
-fn touches(survey: Survey) -> List<Root> {
-  runs(survey, sample => survey.request.is_near_zero(sample)).filter_map(run => {
-    for index in run.first - 1..=run.last {
-      if survey.gap(index) is some(gap) and gap.changes_sign() { return none }
+    if edit clusters.last() is some(cluster)
+        and not is_wide(survey, Run { first: cluster.last, last: index }) {
+      cluster.last = index
+    } else {
+      clusters.push(Run { first: index, last: index })
     }
+  }
 
-    lowest = try survey.samples[run.first..=run.last].min_by(sample => sample.height())
-    if lowest.value == 0.0 { return none }
-    root_at(kind_of(survey, run), lowest, evidence(survey, widen(survey, run, 1)))
+  clusters
+}
+
+// Returns true if the sample is an exact zero, or the better end of a sign change.
+fn reaches_zero(survey: Survey, index: Size) -> Bool {
+  sample = survey.samples[index]
+  sample.value == 0.0 or [index - 1, index].any(gap_index => {
+    survey.gap(gap_index) is some(gap) and gap.changes_sign() and gap.best().x == sample.x
   })
 }
 
-fn kind_of(survey: Survey, run: Run) -> RootKind {
-  if survey.request.is_wide(ends(survey, run).width()) { return :flat }
-  if ends(survey, widen(survey, run, 1)).changes_sign() { :crossing } else { :touch }
+// Adds the sample on each side of a cluster, unless the cluster's own end is on the far side of its
+// zero.
+fn enclose(survey: Survey, cluster: Run) -> Run {
+  Run {
+    first: if meets_zero(survey, cluster.first - 1) { cluster.first - 1 } else { cluster.first },
+    last: if meets_zero(survey, cluster.last) { cluster.last + 1 } else { cluster.last },
+  }
 }
+
+fn meets_zero(survey: Survey, gap_index: Int) -> Bool {
+  survey.gap(gap_index) is some(gap) and (gap.changes_sign() or gap.best().value == 0.0)
+}
+
+// Makes a root of the best sample in `core`. Of samples that are as good, it takes the most
+// central.
+fn root_in(survey: Survey, core: Run, place: Run) -> Root {
+  middle = ends(survey, core).middle()
+  var best = survey.samples[core.first]
+  for sample in survey.samples[core.first..=core.last] {
+    if (sample.height(), (sample.x - middle).abs()) < (best.height(), (best.x - middle).abs()) {
+      best = sample
+    }
+  }
+
+  kind: RootKind = if is_wide(survey, core) {
+    :flat
+  } else if ends(survey, place).changes_sign() {
+    :crossing
+  } else {
+    :touch
+  }
+
+  Root { kind, x: best.x, value: best.value, evidence: evidence(survey, place) }
+}
+
+fn is_wide(survey: Survey, run: Run) -> Bool { survey.request.is_wide(ends(survey, run).width()) }
 
 // Returns the sign changes that are settled, and aren't roots.
 fn breaks(survey: Survey) -> List<Suspect> {
@@ -165,10 +193,6 @@ fn unfinished(survey: Survey) -> List<Stretch> {
   }
 
   stretches
-}
-
-fn root_at(kind: RootKind, sample: Sample, take evidence: Evidence) -> Root {
-  Root { kind, x: sample.x, value: sample.value, evidence }
 }
 
 // The indexes of some consecutive samples.

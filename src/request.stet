@@ -58,9 +58,12 @@ pub fn Request.grid_point(self, index: Int) -> F64 {
   @low * (1.0 - fraction) + @high * fraction
 }
 
-// Returns true for a whole gap of the grid, and false for either golden section of one.
+// A part that's more than either golden section of the whole.
+pub const most = 0.7
+
+// Returns true if the width is most of a grid step, or more.
 pub fn Request.is_wide(self, width: F64) -> Bool {
-  width > 0.7 * @high / @gaps() - 0.7 * @low / @gaps()
+  width > most * @high / @gaps() - most * @low / @gaps()
 }
 
 fn Request.gaps(self) -> F64 { F64(@grid_points) - 1.0 }

@@ -2,7 +2,7 @@
 // how they came to be taken.
 
 import ./dip { Dip, could_reach_zero, golden_section }
-import ./request { Request }
+import ./request { Request, most }
 import ./sample { Gap, Sample }
 import ./trend { Trend, steps_to_judge, trend }
 
@@ -56,10 +56,8 @@ pub fn Survey.gap_lead(self, index: Size) -> Lead? {
     return if @is_sign_change_settled(index, gap) { none } else { :sign_change(gap) }
   }
 
-  // Two samples near zero may be a flat stretch, or separate roots that the grid happened to hit.
-  // The probe is off center, since the roots of a periodic formula could be there too.
-  is_doubtful = @request.is_flat(gap) and @request.is_wide(gap.width())
-  if is_doubtful or @is_tied_dip(index, gap) {
+  // The probe is off center, since a periodic formula could have a root in the middle too.
+  if @may_hide_hump(index, gap) or @is_tied_dip(index, gap) {
     return :probe(gap.inside(gap.left.x + golden_section * gap.width()))
   }
 
@@ -86,6 +84,26 @@ fn Survey.is_edge_settled(self, index: Size, gap: Gap) -> Bool {
   if @request.is_flat(gap) { return true }
   if gap.width() > @request.resolution { return false }
   @request.is_near_zero(gap.best()) or not @trends(index, index + 1).has(:falling)
+}
+
+// Two samples near zero may be one root, or separate roots that were hit by chance. So no gap
+// between such samples is left to make up most of a grid step, or most of the run that it's in.
+fn Survey.may_hide_hump(self, index: Size, gap: Gap) -> Bool {
+  if not @request.is_flat(gap) or gap.width() <= @request.resolution { return false }
+  if @request.is_wide(gap.width()) { return true }
+
+  var run = gap
+  for sample in reverse @samples[..index] {
+    if not @request.is_near_zero(sample) or gap.width() <= most * run.width() { break }
+    run.left = sample
+  }
+
+  for sample in @samples[index + 1..] {
+    if not @request.is_near_zero(sample) or gap.width() <= most * run.width() { break }
+    run.right = sample
+  }
+
+  gap.width() > most * run.width()
 }
 
 fn Survey.is_lone_zero(self, index: Int) -> Bool {

@@ -5,7 +5,8 @@ import ./helpers { checked_search, expect_roots, expect_undefined, over }
 test "two roots between the same two samples are both found" {
   (at, apart) = (each(0.002, 0.312, 0.345, 0.985), each(1e-2, 1e-4, 1e-7))
   sign = each(1.0, -1.0)
-  report = checked_search(over(0.0, 1.0), x => sign * (x - at) * (x - at - apart))
+  request = Request { ..over(0.0, 1.0), tolerance: 1e-16 }
+  report = checked_search(request, x => sign * (x - at) * (x - at - apart))
   expect_roots(report, [at, at + apart])
   expect report.roots.all(root => root.kind == :crossing)
 }
@@ -15,6 +16,27 @@ test "a double root is one touch" {
   expect_roots(report, [pi, 2.0 * pi], margin: 1e-5)
   expect report.roots.all(root => root.kind == :touch)
   expect report.samples.size <= 11 + 2 * 16
+}
+
+test "a double root that rounding makes ragged is still one root" {
+  at = 0.02 + F64(each(0..100)) * 0.00961
+  report = checked_search(over(0.0, 1.0), x => x * x - 2.0 * at * x + at * at)
+  expect_roots(report, [at], margin: 1e-7)
+  expect report.roots[0].kind == :touch
+}
+
+test "sign changes are one root only if the formula stays within tolerance between them" {
+  at = each(0.3, 0.3 + 1e-12, 0.312)
+  close = checked_search(over(0.0, 1.0), x => (x - at) * (x - at - 1e-5))
+  expect close.roots.size == 1
+  expect close.roots[0].evidence.low <= at and at + 1e-5 <= close.roots[0].evidence.high
+
+  apart = each(1e-4, 1e-3, 1e-2)
+  expect_roots(checked_search(over(0.0, 1.0), x => (x - at) * (x - at - apart)), [at, at + apart])
+}
+
+test "sign changes a grid step apart are separate, however small the values" {
+  expect_roots(checked_search(over(1.0, 10.0), x => 1e-12 * x.sin()), [pi, 2.0 * pi, 3.0 * pi])
 }
 
 test "a sharp touch is followed past the resolution" {
