@@ -1,7 +1,7 @@
 // Looks for the bottom of a dip, where the formula may touch zero or cross it twice between
 // samples.
 
-import ./request { Request }
+import ./request { Request, most }
 import ./sample { Gap, Sample }
 
 // Three consecutive samples with the same sign, of which `bottom` is the nearest to zero. At an end
@@ -25,17 +25,15 @@ pub fn Dip.has_room(self) -> Bool { @sides().any(side => side.has_room()) }
 pub fn Dip.is_suspicious(self, request: Request) -> Bool {
   if request.is_near_zero(@left) and request.is_near_zero(@right) { return false }
 
-  // Carry each side's slope on across the wider side.
-  across = @wider_side().width()
-  @sides().any(side => {
-    rise = (side.right.value - side.left.value).abs()
-    stretch = if side.width() == across { 1.0 } else { across / side.width() }
-    could_reach_zero(@bottom, rise * stretch, request)
-  })
+  @sides().any(side => could_reach_zero(@bottom, side, @wider_side().width(), request))
 }
 
-// `fall` is how much further the samples around `bottom` suggest that it falls.
-pub fn could_reach_zero(bottom: Sample, fall: F64, request: Request) -> Bool {
+// Returns true if the formula could fall from `bottom` to zero within `distance`, going by the
+// slope of `wall`. A wall with no width has no slope.
+pub fn could_reach_zero(bottom: Sample, wall: Gap, distance: F64, request: Request) -> Bool {
+  // Both widths may be infinite.
+  widths = if distance == wall.width() { 1.0 } else { distance / wall.width() }
+  fall = (wall.right.value - wall.left.value).abs() * widths
   bottom.height() - request.tolerance <= hidden_steepness * fall
 }
 
@@ -43,7 +41,7 @@ pub fn could_reach_zero(bottom: Sample, fall: F64, request: Request) -> Bool {
 // the dip from `last_width`, it takes a golden section of the wider side instead.
 pub fn Dip.next_input(self, last_width: F64) -> F64 {
   wider = @wider_side()
-  if @width() > 0.9 * last_width { return @step_into(wider, golden_section) }
+  if @width() > most * last_width { return @step_into(wider, golden_section) }
 
   x = @vertex()
   is_useful =

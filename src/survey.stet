@@ -57,7 +57,7 @@ pub fn Survey.gap_lead(self, index: Size) -> Lead? {
   }
 
   // The probe is off center, since a periodic formula could have a root in the middle too.
-  if @may_hide_hump(index, gap) or @is_tied_dip(index, gap) {
+  if @may_hide_hump(index, gap) or @may_hide_dip(index, gap) {
     return :probe(gap.inside(gap.left.x + golden_section * gap.width()))
   }
 
@@ -135,15 +135,26 @@ pub fn Survey.suspicious_dip(self, index: Size) -> Dip? {
   if not @request.is_near_zero(bottom) and @trends(first, last).has(:falling) { dip } else { none }
 }
 
-// Returns true if the gap's ends have the same value, and together are a suspicious dip's bottom.
-fn Survey.is_tied_dip(self, index: Size, gap: Gap) -> Bool {
-  if not gap.left.is_ordinary() or gap.left.value != gap.right.value { return false }
+// Returns true if the gap is the floor of a suspicious dip that three samples don't show. Either
+// its ends tie, or it's the last gap before an end and the steep side is beyond it.
+fn Survey.may_hide_dip(self, index: Size, gap: Gap) -> Bool {
+  if not gap.left.is_ordinary() or gap.left.region() != gap.right.region() { return false }
 
   first = @rim(index, index - 1) else return false
   last = @rim(index + 1, index + 2) else return false
-  rim_height = max(@samples[first].height(), @samples[last].height())
-  rim_height > @request.tolerance
-    and could_reach_zero(gap.left, rim_height - gap.left.height(), @request)
+  if gap.left.value != gap.right.value {
+    is_at_end = first == index or last == index + 1
+    if not is_at_end or gap.width() <= @request.resolution { return false }
+    if @suspicious_dip(index) is not none or @suspicious_dip(index + 1) is not none { return false }
+  }
+
+  walls = [
+    Gap { left: @samples[first], right: gap.left },
+    Gap { left: gap.right, right: @samples[last] },
+  ]
+  walls.any(
+    wall => not @request.is_flat(wall) and could_reach_zero(gap.best(), wall, gap.width(), @request)
+  )
 }
 
 // Returns the index of a dip's rim on one side. That's the bottom's neighbor if it's further from

@@ -69,6 +69,11 @@ test "a dip exactly halfway between two samples is found" {
   expect_roots(checked_search(over(0.0, 10.0), x => (x - at).powi(2) - 0.01), [at - 0.1, at + 0.1])
 }
 
+test "a dip nearly halfway along the first or last gap is found" {
+  at = each(0.0499, 0.0501, 0.9499, 0.9501)
+  expect_roots(checked_search(over(0.0, 1.0), x => (x - at).abs()), [at])
+}
+
 test "a dip just inside an undefined stretch's edge is found" {
   report = checked_search(over(-1.0, 1.0), x => (x.sqrt() - 0.1) * (x.sqrt() - 0.2))
   expect_roots(report, [0.01, 0.04])
