@@ -74,7 +74,7 @@ fn Survey.is_sign_change_settled(self, index: Size, gap: Gap) -> Bool {
   if @request.is_near_zero(gap.best()) { return true }
 
   trends = @trends(index, index + 1)
-  if trends.has(:falling) { return false }
+  if trends.any(side => side.nears_zero()) { return false }
   trends.has(:blowing_up) or (trends.has(:level) and not trends.has(:rising))
 }
 
@@ -83,7 +83,7 @@ fn Survey.is_sign_change_settled(self, index: Size, gap: Gap) -> Bool {
 fn Survey.is_edge_settled(self, index: Size, gap: Gap) -> Bool {
   if @request.is_flat(gap) { return true }
   if gap.width() > @request.resolution { return false }
-  @request.is_near_zero(gap.best()) or not @trends(index, index + 1).has(:falling)
+  @request.is_near_zero(gap.best()) or not @trends(index, index + 1).any(side => side.nears_zero())
 }
 
 // Two samples near zero may be one root, or separate roots that were hit by chance. So no gap
@@ -131,8 +131,13 @@ pub fn Survey.suspicious_dip(self, index: Size) -> Dip? {
   if not dip.has_room() or not dip.is_suspicious(@request) { return none }
   if dip.width() > @request.resolution { return dip }
 
-  // Like a sign change, it's followed past the resolution while it's heading for zero.
-  if not @request.is_near_zero(bottom) and @trends(first, last).has(:falling) { dip } else { none }
+  // It's followed past the resolution while it heads for zero. That has to be steady, because in
+  // noise each call makes new dips, and there would be no end to them.
+  if not @request.is_near_zero(bottom) and @trends(first, last).has(:vanishing) {
+    dip
+  } else {
+    none
+  }
 }
 
 // Returns true if the gap is the floor of a suspicious dip that three samples don't show. Either

@@ -8,44 +8,57 @@ import ./sample { Sample }
 pub type Trend =
   // No sample is near enough to tell.
   | unknown
-  // It's heading for zero.
+  // It has headed for zero at each step.
+  | vanishing
+  // Its last step headed for zero, which may be noise.
   | falling
   | level
   // It's growing, but over too few samples to rule out noise.
   | rising
   | blowing_up
 
-// Samples that are further off than this many widths of the place say little about it.
+// Samples that are further off than this many widths of the place say little about it, unless
+// they keep to one trend.
 const reach = 1000.0
 
 // These are near enough to zero to catch a fifth root, and a pole like one over a cube root.
 const falling_exponent = 0.1
 const rising_exponent = -0.2
 
-// A blowup has to grow over this many steps in a row.
+// It takes this many steps in a row to vanish or to blow up.
 pub const steps_to_judge = 3
 
 // `side` starts at one end of the place and leads away from it. `far_end` is its other end.
 pub fn trend(side: [Sample], far_end: F64) -> Trend {
-  exponents = step_exponents(side, far_end)
-  nearest = exponents.first() else return :unknown
-  if nearest >= falling_exponent { return :falling }
-  if not exponents.all(exponent => exponent <= rising_exponent) { return :level }
-  if exponents.size < steps_to_judge { :rising } else { :blowing_up }
+  steps = steps_of(side, far_end)
+  is_enough = steps.size >= steps_to_judge
+  if is_enough and steps.all(step => step.exponent <= rising_exponent) { return :blowing_up }
+
+  near = steps.filter(step => step.is_near)
+  nearest = near.first() else return :unknown
+  if is_enough and steps.all(step => step.exponent >= falling_exponent) { return :vanishing }
+  if nearest.exponent >= falling_exponent { return :falling }
+  if near.all(step => step.exponent <= rising_exponent) { :rising } else { :level }
 }
+
+pub fn Trend.nears_zero(self) -> Bool { self is :vanishing | :falling }
+
+data Step { exponent: F64, is_near: Bool }
 
 // Distances are taken from the far end, wherever in the place the root or pole may be. That can
 // exaggerate an exponent, but can't hide one.
-fn step_exponents(side: [Sample], far_end: F64) -> List<F64> {
-  var exponents = List<F64>()
+fn steps_of(side: [Sample], far_end: F64) -> List<Step> {
+  var steps = List<Step>()
   for index in 1..side.size {
     (inner, outer) = (side[index - 1], side[index])
-    is_near = (outer.x - far_end) / (side[0].x - far_end) <= reach
-    if not (is_near and inner.is_ordinary() and outer.region() == inner.region()) { break }
+    if not inner.is_ordinary() or outer.region() != inner.region() { break }
 
-    distance_ratio = (outer.x - far_end) / (inner.x - far_end)
-    exponents.push((outer.value / inner.value).ln() / distance_ratio.ln())
+    distance = outer.x - far_end
+    steps.push(Step {
+      exponent: (outer.value / inner.value).ln() / (distance / (inner.x - far_end)).ln(),
+      is_near: distance / (side[0].x - far_end) <= reach,
+    })
   }
 
-  exponents
+  steps
 }
