@@ -32,10 +32,11 @@ export fn search(request: Request, formula: fn(F64) -> F64) -> Report fails BadR
 
   // Each round follows all the leads that there are, and its samples may show new ones. The turns
   // get longer, since Brent's method starts afresh in each.
+  sharp = request.sharpened()
   var turn = first_turn
   loop {
-    survey = Survey.new(request, ledger.samples)
-    for lead in survey.leads() { pursue(lead, turn, request, edit ledger, formula) }
+    survey = Survey.new(sharp, ledger.samples)
+    for lead in survey.leads() { pursue(lead, turn, sharp, edit ledger, formula) }
     if ledger.samples.size == survey.samples.size { return Report.of(survey) }
     if turn <= request.budget / 2 { turn *= 2 }
   }

@@ -39,6 +39,14 @@ pub fn Request.fault(self) -> BadRequest? {
   if @budget < @grid_points { :budget_too_small } else { none }
 }
 
+// Findings are told apart by samples that are much closer together than the grid's, so a coarse
+// resolution is sharpened to this part of a grid step.
+const coarsest_resolution = 1.0 / 256.0
+
+pub fn Request.sharpened(self) -> Request {
+  Request { ..self, resolution: min(@resolution, @part_of_step(coarsest_resolution)) }
+}
+
 pub fn Request.is_near_zero(self, sample: Sample) -> Bool { sample.height() <= @tolerance }
 
 // Returns true if both ends of the gap are near zero.
@@ -62,8 +70,8 @@ pub fn Request.grid_point(self, index: Int) -> F64 {
 pub const most = 0.7
 
 // Returns true if the width is most of a grid step, or more.
-pub fn Request.is_wide(self, width: F64) -> Bool {
-  width > most * @high / @gaps() - most * @low / @gaps()
-}
+pub fn Request.is_wide(self, width: F64) -> Bool { width > @part_of_step(most) }
+
+fn Request.part_of_step(self, part: F64) -> F64 { part * @high / @gaps() - part * @low / @gaps() }
 
 fn Request.gaps(self) -> F64 { F64(@grid_points) - 1.0 }

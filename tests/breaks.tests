@@ -25,7 +25,7 @@ test "a jump is still a jump if its sides slope toward zero or away from it" {
 
 test "a pole is a blowup whatever its order, strength or place, and the resolution" {
   (order, strength) = (each(0.34, 1.0, 3.0), each(1e-3, -1e6))
-  (at, resolution) = (each(0.312345, 0.5 + 1e-13, 0.987), each(1e-2, 1e-6, 1e-12))
+  (at, resolution) = (each(0.312345, 0.5 + 1e-13, 0.987), each(5.0, 1e-2, 1e-6, 1e-12))
   report = checked_search(Request { ..over(0.0, 1.0), resolution }, x => {
     strength * (x - at).sign() / (x - at).abs().pow(order)
   })

@@ -107,3 +107,10 @@ test "a staircase has no dips" {
   expect checked_search(over(0.0, 10.0), x => 1.0 + ((x - 5.0).abs() / 2.0).floor()).samples.size
     == 11
 }
+
+test "a resolution that's coarser than the grid loses no root, and splits none" {
+  coarse = Request { ..over(0.0, 1.0), resolution: 5.0 }
+  expect_roots(checked_search(coarse, x => (x - 0.0499).abs()), [0.0499])
+  expect_roots(checked_search(coarse, x => (x - 0.95).ln() + 5.0), [0.95 + (-5.0).exp()])
+  expect checked_search(coarse, x => max(x - 0.55, 0.0)).roots.map(root => root.kind) == [:flat]
+}
