@@ -1,5 +1,9 @@
 // Searches a range for the inputs at which a costly formula reaches zero.
 
+// A panic would end the C program that called the search.
+must not panic
+must terminate
+
 import ./src/ledger { Ledger, call_formula }
 import ./src/pursuit { pursue }
 import ./src/report { Report }
@@ -35,6 +39,10 @@ export fn search(request: Request, formula: fn(F64) -> F64) -> Report fails BadR
   sharp = request.sharpened()
   var turn = first_turn
   loop {
+    invariant every call_formula(x, _) returned _ { ledger.has_tried(x) }
+    invariant call_formula.calls.size == ledger.samples.size
+    decreases ledger.budget - ledger.samples.size
+
     survey = Survey.new(sharp, ledger.samples)
     for lead in survey.leads() { pursue(lead, turn, sharp, edit ledger, formula) }
     if ledger.samples.size == survey.samples.size { return Report.of(survey) }

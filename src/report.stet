@@ -84,6 +84,9 @@ fn find_roots(survey: Survey) -> List<Root> {
 // Those that are close together are one root, because rounding alone makes several out of a double
 // root.
 fn clusters_in(survey: Survey, band: Run) -> List<Run> {
+  require band.last < survey.samples.size
+  claim every cluster in result { band.first <= cluster.first and cluster.last <= band.last }
+
   var clusters = List<Run>()
   for index in band.first..=band.last {
     if not reaches_zero(survey, index) { continue }
@@ -101,6 +104,8 @@ fn clusters_in(survey: Survey, band: Run) -> List<Run> {
 
 // Returns true if the sample is an exact zero, or the better end of a sign change.
 fn reaches_zero(survey: Survey, index: Size) -> Bool {
+  require index < survey.samples.size
+
   sample = survey.samples[index]
   sample.value == 0.0 or [index - 1, index].any(gap_index => {
     survey.gap(gap_index) is some(gap) and gap.changes_sign() and gap.best().x == sample.x
@@ -123,6 +128,8 @@ fn meets_zero(survey: Survey, gap_index: Int) -> Bool {
 // Makes a root of the best sample in `core`. Of samples that are as good, it takes the most
 // central.
 fn root_in(survey: Survey, core: Run, place: Run) -> Root {
+  require core.last < survey.samples.size, place.last < survey.samples.size
+
   middle = ends(survey, core).middle()
   var best = survey.samples[core.first]
   for sample in survey.samples[core.first..=core.last] {
@@ -142,7 +149,11 @@ fn root_in(survey: Survey, core: Run, place: Run) -> Root {
   Root { kind, x: best.x, value: best.value, evidence: evidence(survey, place) }
 }
 
-fn is_wide(survey: Survey, run: Run) -> Bool { survey.request.is_wide(ends(survey, run).width()) }
+fn is_wide(survey: Survey, run: Run) -> Bool {
+  require run.last < survey.samples.size
+
+  survey.request.is_wide(ends(survey, run).width())
+}
 
 // Returns the sign changes that are settled, and aren't roots.
 fn breaks(survey: Survey) -> List<Suspect> {
@@ -200,6 +211,8 @@ data Run { first: Size, last: Size } where first <= last
 
 // Returns the longest runs of samples that pass the test.
 fn runs(survey: Survey, belongs: fn(Sample) -> Bool) -> List<Run> {
+  claim every run in result { run.last < survey.samples.size }
+
   var found = List<Run>(), first = 0
   for index, sample in survey.samples {
     if not belongs(sample) {
@@ -214,14 +227,20 @@ fn runs(survey: Survey, belongs: fn(Sample) -> Bool) -> List<Run> {
 
 // Adds some samples on each side of a run, as far as the range allows.
 fn widen(survey: Survey, run: Run, margin: u8) -> Run {
+  require run.last < survey.samples.size
+
   Run { first: max(run.first - margin, 0), last: min(run.last + margin, survey.samples.size - 1) }
 }
 
 fn ends(survey: Survey, run: Run) -> Gap {
+  require run.last < survey.samples.size
+
   Gap { left: survey.samples[run.first], right: survey.samples[run.last] }
 }
 
 fn evidence(survey: Survey, place: Run, margin: u8 = 0) -> Evidence {
+  require place.last < survey.samples.size
+
   shown = widen(survey, place, margin)
   Evidence {
     low: survey.samples[place.first].x,

@@ -70,6 +70,8 @@ pub fn Survey.gap_lead(self, index: Size) -> Lead? {
 // A sign change that's as narrow as the resolution may still be a steep root, so it's only settled
 // once it has come within tolerance, or plainly isn't going to.
 fn Survey.is_sign_change_settled(self, index: Size, gap: Gap) -> Bool {
+  require index < @samples.size - 1
+
   if gap.width() > @request.resolution { return false }
   if @request.is_near_zero(gap.best()) { return true }
 
@@ -81,6 +83,8 @@ fn Survey.is_sign_change_settled(self, index: Size, gap: Gap) -> Bool {
 // A formula may reach zero just as it ceases to be defined, as a square root does, so an edge is
 // followed past the resolution while the values are falling.
 fn Survey.is_edge_settled(self, index: Size, gap: Gap) -> Bool {
+  require index < @samples.size - 1
+
   if @request.is_flat(gap) { return true }
   if gap.width() > @request.resolution { return false }
   @request.is_near_zero(gap.best()) or not @trends(index, index + 1).any(side => side.nears_zero())
@@ -89,6 +93,8 @@ fn Survey.is_edge_settled(self, index: Size, gap: Gap) -> Bool {
 // Two samples near zero may be one root, or separate roots that were hit by chance. So no gap
 // between such samples is left to make up most of a grid step, or most of the run that it's in.
 fn Survey.may_hide_hump(self, index: Size, gap: Gap) -> Bool {
+  require index < @samples.size - 1
+
   if not @request.is_flat(gap) or gap.width() <= @request.resolution { return false }
   if @request.is_wide(gap.width()) { return true }
 
@@ -143,6 +149,8 @@ pub fn Survey.suspicious_dip(self, index: Size) -> Dip? {
 // Returns true if the gap is the floor of a suspicious dip that three samples don't show. Either
 // its ends tie, or it's the last gap before an end and the steep side is beyond it.
 fn Survey.may_hide_dip(self, index: Size, gap: Gap) -> Bool {
+  require index < @samples.size - 1
+
   if not gap.left.is_ordinary() or gap.left.region() != gap.right.region() { return false }
 
   first = @rim(index, index - 1) else return false
@@ -165,6 +173,8 @@ fn Survey.may_hide_dip(self, index: Size, gap: Gap) -> Bool {
 // Returns the index of a dip's rim on one side. That's the bottom's neighbor if it's further from
 // zero with the same sign, or the bottom itself if there's no finite sample beside it.
 fn Survey.rim(self, bottom: Size, beside: Int) -> Size? {
+  require bottom < @samples.size
+
   neighbor = @samples.get(beside) else return bottom
   if not neighbor.value.is_finite() { return bottom }
 
