@@ -8,6 +8,7 @@ import ./src/ledger { Ledger, call_formula }
 import ./src/pursuit { pursue }
 import ./src/report { Report }
 import ./src/request { BadRequest, Request }
+import ./src/sample { Sample }
 import ./src/survey { Survey }
 
 // The most calls that a lead gets in the first round. That's enough for a smooth root, so a jump or
@@ -24,11 +25,22 @@ export fn search(request: Request, formula: fn(F64) -> F64) -> Report fails BadR
 
   claim before call_formula(_, _) { call_formula.calls.size < request.budget }
 
+  // A root is within tolerance of zero, and every sample in the report is a call of the formula.
+  claim if succeeds {
+    every root in result.roots { root.value.abs() <= request.tolerance }
+  }
+
+  claim if succeeds { result.invents_nothing() and are_the_calls(result.samples) }
+
+  // Only a request that makes no sense is refused, and that costs no call.
+  claim succeeds == makes_sense(request)
+  claim if fails { call_formula never called }
+
   if request.fault() is some(fault) { fail fault }
 
   var ledger = Ledger.new(request.low, request.high, request.budget)
   for index in 0..request.grid_points {
-    invariant every call_formula(x, _) returned _ { ledger.has_tried(x) }
+    invariant is_up_to_date(ledger)
 
     // In a range that holds few doubles, some of the grid's points are the same.
     _ = ledger.evaluate(request.grid_point(index), formula)
@@ -39,8 +51,7 @@ export fn search(request: Request, formula: fn(F64) -> F64) -> Report fails BadR
   sharp = request.sharpened()
   var turn = first_turn
   loop {
-    invariant every call_formula(x, _) returned _ { ledger.has_tried(x) }
-    invariant call_formula.calls.size == ledger.samples.size
+    invariant is_up_to_date(ledger)
     decreases ledger.budget - ledger.samples.size
 
     survey = Survey.new(sharp, ledger.samples)
@@ -48,4 +59,24 @@ export fn search(request: Request, formula: fn(F64) -> F64) -> Report fails BadR
     if ledger.samples.size == survey.samples.size { return Report.of(survey) }
     if turn <= request.budget / 2 { turn *= 2 }
   }
+}
+
+spec fn makes_sense(request: Request) -> Bool {
+  -F64.infinity() < request.low <= request.high < F64.infinity()
+    and 0.0 <= request.tolerance < F64.infinity()
+    and 0.0 <= request.resolution < F64.infinity()
+    and 2 <= request.grid_points <= request.budget
+}
+
+// There are as many samples as calls so far, and each is what some call gave.
+spec fn are_the_calls(samples: [Sample]) -> Bool {
+  samples.size == call_formula.calls.size and every sample in samples {
+    any call_formula(x, _) returned value {
+      identical(sample.x, x) and identical(sample.value, value)
+    }
+  }
+}
+
+spec fn is_up_to_date(ledger: Ledger) -> Bool {
+  are_the_calls(ledger.samples) and every call_formula(x, _) returned _ { ledger.has_tried(x) }
 }

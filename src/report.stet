@@ -1,6 +1,6 @@
 // Turns the final samples into findings.
 
-import ./sample { Gap, Sample }
+import ./sample { Gap, Sample, is_among }
 import ./survey { Survey }
 import ./trend { steps_to_judge }
 
@@ -57,7 +57,25 @@ pub type StretchKind =
   // undefined stretch ends.
   | unfinished_gap
 
+// Every sample that the findings show is one of the report's own.
+pub spec fn Report.invents_nothing(self) -> Bool {
+  (every root in @roots { root.is_drawn_from(@samples) })
+    and (every suspect in @suspects { suspect.evidence.is_drawn_from(@samples) })
+    and (every stretch in @unexamined { stretch.evidence.is_drawn_from(@samples) })
+}
+
+spec fn Root.is_drawn_from(self, samples: [Sample]) -> Bool {
+  is_among(Sample { x: @x, value: @value }, samples) and @evidence.is_drawn_from(samples)
+}
+
+spec fn Evidence.is_drawn_from(self, samples: [Sample]) -> Bool {
+  every sample in @samples { is_among(sample, samples) }
+}
+
 pub fn Report.of(survey: Survey) -> Report {
+  claim identical(result.samples, survey.samples) and result.invents_nothing()
+  claim every root in result.roots { root.value.abs() <= survey.request.tolerance }
+
   var suspects = breaks(survey) + infinities(survey)
   suspects.sort_by(suspect => suspect.evidence.low)
 
@@ -68,6 +86,9 @@ pub fn Report.of(survey: Survey) -> Report {
 }
 
 fn find_roots(survey: Survey) -> List<Root> {
+  claim every root in result { root.value.abs() <= survey.request.tolerance }
+  claim every root in result { root.is_drawn_from(survey.samples) }
+
   var roots = List<Root>()
   for band in runs(survey, sample => survey.request.is_near_zero(sample)) {
     clusters = clusters_in(survey, band)
@@ -129,6 +150,8 @@ fn meets_zero(survey: Survey, gap_index: Int) -> Bool {
 // central.
 fn root_in(survey: Survey, core: Run, place: Run) -> Root {
   require core.last < survey.samples.size, place.last < survey.samples.size
+  claim result.is_drawn_from(survey.samples)
+  claim any index in core.first..=core.last { identical(result.value, survey.samples[index].value) }
 
   middle = ends(survey, core).middle()
   var best = survey.samples[core.first]
@@ -157,6 +180,8 @@ fn is_wide(survey: Survey, run: Run) -> Bool {
 
 // Returns the sign changes that are settled, and aren't roots.
 fn breaks(survey: Survey) -> List<Suspect> {
+  claim every suspect in result { suspect.evidence.is_drawn_from(survey.samples) }
+
   var suspects = List<Suspect>()
   for index in 0..survey.samples.size {
     gap = survey.gap(index) else continue
@@ -173,12 +198,16 @@ fn breaks(survey: Survey) -> List<Suspect> {
 }
 
 fn infinities(survey: Survey) -> List<Suspect> {
+  claim every suspect in result { suspect.evidence.is_drawn_from(survey.samples) }
+
   runs(survey, sample => sample.region() is :minus_infinity | :plus_infinity).map(run => {
     Suspect { kind: :blowup, evidence: evidence(survey, widen(survey, run, 1), steps_to_judge) }
   })
 }
 
 fn failures(survey: Survey) -> List<Stretch> {
+  claim every stretch in result { stretch.evidence.is_drawn_from(survey.samples) }
+
   runs(survey, sample => sample.value.is_nan()).map(run => {
     Stretch { kind: :undefined, evidence: evidence(survey, widen(survey, run, 1)) }
   })
@@ -186,6 +215,8 @@ fn failures(survey: Survey) -> List<Stretch> {
 
 // Returns the leads that were left when the budget ran out.
 fn unfinished(survey: Survey) -> List<Stretch> {
+  claim every stretch in result { stretch.evidence.is_drawn_from(survey.samples) }
+
   var stretches = List<Stretch>()
   for index in 0..survey.samples.size {
     here = Run { first: index, last: index }
@@ -212,9 +243,14 @@ data Run { first: Size, last: Size } where first <= last
 // Returns the longest runs of samples that pass the test.
 fn runs(survey: Survey, belongs: fn(Sample) -> Bool) -> List<Run> {
   claim every run in result { run.last < survey.samples.size }
+  claim every run in result {
+    every index in run.first..=run.last { belongs(survey.samples[index]) }
+  }
 
   var found = List<Run>(), first = 0
   for index, sample in survey.samples {
+    invariant every earlier in first..index { belongs(survey.samples[earlier]) }
+
     if not belongs(sample) {
       first = index + 1
     } else if not (survey.samples.get(index + 1) is some(next) and belongs(next)) {
@@ -240,6 +276,7 @@ fn ends(survey: Survey, run: Run) -> Gap {
 
 fn evidence(survey: Survey, place: Run, margin: u8 = 0) -> Evidence {
   require place.last < survey.samples.size
+  claim result.is_drawn_from(survey.samples)
 
   shown = widen(survey, place, margin)
   Evidence {

@@ -22,6 +22,11 @@ pub fn Sample.is_ordinary(self) -> Bool { @region() is :negative | :positive }
 // Returns the value's distance from zero.
 pub fn Sample.height(self) -> F64 { @value.abs() }
 
+// Unlike `has`, this takes a NaN to be the same as itself.
+pub spec fn is_among(sample: Sample, samples: [Sample]) -> Bool {
+  any other in samples { identical(other, sample) }
+}
+
 // The interval between two samples. `left` has the smaller x.
 pub data Gap { left: Sample, right: Sample }
 
