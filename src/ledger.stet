@@ -11,6 +11,7 @@ pub type Ledger {
   tried: Set<u64> = Set(),
 }
   claim @samples.size <= @budget
+  claim every sample in @samples { @low <= sample.x <= @high }
 
 pub fn Ledger.new(low: F64, high: F64, budget: Int) -> Ledger {
   require budget >= 0

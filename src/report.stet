@@ -64,6 +64,46 @@ pub spec fn Report.invents_nothing(self) -> Bool {
     and (every stretch in @unexamined { stretch.evidence.is_drawn_from(@samples) })
 }
 
+// Each zero is in a root, each infinity in a blowup and each failure in an undefined stretch, and
+// each sign change between finite neighbors is in a finding of some kind.
+pub spec fn Report.hides_nothing(self) -> Bool {
+  (every sample in @samples {
+    (if sample.value == 0.0 {
+      any root in @roots { root.evidence.encloses(sample, sample) }
+    })
+      and (if sample.value.abs() == F64.infinity() { has_blowup(@suspects, sample) })
+      and (if sample.value.is_nan() { has_undefined(@unexamined, sample) })
+  })
+    and every i in 1..@samples.size {
+      (left, right) = (@samples[i - 1], @samples[i])
+      if are_opposite(left.value, right.value) {
+        (any root in @roots { root.evidence.encloses(left, right) })
+          or (any suspect in @suspects { suspect.evidence.encloses(left, right) })
+          or (any stretch in @unexamined { stretch.evidence.encloses(left, right) })
+      }
+    }
+}
+
+spec fn has_blowup(suspects: [Suspect], sample: Sample) -> Bool {
+  any suspect in suspects {
+    suspect.kind is :blowup and suspect.evidence.encloses(sample, sample)
+  }
+}
+
+spec fn has_undefined(stretches: [Stretch], sample: Sample) -> Bool {
+  any stretch in stretches {
+    stretch.kind is :undefined and stretch.evidence.encloses(sample, sample)
+  }
+}
+
+spec fn are_opposite(a: F64, b: F64) -> Bool {
+  a.is_finite() and b.is_finite() and (a < 0.0 < b or b < 0.0 < a)
+}
+
+spec fn Evidence.encloses(self, left: Sample, right: Sample) -> Bool {
+  @low <= left.x and right.x <= @high
+}
+
 spec fn Root.is_drawn_from(self, samples: [Sample]) -> Bool {
   is_among(Sample { x: @x, value: @value }, samples) and @evidence.is_drawn_from(samples)
 }
@@ -74,6 +114,7 @@ spec fn Evidence.is_drawn_from(self, samples: [Sample]) -> Bool {
 
 pub fn Report.of(survey: Survey) -> Report {
   claim identical(result.samples, survey.samples) and result.invents_nothing()
+  claim if survey.request.tolerance >= 0.0 { result.hides_nothing() }
   claim every root in result.roots { root.value.abs() <= survey.request.tolerance }
 
   var suspects = breaks(survey) + infinities(survey)
@@ -88,17 +129,49 @@ pub fn Report.of(survey: Survey) -> Report {
 fn find_roots(survey: Survey) -> List<Root> {
   claim every root in result { root.value.abs() <= survey.request.tolerance }
   claim every root in result { root.is_drawn_from(survey.samples) }
+  claim every index in 0..survey.samples.size { has_root_if_due(survey, result, index) }
 
   var roots = List<Root>()
-  for band in runs(survey, sample => survey.request.is_near_zero(sample)) {
-    clusters = clusters_in(survey, band)
-    if clusters.is_empty() { roots.push(root_in(survey, band, widen(survey, band, 1))) }
-    for cluster in clusters {
-      roots.push(root_in(survey, cluster, enclose(survey, cluster)))
+  bands = runs(survey, sample => survey.request.is_near_zero(sample))
+  for done, band in bands {
+    invariant every earlier in bands[..done] {
+      every index in earlier.first..=earlier.last { has_root_if_due(survey, roots, index) }
     }
+
+    roots.append(roots_in(survey, band))
   }
 
   roots
+}
+
+// Returns the roots in a run of samples that are all within tolerance.
+fn roots_in(survey: Survey, band: Run) -> List<Root> {
+  require band.last < survey.samples.size
+  proved require every index in band.first..=band.last {
+    survey.request.is_near_zero(survey.samples[index])
+  }
+
+  claim every root in result { root.value.abs() <= survey.request.tolerance }
+  claim every root in result { root.is_drawn_from(survey.samples) }
+  claim every index in band.first..=band.last { has_root_if_due(survey, result, index) }
+
+  clusters = clusters_in(survey, band)
+  if clusters.is_empty() { return [root_in(survey, band, widen(survey, band, 1))] }
+  clusters.map(cluster => root_in(survey, cluster, enclose(survey, cluster)))
+}
+
+// If the sample reaches zero within tolerance, some root encloses it and the sign changes beside
+// it.
+spec fn has_root_if_due(survey: Survey, roots: [Root], index: Int) -> Bool {
+  if 0 <= index < survey.samples.size
+      and survey.request.is_near_zero(survey.samples[index])
+      and reaches_zero(survey, index) {
+    first = if meets_zero(survey, index - 1) { index - 1 } else { index }
+    last = if meets_zero(survey, index) { index + 1 } else { index }
+    any root in roots {
+      root.evidence.encloses(survey.samples[first], survey.samples[last])
+    }
+  }
 }
 
 // Groups the exact zeros and the sign changes in a run of samples that are all within tolerance.
@@ -107,9 +180,17 @@ fn find_roots(survey: Survey) -> List<Root> {
 fn clusters_in(survey: Survey, band: Run) -> List<Run> {
   require band.last < survey.samples.size
   claim every cluster in result { band.first <= cluster.first and cluster.last <= band.last }
+  claim every index in band.first..=band.last {
+    if reaches_zero(survey, index) { is_in_any(result, index) }
+  }
 
   var clusters = List<Run>()
-  for index in band.first..=band.last {
+  for index in band.first..band.last + 1 {
+    invariant every cluster in clusters { band.first <= cluster.first and cluster.last < index }
+    invariant every earlier in band.first..index {
+      if reaches_zero(survey, earlier) { is_in_any(clusters, earlier) }
+    }
+
     if not reaches_zero(survey, index) { continue }
 
     if edit clusters.last() is some(cluster)
@@ -151,6 +232,7 @@ fn meets_zero(survey: Survey, gap_index: Int) -> Bool {
 fn root_in(survey: Survey, core: Run, place: Run) -> Root {
   require core.last < survey.samples.size, place.last < survey.samples.size
   claim result.is_drawn_from(survey.samples)
+  claim result.evidence.encloses(survey.samples[place.first], survey.samples[place.last])
   claim any index in core.first..=core.last { identical(result.value, survey.samples[index].value) }
 
   middle = ends(survey, core).middle()
@@ -181,9 +263,12 @@ fn is_wide(survey: Survey, run: Run) -> Bool {
 // Returns the sign changes that are settled, and aren't roots.
 fn breaks(survey: Survey) -> List<Suspect> {
   claim every suspect in result { suspect.evidence.is_drawn_from(survey.samples) }
+  claim every index in 0..survey.samples.size { has_break_if_due(survey, result, index) }
 
   var suspects = List<Suspect>()
   for index in 0..survey.samples.size {
+    invariant every earlier in 0..index { has_break_if_due(survey, suspects, earlier) }
+
     gap = survey.gap(index) else continue
     if not gap.changes_sign() or survey.request.is_near_zero(gap.best()) { continue }
     if survey.gap_lead(index) is not none { continue }
@@ -197,7 +282,20 @@ fn breaks(survey: Survey) -> List<Suspect> {
   suspects
 }
 
+spec fn has_break_if_due(survey: Survey, suspects: [Suspect], index: Size) -> Bool {
+  if survey.gap(index) is some(gap)
+      and gap.changes_sign()
+      and not survey.request.is_near_zero(gap.best())
+      and survey.gap_lead(index) is none {
+    any suspect in suspects { suspect.evidence.encloses(gap.left, gap.right) }
+  }
+}
+
 fn infinities(survey: Survey) -> List<Suspect> {
+  claim every sample in survey.samples {
+    if sample.value.abs() == F64.infinity() { has_blowup(result, sample) }
+  }
+
   claim every suspect in result { suspect.evidence.is_drawn_from(survey.samples) }
 
   runs(survey, sample => sample.region() is :minus_infinity | :plus_infinity).map(run => {
@@ -206,6 +304,10 @@ fn infinities(survey: Survey) -> List<Suspect> {
 }
 
 fn failures(survey: Survey) -> List<Stretch> {
+  claim every sample in survey.samples {
+    if sample.value.is_nan() { has_undefined(result, sample) }
+  }
+
   claim every stretch in result { stretch.evidence.is_drawn_from(survey.samples) }
 
   runs(survey, sample => sample.value.is_nan()).map(run => {
@@ -216,9 +318,12 @@ fn failures(survey: Survey) -> List<Stretch> {
 // Returns the leads that were left when the budget ran out.
 fn unfinished(survey: Survey) -> List<Stretch> {
   claim every stretch in result { stretch.evidence.is_drawn_from(survey.samples) }
+  claim every index in 0..survey.samples.size { has_stretch_if_due(survey, result, index) }
 
   var stretches = List<Stretch>()
   for index in 0..survey.samples.size {
+    invariant every earlier in 0..index { has_stretch_if_due(survey, stretches, earlier) }
+
     here = Run { first: index, last: index }
     if survey.suspicious_dip(index) is not none {
       stretches.push(Stretch {
@@ -237,8 +342,18 @@ fn unfinished(survey: Survey) -> List<Stretch> {
   stretches
 }
 
+spec fn has_stretch_if_due(survey: Survey, stretches: [Stretch], index: Size) -> Bool {
+  if survey.gap(index) is some(gap) and survey.gap_lead(index) is not none {
+    any stretch in stretches { stretch.evidence.encloses(gap.left, gap.right) }
+  }
+}
+
 // The indexes of some consecutive samples.
 data Run { first: Size, last: Size } where first <= last
+
+spec fn is_in_any(runs: [Run], index: Int) -> Bool {
+  any run in runs { run.first <= index <= run.last }
+}
 
 // Returns the longest runs of samples that pass the test.
 fn runs(survey: Survey, belongs: fn(Sample) -> Bool) -> List<Run> {
@@ -247,9 +362,19 @@ fn runs(survey: Survey, belongs: fn(Sample) -> Bool) -> List<Run> {
     every index in run.first..=run.last { belongs(survey.samples[index]) }
   }
 
+  claim every index, sample in survey.samples {
+    if belongs(sample) { is_in_any(result, index) }
+  }
+
   var found = List<Run>(), first = 0
   for index, sample in survey.samples {
     invariant every earlier in first..index { belongs(survey.samples[earlier]) }
+    invariant every earlier in 0..index {
+      if belongs(survey.samples[earlier]) {
+        is_in_any(found, earlier)
+          or (first <= earlier and index < survey.samples.size and belongs(survey.samples[index]))
+      }
+    }
 
     if not belongs(sample) {
       first = index + 1
@@ -277,6 +402,7 @@ fn ends(survey: Survey, run: Run) -> Gap {
 fn evidence(survey: Survey, place: Run, margin: u8 = 0) -> Evidence {
   require place.last < survey.samples.size
   claim result.is_drawn_from(survey.samples)
+  claim result.encloses(survey.samples[place.first], survey.samples[place.last])
 
   shown = widen(survey, place, margin)
   Evidence {

@@ -27,6 +27,12 @@ pub spec fn is_among(sample: Sample, samples: [Sample]) -> Bool {
   any other in samples { identical(other, sample) }
 }
 
+pub spec fn is_in_order(samples: [Sample]) -> Bool {
+  every j in 0..samples.size {
+    every i in 0..=j { samples[i].x <= samples[j].x }
+  }
+}
+
 // The interval between two samples. `left` has the smaller x.
 pub data Gap { left: Sample, right: Sample }
 

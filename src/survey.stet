@@ -3,11 +3,11 @@
 
 import ./dip { Dip, could_reach_zero, golden_section }
 import ./request { Request, most }
-import ./sample { Gap, Sample }
+import ./sample { Gap, Sample, is_in_order }
 import ./trend { Trend, steps_to_judge, trend }
 
-// The samples are in order of x.
-pub data Survey { request: Request, samples: List<Sample> }
+pub type Survey { pub readonly request: Request, pub readonly samples: List<Sample> }
+  claim is_in_order(@samples)
 
 // A place that needs more calls.
 pub type Lead =
@@ -28,6 +28,8 @@ fn Lead.rank(self) -> Int {
 }
 
 pub fn Survey.new(request: Request, samples: [Sample]) -> Survey {
+  proved require every sample in samples { not sample.x.is_nan() }
+
   Survey { request, samples: samples.sorted_by(sample => sample.x) }
 }
 
