@@ -4,6 +4,7 @@
 must not panic
 must terminate
 
+import ./src/findings { report_on }
 import ./src/ledger { Ledger, call_formula }
 import ./src/pursuit { pursue }
 import ./src/report { Report }
@@ -59,7 +60,7 @@ export fn search(request: Request, formula: fn(F64) -> F64) -> Report fails BadR
 
     survey = Survey.new(sharp, ledger.samples)
     for lead in survey.leads() { pursue(lead, turn, sharp, edit ledger, formula) }
-    if ledger.samples.size == survey.samples.size { return Report.of(survey) }
+    if ledger.samples.size == survey.samples.size { return report_on(survey) }
     if turn <= request.budget / 2 { turn *= 2 }
   }
 }

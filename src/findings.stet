@@ -1,0 +1,109 @@
+// Turns the final samples into findings.
+
+import ./report { Report, Stretch, Suspect, has_blowup, has_undefined }
+import ./root_findings { find_roots }
+import ./runs { Run, evidence, find_runs, widen }
+import ./survey { Survey }
+import ./trend { steps_to_judge }
+
+pub fn report_on(survey: Survey) -> Report {
+  claim identical(result.samples, survey.samples) and result.invents_nothing()
+  claim if survey.request.tolerance >= 0.0 { result.hides_nothing() }
+  claim every root in result.roots { root.value.abs() <= survey.request.tolerance }
+
+  var suspects = breaks(survey) + infinities(survey)
+  suspects.sort_by(suspect => suspect.evidence.low)
+
+  var unexamined = failures(survey) + unfinished(survey)
+  unexamined.sort_by(stretch => stretch.evidence.low)
+
+  Report { roots: find_roots(survey), suspects, unexamined, samples: survey.samples }
+}
+
+// Returns the sign changes that are settled, and aren't roots.
+fn breaks(survey: Survey) -> List<Suspect> {
+  claim every suspect in result { suspect.evidence.is_drawn_from(survey.samples) }
+  claim every index in 0..survey.samples.size { has_break_if_due(survey, result, index) }
+
+  var suspects = List<Suspect>()
+  for index in 0..survey.samples.size {
+    invariant every earlier in 0..index { has_break_if_due(survey, suspects, earlier) }
+
+    gap = survey.gap(index) else continue
+    if not gap.changes_sign() or survey.request.is_near_zero(gap.best()) { continue }
+    if survey.gap_lead(index) is not none { continue }
+
+    suspects.push(Suspect {
+      kind: if survey.trends(index, index + 1).has(:blowing_up) { :blowup } else { :jump },
+      evidence: evidence(survey, Run { first: index, last: index + 1 }, steps_to_judge),
+    })
+  }
+
+  suspects
+}
+
+spec fn has_break_if_due(survey: Survey, suspects: [Suspect], index: Size) -> Bool {
+  if survey.gap(index) is some(gap)
+      and gap.changes_sign()
+      and not survey.request.is_near_zero(gap.best())
+      and survey.gap_lead(index) is none {
+    any suspect in suspects { suspect.evidence.encloses(gap.left, gap.right) }
+  }
+}
+
+fn infinities(survey: Survey) -> List<Suspect> {
+  claim every sample in survey.samples {
+    if sample.value.abs() == F64.infinity() { has_blowup(result, sample) }
+  }
+
+  claim every suspect in result { suspect.evidence.is_drawn_from(survey.samples) }
+
+  find_runs(survey, sample => sample.region() is :minus_infinity | :plus_infinity).map(run => {
+    Suspect { kind: :blowup, evidence: evidence(survey, widen(survey, run, 1), steps_to_judge) }
+  })
+}
+
+fn failures(survey: Survey) -> List<Stretch> {
+  claim every sample in survey.samples {
+    if sample.value.is_nan() { has_undefined(result, sample) }
+  }
+
+  claim every stretch in result { stretch.evidence.is_drawn_from(survey.samples) }
+
+  find_runs(survey, sample => sample.value.is_nan()).map(run => {
+    Stretch { kind: :undefined, evidence: evidence(survey, widen(survey, run, 1)) }
+  })
+}
+
+// Returns the leads that were left when the budget ran out.
+fn unfinished(survey: Survey) -> List<Stretch> {
+  claim every stretch in result { stretch.evidence.is_drawn_from(survey.samples) }
+  claim every index in 0..survey.samples.size { has_stretch_if_due(survey, result, index) }
+
+  var stretches = List<Stretch>()
+  for index in 0..survey.samples.size {
+    invariant every earlier in 0..index { has_stretch_if_due(survey, stretches, earlier) }
+
+    here = Run { first: index, last: index }
+    if survey.suspicious_dip(index) is not none {
+      stretches.push(Stretch {
+        kind: :unfinished_dip,
+        evidence: evidence(survey, widen(survey, here, 1)),
+      })
+    }
+
+    lead = survey.gap_lead(index) else continue
+    stretches.push(Stretch {
+      kind: if lead is :sign_change(_) { :unfinished_sign_change } else { :unfinished_gap },
+      evidence: evidence(survey, Run { first: index, last: index + 1 }),
+    })
+  }
+
+  stretches
+}
+
+spec fn has_stretch_if_due(survey: Survey, stretches: [Stretch], index: Size) -> Bool {
+  if survey.gap(index) is some(gap) and survey.gap_lead(index) is not none {
+    any stretch in stretches { stretch.evidence.encloses(gap.left, gap.right) }
+  }
+}
