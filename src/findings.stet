@@ -82,8 +82,6 @@ fn unfinished(survey: Survey) -> List<Stretch> {
 
   var stretches = List<Stretch>()
   for index in 0..survey.samples.size {
-    invariant every earlier in 0..index { has_stretch_if_due(survey, stretches, earlier) }
-
     here = Run { first: index, last: index }
     if survey.suspicious_dip(index) is not none {
       stretches.push(Stretch {

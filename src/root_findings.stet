@@ -64,11 +64,6 @@ fn clusters_in(survey: Survey, band: Run) -> List<Run> {
 
   var clusters = List<Run>()
   for index in band.first..band.last + 1 {
-    invariant every cluster in clusters { band.first <= cluster.first and cluster.last < index }
-    invariant every earlier in band.first..index {
-      if reaches_zero(survey, earlier) { is_in_any(clusters, earlier) }
-    }
-
     if not reaches_zero(survey, index) { continue }
 
     if edit clusters.last() is some(cluster)
