@@ -10,3 +10,6 @@ compile() {
 
 compile tests
 dist/tests
+
+compile waveguide
+dist/waveguide | diff hosts/c/waveguide.expected -

@@ -1,5 +1,6 @@
 // Tests the library as a C program sees it.
 #include <math.h>
+#include <pthread.h>
 #include <stdio.h>
 #include <stdlib.h>
 
@@ -95,6 +96,54 @@ static void test_trouble(void) {
   roots_drop_Report(&report);
 }
 
+static double square_minus(void *context, double x) { return x * x - *(double *)context; }
+
+// Takes a square root by a search of its own.
+static double root_minus_one_and_a_half(double square) {
+  roots_Request request = over(0, 3, 4, INT64_MAX);
+  roots_Report report = roots_search(&request, square_minus, &square).ok;
+  EXPECT(report.roots.size == 1);
+  double x = report.roots.data[0].x;
+  roots_drop_Report(&report);
+  return x - 1.5;
+}
+
+static void *test_nested_search(void *unused) {
+  for (int i = 0; i < 200; i++) {
+    roots_Report report = checked_search(over(1, 4, 4, 100), root_minus_one_and_a_half);
+    EXPECT(report.roots.size == 1 && fabs(report.roots.data[0].x - 2.25) <= 1e-8);
+    roots_drop_Report(&report);
+  }
+  return unused;
+}
+
+static void test_threads(void) {
+  pthread_t threads[4];
+  for (int i = 0; i < 4; i++) EXPECT(pthread_create(&threads[i], NULL, test_nested_search, NULL) == 0);
+  for (int i = 0; i < 4; i++) EXPECT(pthread_join(threads[i], NULL) == 0);
+}
+
+static double wiggle(double x) { return sin(1 / x); }
+
+static void test_large_searches(void) {
+  roots_Report report = checked_search(over(1, 100000, 1000000, 3000000), tan);
+  EXPECT(report.unexamined.size == 0);
+
+  // The range ends at 31,830.99 pi, so it has one more pole than it has roots.
+  EXPECT(report.roots.size == 31830 && report.suspects.size == 31831);
+  for (size_t i = 0; i < report.roots.size; i++) {
+    EXPECT(fabs(report.roots.data[i].x - (double)(i + 1) * M_PI) <= 1e-9);
+  }
+  for (size_t i = 0; i < report.suspects.size; i++) {
+    EXPECT(report.suspects.data[i].kind == roots_SuspectKind_blowup);
+  }
+  roots_drop_Report(&report);
+
+  report = checked_search(over(0, 1e-3, 100000, 300000), wiggle);
+  EXPECT(report.samples.size == 300000);
+  roots_drop_Report(&report);
+}
+
 static void test_refusal(void) {
   Watched never_called = {sin, NULL, 0, 0};
   roots_Request request = over(0, NAN, 5, 100);
@@ -106,6 +155,8 @@ int main(void) {
   test_samples();
   test_roots();
   test_trouble();
+  test_threads();
+  test_large_searches();
   test_refusal();
   puts("The C tests passed.");
 }
