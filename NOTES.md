@@ -3,8 +3,9 @@
 ## Open questions
 - **How does a formula fail?** SPEC.md doesn't say. Here it returns NaN, as C's own functions do. An infinite value is a blowup, and not a failure.
 - **Is there one tolerance or two?** SPEC.md gives one, on the formula's value. The caller also gives a `resolution`, which says how closely to locate the input.
+- **When are two close zeros one root?** When they're less than 0.7 of a grid step apart and the formula stays within tolerance between them, since rounding makes a double root look just like that. The root's evidence encloses both, and a smaller tolerance separates them.
 - **What if the budget is too small for the first sampling?** The request is refused before any call. The other choice was to thin the grid, which would spend the whole budget on a search that wasn't asked for.
-- **Are jumps and poles wanted where the sign stays the same?** They can't be mistaken for roots, so no calls are spent on finding them.
+- **Are jumps and poles wanted where the sign stays the same?** They can't be mistaken for roots, so they aren't looked for. One is only reported if a call there gives an infinity.
 
 ## Rules that must always hold
 1. Whatever is called a root is an input at which my formula really gave a value within my tolerance of zero.
@@ -14,3 +15,15 @@
 5. Nothing that the search saw is hushed up. Each sign change, zero and failure is in some finding, even if the budget ran out.
 6. The samples in a finding are my formula's own answers.
 7. The search ends, and doesn't crash my program, whatever my formula returns.
+
+## Other rules
+- 0.0 and -0.0 are the same input. The range may be a single point.
+- A resolution that's coarser than 1/256 of a grid step is sharpened to that. Zero means neighboring doubles, which can take over 1,000 calls for a finding at x = 0.
+- The search goes past the resolution while the values are still heading for zero, so that a steep root isn't called a jump. One that's far steeper than the resolution can show may still be.
+- A crossing that no double brings within tolerance is a jump, not a root.
+- A `touch` is only located to somewhere in the band where the formula is within tolerance, which may be wider than the resolution. So is the edge of a stretch of zeros.
+- A dip is followed if it could reach zero at 100 times the slope that its samples show. One that stays clear of zero isn't reported.
+- Where the samples stay within tolerance and have an exact zero or a sign change, only those are reported as roots.
+- No calls are spent inside an undefined stretch. A sign change across one isn't a root, and a pole at which the formula gave NaN is reported as undefined.
+- Sign changes get calls first, then dips, then edges. Each gets 12 calls in the first round and twice as many in each later one, so poles don't starve roots.
+- If the budget runs out, a sample within tolerance is still a root, and what's unfinished around it is reported as well.

@@ -4,8 +4,8 @@ import ./brent { Brent }
 import ./dip { Dip }
 import ./ledger { Ledger }
 import ./request { Request }
-import ./survey { Lead }
 import ./sample { Gap, Sample }
+import ./survey { Lead }
 
 // How much to narrow a lead that's already within the resolution, before it's judged again.
 const zoom = 64.0
