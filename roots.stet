@@ -9,7 +9,7 @@ import ./src/ledger { Ledger, call_formula }
 import ./src/pursuit { pursue }
 import ./src/report { Report }
 import ./src/request { BadRequest, Request }
-import ./src/sample { Sample, is_in_order }
+import ./src/sample { Sample, is_among, is_in_order }
 import ./src/survey { Survey }
 
 // The most calls that a lead gets in the first round. That's enough for a smooth root, so a jump or
@@ -72,13 +72,15 @@ spec fn makes_sense(request: Request) -> Bool {
     and 2 <= request.grid_points <= request.budget
 }
 
-// There are as many samples as calls so far, and each is what some call gave.
+// The samples are the calls so far, with none added, left out or repeated.
 spec fn are_the_calls(samples: [Sample]) -> Bool {
-  samples.size == call_formula.calls.size and every sample in samples {
-    any call_formula(x, _) returned value {
-      identical(sample.x, x) and identical(sample.value, value)
+  samples.size == call_formula.calls.size
+    and (every call_formula(x, _) returned value { is_among(Sample { x, value }, samples) })
+    and every sample in samples {
+      any call_formula(x, _) returned value {
+        identical(sample.x, x) and identical(sample.value, value)
+      }
     }
-  }
 }
 
 spec fn is_up_to_date(ledger: Ledger) -> Bool {
