@@ -9,7 +9,7 @@ import ./src/ledger { Ledger, call_formula }
 import ./src/pursuit { pursue }
 import ./src/report { Report }
 import ./src/request { BadRequest, Request }
-import ./src/sample { Sample, is_among, is_in_order }
+import ./src/sample { Sample, is_among }
 import ./src/survey { Survey }
 
 // The most calls that a lead gets in the first round. That's enough for a smooth root, so a jump or
@@ -34,7 +34,10 @@ export fn search(request: Request, formula: fn(F64) -> F64) -> Report fails BadR
   claim if succeeds { result.invents_nothing() and are_the_calls(result.samples) }
 
   // Nothing that the calls showed is left out of the findings, even if the budget ran out.
-  claim if succeeds { is_in_order(result.samples) and result.hides_nothing() }
+  claim if succeeds { result.hides_nothing() }
+
+  // Each list is in order of x.
+  claim if succeeds { result.is_sorted() }
 
   // Only a request that makes no sense is refused, and that costs no call.
   claim succeeds == makes_sense(request)

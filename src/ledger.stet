@@ -1,7 +1,7 @@
 // Keeps every answer that the formula has given. All calls of the formula go through here, so no
 // mistake in the numerical code can repeat an input, leave the range or overspend the budget.
 
-import ./sample { Sample }
+import ./sample { Sample, has_no_repeats }
 
 pub type Ledger {
   pub readonly low: F64,
@@ -12,6 +12,8 @@ pub type Ledger {
 }
   claim @samples.size <= @budget
   claim every sample in @samples { @low <= sample.x <= @high }
+  claim every sample in @samples { @tried.has(key_of(sample.x)) }
+  claim has_no_repeats(@samples)
 
 pub fn Ledger.new(low: F64, high: F64, budget: Int) -> Ledger {
   require budget >= 0

@@ -3,6 +3,22 @@
 
 part of report
 
+pub spec fn Report.is_sorted(self) -> Bool {
+  is_in_order(@samples)
+    and are_in_order(@roots)
+    and (every i in 1..@suspects.size {
+      @suspects[i - 1].evidence.low <= @suspects[i].evidence.low
+    })
+    and every i in 1..@unexamined.size {
+      @unexamined[i - 1].evidence.low <= @unexamined[i].evidence.low
+    }
+}
+
+// No root is listed twice, either.
+pub spec fn are_in_order(roots: [Root]) -> Bool {
+  every i in 1..roots.size { roots[i - 1].x < roots[i].x }
+}
+
 // Every sample that the findings show is one of the report's own.
 pub spec fn Report.invents_nothing(self) -> Bool {
   (every root in @roots { root.is_drawn_from(@samples) })
@@ -55,5 +71,5 @@ pub spec fn Root.is_drawn_from(self, samples: [Sample]) -> Bool {
 }
 
 pub spec fn Evidence.is_drawn_from(self, samples: [Sample]) -> Bool {
-  every sample in @samples { is_among(sample, samples) }
+  @low <= @high and every sample in @samples { is_among(sample, samples) }
 }

@@ -2,9 +2,9 @@
 
 part promises
 
-import ./sample { Sample, is_among }
+import ./sample { Sample, is_among, is_in_order }
 
-// What a search found. Each list is in order of x.
+// What a search found. Each list is in order of x, which for a suspect or a stretch is its `low`.
 pub data Report {
   roots: List<Root>,
   suspects: List<Suspect>,

@@ -1,17 +1,23 @@
 // Decides which of the final samples are roots.
 
-import ./report { Root, RootKind }
-import ./runs { Run, ends, evidence, find_runs, is_in_any, widen }
+import ./report { Root, RootKind, are_in_order }
+import ./runs { Run, are_apart, ends, evidence, find_runs, is_in_any, widen }
 import ./survey { Survey }
 
 pub fn find_roots(survey: Survey) -> List<Root> {
   claim every root in result { root.value.abs() <= survey.request.tolerance }
   claim every root in result { root.is_drawn_from(survey.samples) }
   claim every index in 0..survey.samples.size { has_root_if_due(survey, result, index) }
+  claim are_in_order(result)
 
   var roots = List<Root>()
   bands = find_runs(survey, sample => survey.request.is_near_zero(sample))
   for done, band in bands {
+    invariant are_in_order(roots)
+    invariant every root in roots {
+      done > 0 and root.x <= survey.samples[bands[done - 1].last].x
+    }
+
     invariant every earlier in bands[..done] {
       every index in earlier.first..=earlier.last { has_root_if_due(survey, roots, index) }
     }
@@ -32,10 +38,15 @@ fn roots_in(survey: Survey, band: Run) -> List<Root> {
   claim every root in result { root.value.abs() <= survey.request.tolerance }
   claim every root in result { root.is_drawn_from(survey.samples) }
   claim every index in band.first..=band.last { has_root_if_due(survey, result, index) }
+  claim are_in_order(result) and every root in result { is_within(survey, band, root.x) }
 
   clusters = clusters_in(survey, band)
   if clusters.is_empty() { return [root_in(survey, band, widen(survey, band, 1))] }
   clusters.map(cluster => root_in(survey, cluster, enclose(survey, cluster)))
+}
+
+spec fn is_within(survey: Survey, run: Run, x: F64) -> Bool {
+  run.last < survey.samples.size and survey.samples[run.first].x <= x <= survey.samples[run.last].x
 }
 
 // If the sample reaches zero within tolerance, some root encloses it and the sign changes beside
@@ -57,6 +68,7 @@ spec fn has_root_if_due(survey: Survey, roots: [Root], index: Int) -> Bool {
 // root.
 fn clusters_in(survey: Survey, band: Run) -> List<Run> {
   require band.last < survey.samples.size
+  claim are_apart(result)
   claim every cluster in result { band.first <= cluster.first and cluster.last <= band.last }
   claim every index in band.first..=band.last {
     if reaches_zero(survey, index) { is_in_any(result, index) }
@@ -64,6 +76,8 @@ fn clusters_in(survey: Survey, band: Run) -> List<Run> {
 
   var clusters = List<Run>()
   for index in band.first..band.last + 1 {
+    invariant are_apart(clusters) and every cluster in clusters { cluster.last < index }
+
     if not reaches_zero(survey, index) { continue }
 
     if edit clusters.last() is some(cluster)
@@ -104,7 +118,7 @@ fn meets_zero(survey: Survey, gap_index: Int) -> Bool {
 // central.
 fn root_in(survey: Survey, core: Run, place: Run) -> Root {
   require core.last < survey.samples.size, place.last < survey.samples.size
-  claim result.is_drawn_from(survey.samples)
+  claim result.is_drawn_from(survey.samples) and is_within(survey, core, result.x)
   claim result.evidence.encloses(survey.samples[place.first], survey.samples[place.last])
   claim any index in core.first..=core.last { identical(result.value, survey.samples[index].value) }
 

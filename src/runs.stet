@@ -11,9 +11,16 @@ pub spec fn is_in_any(runs: [Run], index: Int) -> Bool {
   any run in runs { run.first <= index <= run.last }
 }
 
+// Each run begins after those before it have ended.
+pub spec fn are_apart(runs: [Run]) -> Bool {
+  every j in 0..runs.size {
+    every i in 0..j { runs[i].last < runs[j].first }
+  }
+}
+
 // Returns the longest runs of samples that pass the test.
 pub fn find_runs(survey: Survey, belongs: fn(Sample) -> Bool) -> List<Run> {
-  claim every run in result { run.last < survey.samples.size }
+  claim are_apart(result) and every run in result { run.last < survey.samples.size }
   claim every run in result {
     every index in run.first..=run.last { belongs(survey.samples[index]) }
   }
@@ -24,6 +31,12 @@ pub fn find_runs(survey: Survey, belongs: fn(Sample) -> Bool) -> List<Run> {
 
   var found = List<Run>(), first = 0
   for index, sample in survey.samples {
+    invariant are_apart(found)
+    invariant every run in found {
+      run.last < index
+        and (run.last < first or index == survey.samples.size or not belongs(survey.samples[index]))
+    }
+
     invariant every earlier in first..index { belongs(survey.samples[earlier]) }
     invariant every earlier in 0..index {
       if belongs(survey.samples[earlier]) {

@@ -27,9 +27,16 @@ pub spec fn is_among(sample: Sample, samples: [Sample]) -> Bool {
   any other in samples { identical(other, sample) }
 }
 
+// Each sample has a greater x than those before it.
 pub spec fn is_in_order(samples: [Sample]) -> Bool {
   every j in 0..samples.size {
-    every i in 0..=j { samples[i].x <= samples[j].x }
+    every i in 0..j { samples[i].x < samples[j].x }
+  }
+}
+
+pub spec fn has_no_repeats(samples: [Sample]) -> Bool {
+  every j in 0..samples.size {
+    every i in 0..j { samples[i].x != samples[j].x }
   }
 }
 

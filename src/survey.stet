@@ -3,11 +3,12 @@
 
 import ./dip { Dip, could_reach_zero, golden_section }
 import ./request { Request, most }
-import ./sample { Gap, Sample, is_in_order }
+import ./sample { Gap, Sample, has_no_repeats, is_in_order }
 import ./trend { Trend, steps_to_judge, trend }
 
 pub type Survey { pub readonly request: Request, pub readonly samples: List<Sample> }
   claim is_in_order(@samples)
+  claim every sample in @samples { not sample.x.is_nan() }
 
 // A place that needs more calls.
 pub type Lead =
@@ -29,6 +30,7 @@ fn Lead.rank(self) -> Int {
 
 pub fn Survey.new(request: Request, samples: [Sample]) -> Survey {
   proved require every sample in samples { not sample.x.is_nan() }
+  proved require has_no_repeats(samples)
 
   Survey { request, samples: samples.sorted_by(sample => sample.x) }
 }

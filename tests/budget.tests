@@ -22,6 +22,12 @@ test "what the budget didn't reach is reported as unfinished" {
   ]
 }
 
+test "an unfinished stretch is listed before an undefined one that's to its right" {
+  report = checked_search(Request { ..over(0.0, 1.0), budget: 11 }, x => (0.85 - x).sqrt() - 0.8)
+  expect report.unexamined.first()?.kind == :unfinished_sign_change
+  expect report.unexamined.any(stretch => stretch.kind == :undefined)
+}
+
 test "with any budget, each feature is found or is in an unfinished stretch" {
   full = checked_search(over(-1.0, 5.0, 14), troubled)
   expect_roots(full, [3.14, 4.6], margin: 1e-5)

@@ -44,6 +44,11 @@ test "an infinite value is a blowup, with or without a sign change" {
   expect_roots(report, [])
 }
 
+test "an infinite value is listed between the jumps on each side of it" {
+  report = checked_search(over(-1.0, 1.0), x => if x.abs() < 0.5 { 1.0 / (x * x) } else { -1.0 })
+  expect_suspects(report, [(:jump, -0.5), (:blowup, 0.0), (:jump, 0.5)])
+}
+
 test "a root is found between two overflows" {
   report = checked_search(over(-1.0, 1.0, 2), x => (1e4 * (x - 0.35)).sinh())
   expect_roots(report, [0.35])

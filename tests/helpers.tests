@@ -33,10 +33,19 @@ pub fn checked_search(request: Request, formula: fn(F64) -> F64) -> Report {
 
   for suspect in report.suspects { check_evidence(suspect.evidence, log) }
   for stretch in report.unexamined { check_evidence(stretch.evidence, log) }
-  for i in 1..report.roots.size { expect report.roots[i - 1].x < report.roots[i].x }
+  check_order(report)
   check_nothing_is_hushed_up(report, request, log)
 
   report
+}
+
+fn check_order(report: Report) {
+  for i in 1..report.roots.size { expect report.roots[i - 1].x < report.roots[i].x }
+  for i in 1..report.suspects.size {
+    expect report.suspects[i - 1].evidence.low < report.suspects[i].evidence.low
+  }
+
+  expect report.unexamined.map(stretch => stretch.evidence.low).is_sorted()
 }
 
 fn check_nothing_is_hushed_up(report: Report, request: Request, log: [Sample]) {
