@@ -19,7 +19,7 @@ pub spec fn are_in_order(roots: [Root]) -> Bool {
   every i in 1..roots.size { roots[i - 1].x < roots[i].x }
 }
 
-// Every sample that the findings show is one of the report's own.
+// Each finding shows all of the report's samples that it encloses, and none that the report lacks.
 pub spec fn Report.invents_nothing(self) -> Bool {
   (every root in @roots { root.is_drawn_from(@samples) })
     and (every suspect in @suspects { suspect.evidence.is_drawn_from(@samples) })
@@ -67,9 +67,19 @@ pub spec fn Evidence.encloses(self, left: Sample, right: Sample) -> Bool {
 }
 
 pub spec fn Root.is_drawn_from(self, samples: [Sample]) -> Bool {
-  is_among(Sample { x: @x, value: @value }, samples) and @evidence.is_drawn_from(samples)
+  is_among(Sample { x: @x, value: @value }, samples)
+    and @evidence.low <= @x <= @evidence.high
+    and @evidence.is_drawn_from(samples)
 }
 
+// Both ends were tried, and the evidence shows them and all that's between them, in order.
 pub spec fn Evidence.is_drawn_from(self, samples: [Sample]) -> Bool {
-  @low <= @high and every sample in @samples { is_among(sample, samples) }
+  @low <= @high
+    and has_input(samples, @low)
+    and has_input(samples, @high)
+    and is_in_order(@samples)
+    and (every sample in @samples { is_among(sample, samples) })
+    and every sample in samples {
+      if @encloses(sample, sample) { is_among(sample, @samples) }
+    }
 }

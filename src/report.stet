@@ -2,7 +2,7 @@
 
 part promises
 
-import ./sample { Sample, is_among, is_in_order }
+import ./sample { Sample, has_input, is_among, is_in_order }
 
 // What a search found. Each list is in order of x, which for a suspect or a stretch is its `low`.
 pub data Report {

@@ -118,6 +118,7 @@ fn meets_zero(survey: Survey, gap_index: Int) -> Bool {
 // central.
 fn root_in(survey: Survey, core: Run, place: Run) -> Root {
   require core.last < survey.samples.size, place.last < survey.samples.size
+  require place.first <= core.first, core.last <= place.last
   claim result.is_drawn_from(survey.samples) and is_within(survey, core, result.x)
   claim result.evidence.encloses(survey.samples[place.first], survey.samples[place.last])
   claim any index in core.first..=core.last { identical(result.value, survey.samples[index].value) }

@@ -27,6 +27,10 @@ pub spec fn is_among(sample: Sample, samples: [Sample]) -> Bool {
   any other in samples { identical(other, sample) }
 }
 
+pub spec fn has_input(samples: [Sample], x: F64) -> Bool {
+  any sample in samples { sample.x == x }
+}
+
 // Each sample has a greater x than those before it.
 pub spec fn is_in_order(samples: [Sample]) -> Bool {
   every j in 0..samples.size {

@@ -28,11 +28,12 @@ pub fn checked_search(request: Request, formula: fn(F64) -> F64) -> Report {
   for root in report.roots {
     expect root.value.abs() <= request.tolerance
     expect root.evidence.samples.has(Sample { x: root.x, value: root.value })
-    check_evidence(root.evidence, log)
+    expect root.evidence.low <= root.x <= root.evidence.high
+    check_evidence(root.evidence, log, margin: 0)
   }
 
-  for suspect in report.suspects { check_evidence(suspect.evidence, log) }
-  for stretch in report.unexamined { check_evidence(stretch.evidence, log) }
+  for suspect in report.suspects { check_evidence(suspect.evidence, log, margin: 3) }
+  for stretch in report.unexamined { check_evidence(stretch.evidence, log, margin: 0) }
   check_order(report)
   check_nothing_is_hushed_up(report, request, log)
 
@@ -74,11 +75,12 @@ fn encloses(findings: [Evidence], left: Sample, right: Sample) -> Bool {
   findings.any(evidence => evidence.low <= left.x and right.x <= evidence.high)
 }
 
-fn check_evidence(evidence: Evidence, log: [Sample]) {
-  shown = evidence.samples
-  expect are_same(shown, log.filter(call => shown[0].x <= call.x <= shown[shown.size - 1].x))
-  expect evidence.low <= evidence.high
-  expect shown.any(call => call.x == evidence.low) and shown.any(call => call.x == evidence.high)
+// Evidence has the calls from `low` to `high`, and `margin` more on each side if there are any.
+fn check_evidence(evidence: Evidence, log: [Sample], margin: Int) {
+  first = log.find_where(call => call.x == evidence.low) else panic("low wasn't tried")
+  last = log.find_where(call => call.x == evidence.high) else panic("high wasn't tried")
+  expect first <= last
+  expect are_same(evidence.samples, log[max(first - margin, 0)..min(last + margin + 1, log.size)])
 }
 
 // Expects the report to have just these roots.
