@@ -36,6 +36,9 @@ export fn search(request: Request, formula: fn(F64) -> F64) -> Report fails BadR
   // Nothing that the calls showed is left out of the findings, even if the budget ran out.
   claim if succeeds { result.hides_nothing() }
 
+  // Each finding has grounds for its kind, and is no wider than they are.
+  claim if succeeds { result.has_grounds(request.tolerance) }
+
   // Each list is in order of x.
   claim if succeeds { result.is_sorted() }
 

@@ -10,6 +10,7 @@ pub fn report_on(survey: Survey) -> Report {
   claim identical(result.samples, survey.samples) and result.invents_nothing()
   claim if survey.request.tolerance >= 0.0 { result.hides_nothing() }
   claim every root in result.roots { root.value.abs() <= survey.request.tolerance }
+  claim result.has_grounds(survey.request.tolerance)
   claim result.is_sorted()
 
   var suspects = breaks(survey) + infinities(survey)
@@ -24,6 +25,10 @@ pub fn report_on(survey: Survey) -> Report {
 // Returns the sign changes that are settled, and aren't roots.
 fn breaks(survey: Survey) -> List<Suspect> {
   claim every suspect in result { suspect.evidence.is_drawn_from(survey.samples) }
+  claim every suspect in result {
+    suspect.has_grounds(survey.samples, survey.request.tolerance)
+  }
+
   claim every index in 0..survey.samples.size { has_break_if_due(survey, result, index) }
 
   var suspects = List<Suspect>()
@@ -58,9 +63,15 @@ fn infinities(survey: Survey) -> List<Suspect> {
   }
 
   claim every suspect in result { suspect.evidence.is_drawn_from(survey.samples) }
+  claim every suspect in result {
+    suspect.has_grounds(survey.samples, survey.request.tolerance)
+  }
 
   find_runs(survey, sample => sample.region() is :minus_infinity | :plus_infinity).map(run => {
-    Suspect { kind: :blowup, evidence: evidence(survey, widen(survey, run, 1), steps_to_judge) }
+    around = evidence(survey, widen(survey, run, 1), steps_to_judge)
+    prove around.encloses(survey.samples[run.first], survey.samples[run.first])
+    prove survey.samples[run.first].value.abs() == F64.infinity()
+    Suspect { kind: :blowup, evidence: around }
   })
 }
 
@@ -70,35 +81,53 @@ fn failures(survey: Survey) -> List<Stretch> {
   }
 
   claim every stretch in result { stretch.evidence.is_drawn_from(survey.samples) }
+  claim every stretch in result { stretch.has_grounds(survey.samples) }
 
   find_runs(survey, sample => sample.value.is_nan()).map(run => {
-    Stretch { kind: :undefined, evidence: evidence(survey, widen(survey, run, 1)) }
+    around = evidence(survey, widen(survey, run, 1))
+    prove around.encloses(survey.samples[run.first], survey.samples[run.first])
+    prove survey.samples[run.first].value.is_nan()
+    Stretch { kind: :undefined, evidence: around }
   })
 }
 
 // Returns the leads that were left when the budget ran out.
 fn unfinished(survey: Survey) -> List<Stretch> {
   claim every stretch in result { stretch.evidence.is_drawn_from(survey.samples) }
+  claim every stretch in result { stretch.has_grounds(survey.samples) }
   claim every index in 0..survey.samples.size { has_stretch_if_due(survey, result, index) }
 
   var stretches = List<Stretch>()
   for index in 0..survey.samples.size {
-    here = Run { first: index, last: index }
-    if survey.suspicious_dip(index) is not none {
-      stretches.push(Stretch {
-        kind: :unfinished_dip,
-        evidence: evidence(survey, widen(survey, here, 1)),
-      })
-    }
-
-    lead = survey.gap_lead(index) else continue
-    stretches.push(Stretch {
-      kind: if lead is :sign_change(_) { :unfinished_sign_change } else { :unfinished_gap },
-      evidence: evidence(survey, Run { first: index, last: index + 1 }),
-    })
+    if unfinished_dip(survey, index) is some(stretch) { stretches.push(stretch) }
+    if unfinished_gap(survey, index) is some(stretch) { stretches.push(stretch) }
   }
 
   stretches
+}
+
+fn unfinished_dip(survey: Survey, index: Size) -> Stretch? {
+  claim if result is some(stretch) {
+    stretch.evidence.is_drawn_from(survey.samples) and stretch.has_grounds(survey.samples)
+  }
+
+  if survey.suspicious_dip(index) is none { return none }
+
+  around = evidence(survey, widen(survey, Run { first: index, last: index }, 1))
+  prove around.is_dip_at(survey.samples[index], survey.samples)
+  Stretch { kind: :unfinished_dip, evidence: around }
+}
+
+fn unfinished_gap(survey: Survey, index: Size) -> Stretch? {
+  claim if result is some(stretch) {
+    stretch.evidence.is_drawn_from(survey.samples) and stretch.has_grounds(survey.samples)
+  }
+
+  lead = try survey.gap_lead(index)
+  Stretch {
+    kind: if lead is :sign_change(_) { :unfinished_sign_change } else { :unfinished_gap },
+    evidence: evidence(survey, Run { first: index, last: index + 1 }),
+  }
 }
 
 spec fn has_stretch_if_due(survey: Survey, stretches: [Stretch], index: Size) -> Bool {

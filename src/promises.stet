@@ -58,6 +58,75 @@ pub spec fn has_undefined(stretches: [Stretch], sample: Sample) -> Bool {
   }
 }
 
+// The samples bear out what each finding's kind says of it.
+pub spec fn Report.has_grounds(self, tolerance: F64) -> Bool {
+  (every suspect in @suspects { suspect.has_grounds(@samples, tolerance) })
+    and (every stretch in @unexamined { stretch.has_grounds(@samples) })
+}
+
+// A suspect is one sign change with neither end within tolerance, or else it's a blowup that has
+// infinities and nothing else inside it.
+pub spec fn Suspect.has_grounds(self, samples: [Sample], tolerance: F64) -> Bool {
+  (left, right) = @evidence.end_values(samples)
+  is_break = @evidence.is_one_gap(samples)
+    and are_opposite(left, right)
+    and not (left.abs() <= tolerance or right.abs() <= tolerance)
+
+  match @kind {
+    :jump => is_break
+    :blowup => is_break or @evidence.holds_only(samples, value => value.abs() == F64.infinity())
+  }
+}
+
+pub spec fn Stretch.has_grounds(self, samples: [Sample]) -> Bool {
+  (left, right) = @evidence.end_values(samples)
+  match @kind {
+    :undefined => @evidence.holds_only(samples, value => value.is_nan())
+    :unfinished_sign_change => @evidence.is_one_gap(samples) and are_opposite(left, right)
+    :unfinished_gap => @evidence.is_one_gap(samples) and not are_opposite(left, right)
+    :unfinished_dip => any bottom in samples { @evidence.is_dip_at(bottom, samples) }
+  }
+}
+
+// The bottom has no company but the ends, and a finite end is further from zero on the same side.
+pub spec fn Evidence.is_dip_at(self, bottom: Sample, samples: [Sample]) -> Bool {
+  @encloses(bottom, bottom)
+    and bottom.value.is_finite()
+    and bottom.value != 0.0
+    and every other in samples {
+      if @encloses(other, other) and other.x != bottom.x {
+        not @surrounds(other)
+          and if other.value.is_finite() {
+            0.0 < bottom.value < other.value or other.value < bottom.value < 0.0
+          }
+      }
+    }
+}
+
+// Some value from `low` to `high` passes the test, and so do all that are strictly between them.
+spec fn Evidence.holds_only(self, samples: [Sample], passes: fn(F64) -> Bool) -> Bool {
+  (any sample in samples { @encloses(sample, sample) and passes(sample.value) })
+    and every sample in samples {
+      if @surrounds(sample) { passes(sample.value) }
+    }
+}
+
+// The ends are neighboring samples.
+spec fn Evidence.is_one_gap(self, samples: [Sample]) -> Bool {
+  @low < @high and every sample in samples { not @surrounds(sample) }
+}
+
+spec fn Evidence.surrounds(self, sample: Sample) -> Bool { @low < sample.x < @high }
+
+pub spec fn Evidence.end_values(self, samples: [Sample]) -> (F64, F64) {
+  (value_at(samples, @low), value_at(samples, @high))
+}
+
+spec fn value_at(samples: [Sample], x: F64) -> F64 {
+  index = samples.find_where(sample => sample.x == x) else return F64.nan()
+  samples[index].value
+}
+
 spec fn are_opposite(a: F64, b: F64) -> Bool {
   a.is_finite() and b.is_finite() and (a < 0.0 < b or b < 0.0 < a)
 }

@@ -71,7 +71,11 @@ pub fn ends(survey: Survey, run: Run) -> Gap {
 pub fn evidence(survey: Survey, place: Run, margin: u8 = 0) -> Evidence {
   require place.last < survey.samples.size
   claim result.is_drawn_from(survey.samples)
-  claim result.encloses(survey.samples[place.first], survey.samples[place.last])
+  claim result.low == survey.samples[place.first].x and result.high == survey.samples[place.last].x
+  claim identical(
+    result.end_values(survey.samples),
+    (survey.samples[place.first].value, survey.samples[place.last].value),
+  )
 
   shown = widen(survey, place, margin)
   Evidence {

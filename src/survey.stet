@@ -54,6 +54,10 @@ pub fn Survey.leads(self) -> List<Lead> {
 }
 
 pub fn Survey.gap_lead(self, index: Size) -> Lead? {
+  claim if result is some(lead) {
+    @gap(index) is some(gap) and (lead is :sign_change(_)) == gap.changes_sign()
+  }
+
   gap = try @gap(index)
   if not gap.has_room() { return none }
   if gap.changes_sign() {
@@ -132,6 +136,13 @@ fn Survey.beside(self, zero: Sample, neighbor: Sample) -> F64 {
 
 // Returns the dip whose bottom is this sample, if it needs a closer look.
 pub fn Survey.suspicious_dip(self, index: Size) -> Dip? {
+  claim if result is not none {
+    index < @samples.size
+      and @samples[index].is_ordinary()
+      and @rim(index, index - 1) is not none
+      and @rim(index, index + 1) is not none
+  }
+
   bottom = try @samples.get(index)
   if not bottom.is_ordinary() { return none }
 

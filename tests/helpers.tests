@@ -35,6 +35,7 @@ pub fn checked_search(request: Request, formula: fn(F64) -> F64) -> Report {
   for suspect in report.suspects { check_evidence(suspect.evidence, log, margin: 3) }
   for stretch in report.unexamined { check_evidence(stretch.evidence, log, margin: 0) }
   check_order(report)
+  check_runs_are_whole(report, log)
   check_nothing_is_hushed_up(report, request, log)
 
   report
@@ -49,6 +50,26 @@ fn check_order(report: Report) {
   expect report.unexamined.map(stretch => stretch.evidence.low).is_sorted()
 }
 
+// A run of failures or of infinities is one finding, and isn't reported in pieces.
+fn check_runs_are_whole(report: Report, log: [Sample]) {
+  expect report.unexamined.count(each => each.kind == :undefined)
+    == count_runs(log, value => value.is_nan())
+
+  overflows = report.suspects.filter(each => {
+    each.evidence.samples.any(call => {
+      is_infinite(call.value) and encloses([each.evidence], call, call)
+    })
+  })
+
+  expect overflows.size == count_runs(log, is_infinite)
+}
+
+fn count_runs(log: [Sample], belongs: fn(F64) -> Bool) -> Int {
+  log.split_where(call => not belongs(call.value)).count(run => not run.is_empty())
+}
+
+fn is_infinite(value: F64) -> Bool { value.abs() == F64.infinity() }
+
 fn check_nothing_is_hushed_up(report: Report, request: Request, log: [Sample]) {
   roots = report.roots.map(root => root.evidence)
   findings = roots
@@ -61,7 +82,7 @@ fn check_nothing_is_hushed_up(report: Report, request: Request, log: [Sample]) {
     if call.value == 0.0 { expect encloses(roots, call, call) }
     if call.value.abs() <= request.tolerance { expect not roots.is_empty() }
     if call.value.is_nan() { expect encloses(undefined, call, call) }
-    if call.value.abs() == F64.infinity() { expect encloses(blowups, call, call) }
+    if is_infinite(call.value) { expect encloses(blowups, call, call) }
     if i > 0 and log[i - 1].value.sign() * call.value.sign() < 0.0 {
       expect encloses(findings, log[i - 1], call)
     }
