@@ -133,7 +133,7 @@ fn root_in(survey: Survey, core: Run, place: Run) -> Root {
 
   kind: RootKind = if is_wide(survey, core) {
     :flat
-  } else if ends(survey, place).changes_sign() {
+  } else if ends(survey, place).has_opposite_signs() {
     :crossing
   } else {
     :touch

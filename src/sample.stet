@@ -71,6 +71,11 @@ pub fn Gap.changes_sign(self) -> Bool {
   (@left.region(), @right.region()) is (:negative, :positive) | (:positive, :negative)
 }
 
+// Unlike `changes_sign`, this counts the sign of an infinity.
+pub fn Gap.has_opposite_signs(self) -> Bool {
+  @left.value < 0.0 < @right.value or @right.value < 0.0 < @left.value
+}
+
 // Returns the end whose value is nearer to zero.
 pub fn Gap.best(self) -> Sample {
   if @right.height() < @left.height() or @left.value.is_nan() { @right } else { @left }

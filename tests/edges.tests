@@ -1,3 +1,4 @@
+import ../src/request { Request }
 import ./helpers { checked_search, expect_roots, expect_suspects, expect_undefined, over }
 
 test "a formula that always fails is one stretch, and costs only the grid" {
@@ -53,6 +54,13 @@ test "a root is found between two overflows" {
   report = checked_search(over(-1.0, 1.0, 2), x => (1e4 * (x - 0.35)).sinh())
   expect_roots(report, [0.35])
   expect_suspects(report, [(:blowup, -1.0), (:blowup, 1.0)], width: 2.0)
+}
+
+test "a zero between overflows of opposite signs is a crossing" {
+  request = Request { ..over(-1.0, 1.0, 3), budget: 3 }
+  expect checked_search(request, x => (1e4 * x).sinh()).roots.map(root => root.kind) == [:crossing]
+  expect checked_search(request, x => (1e4 * x).cosh() - 1.0).roots.map(root => root.kind)
+    == [:touch]
 }
 
 test "a zero on the grid doesn't hide a root next to it" {
