@@ -37,7 +37,7 @@ export fn search(request: Request, formula: fn(F64) -> F64) -> Report fails BadR
   claim if succeeds { result.hides_nothing() }
 
   // Each finding has grounds for its kind, and is no wider than they are.
-  claim if succeeds { result.has_grounds(request.tolerance) }
+  claim if succeeds { result.has_grounds(request) }
 
   // Each list is in order of x.
   claim if succeeds { result.is_sorted() }

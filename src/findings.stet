@@ -10,7 +10,7 @@ pub fn report_on(survey: Survey) -> Report {
   claim identical(result.samples, survey.samples) and result.invents_nothing()
   claim if survey.request.tolerance >= 0.0 { result.hides_nothing() }
   claim every root in result.roots { root.value.abs() <= survey.request.tolerance }
-  claim result.has_grounds(survey.request.tolerance)
+  claim result.has_grounds(survey.request)
   claim result.is_sorted()
 
   var suspects = breaks(survey) + infinities(survey)

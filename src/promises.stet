@@ -59,9 +59,33 @@ pub spec fn has_undefined(stretches: [Stretch], sample: Sample) -> Bool {
 }
 
 // The samples bear out what each finding's kind says of it.
-pub spec fn Report.has_grounds(self, tolerance: F64) -> Bool {
-  (every suspect in @suspects { suspect.has_grounds(@samples, tolerance) })
+pub spec fn Report.has_grounds(self, request: Request) -> Bool {
+  (every root in @roots { root.has_grounds(@samples, request) })
+    and (every suspect in @suspects { suspect.has_grounds(@samples, request.tolerance) })
     and (every stretch in @unexamined { stretch.has_grounds(@samples) })
+}
+
+// All that's inside a root is within tolerance. The signs at its ends tell a crossing from a touch,
+// and a flat one stays within tolerance for most of a grid step.
+pub spec fn Root.has_grounds(self, samples: [Sample], request: Request) -> Bool {
+  (left, right) = @evidence.end_values(samples)
+  has_kind = match @kind {
+    :crossing => differ_in_sign(left, right)
+    :touch => not differ_in_sign(left, right)
+    :flat => any first in samples {
+      any last in samples { @evidence.is_flat_between(first, last, request) }
+    }
+  }
+
+  has_kind and @evidence.holds_only(samples, value => value.abs() <= request.tolerance)
+}
+
+pub spec fn Evidence.is_flat_between(self, first: Sample, last: Sample, request: Request) -> Bool {
+  steps = F64(request.grid_points) - 1.0
+  @encloses(first, last)
+    and first.value.abs() <= request.tolerance
+    and last.value.abs() <= request.tolerance
+    and last.x - first.x > 0.7 * request.high / steps - 0.7 * request.low / steps
 }
 
 // A suspect is one sign change with neither end within tolerance, or else it's a blowup that has
@@ -128,8 +152,10 @@ spec fn value_at(samples: [Sample], x: F64) -> F64 {
 }
 
 spec fn are_opposite(a: F64, b: F64) -> Bool {
-  a.is_finite() and b.is_finite() and (a < 0.0 < b or b < 0.0 < a)
+  a.is_finite() and b.is_finite() and differ_in_sign(a, b)
 }
+
+spec fn differ_in_sign(a: F64, b: F64) -> Bool { a < 0.0 < b or b < 0.0 < a }
 
 pub spec fn Evidence.encloses(self, left: Sample, right: Sample) -> Bool {
   @low <= left.x and right.x <= @high

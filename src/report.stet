@@ -2,6 +2,7 @@
 
 part promises
 
+import ./request { Request }
 import ./sample { Sample, has_input, is_among, is_in_order }
 
 // What a search found. Each list is in order of x, which for a suspect or a stretch is its `low`.

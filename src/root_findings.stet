@@ -8,6 +8,7 @@ pub fn find_roots(survey: Survey) -> List<Root> {
   claim every root in result { root.value.abs() <= survey.request.tolerance }
   claim every root in result { root.is_drawn_from(survey.samples) }
   claim every index in 0..survey.samples.size { has_root_if_due(survey, result, index) }
+  claim every root in result { root.has_grounds(survey.samples, survey.request) }
   claim are_in_order(result)
 
   var roots = List<Root>()
@@ -38,6 +39,7 @@ fn roots_in(survey: Survey, band: Run) -> List<Root> {
   claim every root in result { root.value.abs() <= survey.request.tolerance }
   claim every root in result { root.is_drawn_from(survey.samples) }
   claim every index in band.first..=band.last { has_root_if_due(survey, result, index) }
+  claim every root in result { root.has_grounds(survey.samples, survey.request) }
   claim are_in_order(result) and every root in result { is_within(survey, band, root.x) }
 
   clusters = clusters_in(survey, band)
@@ -118,7 +120,12 @@ fn meets_zero(survey: Survey, gap_index: Int) -> Bool {
 // central.
 fn root_in(survey: Survey, core: Run, place: Run) -> Root {
   require core.last < survey.samples.size, place.last < survey.samples.size
-  require place.first <= core.first, core.last <= place.last
+  require core.first - 1 <= place.first <= core.first, core.last <= place.last <= core.last + 1
+  proved require every index in core.first..=core.last {
+    survey.request.is_near_zero(survey.samples[index])
+  }
+
+  claim result.has_grounds(survey.samples, survey.request)
   claim result.is_drawn_from(survey.samples) and is_within(survey, core, result.x)
   claim result.evidence.encloses(survey.samples[place.first], survey.samples[place.last])
   claim any index in core.first..=core.last { identical(result.value, survey.samples[index].value) }
