@@ -34,7 +34,7 @@ export fn search(request: Request, formula: fn(F64) -> F64) -> Report fails BadR
   claim if succeeds { result.invents_nothing() and are_the_calls(result.samples) }
 
   // Nothing that the calls showed is left out of the findings, even if the budget ran out.
-  claim if succeeds { result.hides_nothing() }
+  claim if succeeds { result.hides_nothing(request.tolerance) }
 
   // Each finding has grounds for its kind, and is no wider than they are.
   claim if succeeds { result.has_grounds(request) }

@@ -8,7 +8,7 @@ import ./trend { steps_to_judge }
 
 pub fn report_on(survey: Survey) -> Report {
   claim identical(result.samples, survey.samples) and result.invents_nothing()
-  claim if survey.request.tolerance >= 0.0 { result.hides_nothing() }
+  claim if survey.request.tolerance >= 0.0 { result.hides_nothing(survey.request.tolerance) }
   claim every root in result.roots { root.value.abs() <= survey.request.tolerance }
   claim result.has_grounds(survey.request)
   claim result.is_sorted()
@@ -59,7 +59,14 @@ spec fn has_break_if_due(survey: Survey, suspects: [Suspect], index: Size) -> Bo
 
 fn infinities(survey: Survey) -> List<Suspect> {
   claim every sample in survey.samples {
-    if sample.value.abs() == F64.infinity() { has_blowup(result, sample) }
+    if sample.value.abs() == F64.infinity() { has_blowup(result, sample, sample) }
+  }
+
+  claim every index in 1..survey.samples.size {
+    (left, right) = (survey.samples[index - 1], survey.samples[index])
+    if left.value.abs() == F64.infinity() or right.value.abs() == F64.infinity() {
+      has_blowup(result, left, right)
+    }
   }
 
   claim every suspect in result { suspect.evidence.is_drawn_from(survey.samples) }

@@ -26,29 +26,53 @@ pub spec fn Report.invents_nothing(self) -> Bool {
     and (every stretch in @unexamined { stretch.evidence.is_drawn_from(@samples) })
 }
 
-// Each zero is in a root, each infinity in a blowup and each failure in an undefined stretch, and
-// each sign change between finite neighbors is in a finding of some kind.
-pub spec fn Report.hides_nothing(self) -> Bool {
+// Each zero is in a root, each infinity in a blowup and each failure in an undefined stretch. Each
+// value within tolerance is joined to a root, and each sign change is in a finding.
+pub spec fn Report.hides_nothing(self, tolerance: F64) -> Bool {
   (every sample in @samples {
     (if sample.value == 0.0 {
       any root in @roots { root.evidence.encloses(sample, sample) }
     })
-      and (if sample.value.abs() == F64.infinity() { has_blowup(@suspects, sample) })
+      and (if sample.value.abs() == F64.infinity() { has_blowup(@suspects, sample, sample) })
       and (if sample.value.is_nan() { has_undefined(@unexamined, sample) })
   })
-    and every i in 1..@samples.size {
-      (left, right) = (@samples[i - 1], @samples[i])
-      if are_opposite(left.value, right.value) {
-        (any root in @roots { root.evidence.encloses(left, right) })
-          or (any suspect in @suspects { suspect.evidence.encloses(left, right) })
-          or (any stretch in @unexamined { stretch.evidence.encloses(left, right) })
-      }
-    }
+    and (every sample in @samples {
+      if sample.value.abs() <= tolerance { is_joined_to_root(sample, @roots, @samples, tolerance) }
+    })
+    and every i in 1..@samples.size { @shows_sign_change(@samples[i - 1], @samples[i], tolerance) }
 }
 
-pub spec fn has_blowup(suspects: [Suspect], sample: Sample) -> Bool {
+// No sample from this one to some root's x is outside the tolerance.
+pub spec fn is_joined_to_root(
+  sample: Sample,
+  roots: [Root],
+  samples: [Sample],
+  tolerance: F64,
+) -> Bool {
+  any root in roots {
+    every other in samples {
+      if sample.x <= other.x <= root.x or root.x <= other.x <= sample.x {
+        other.value.abs() <= tolerance
+      }
+    }
+  }
+}
+
+// If these neighbors differ in sign, the right kind of finding encloses them both.
+pub spec fn Report.shows_sign_change(self, left: Sample, right: Sample, tolerance: F64) -> Bool {
+  if not differ_in_sign(left.value, right.value) { return true }
+  if not are_opposite(left.value, right.value) { return has_blowup(@suspects, left, right) }
+  if left.value.abs() <= tolerance or right.value.abs() <= tolerance {
+    return any root in @roots { root.evidence.encloses(left, right) }
+  }
+
+  (any suspect in @suspects { suspect.evidence.encloses(left, right) })
+    or any stretch in @unexamined { stretch.evidence.encloses(left, right) }
+}
+
+pub spec fn has_blowup(suspects: [Suspect], left: Sample, right: Sample) -> Bool {
   any suspect in suspects {
-    suspect.kind is :blowup and suspect.evidence.encloses(sample, sample)
+    suspect.kind is :blowup and suspect.evidence.encloses(left, right)
   }
 }
 

@@ -1,6 +1,6 @@
 // Decides which of the final samples are roots.
 
-import ./report { Root, RootKind, are_in_order }
+import ./report { Root, RootKind, are_in_order, is_joined_to_root }
 import ./runs { Run, are_apart, ends, evidence, find_runs, is_in_any, widen }
 import ./survey { Survey }
 
@@ -10,10 +10,19 @@ pub fn find_roots(survey: Survey) -> List<Root> {
   claim every index in 0..survey.samples.size { has_root_if_due(survey, result, index) }
   claim every root in result { root.has_grounds(survey.samples, survey.request) }
   claim are_in_order(result)
+  claim every sample in survey.samples {
+    if survey.request.is_near_zero(sample) {
+      is_joined_to_root(sample, result, survey.samples, survey.request.tolerance)
+    }
+  }
 
   var roots = List<Root>()
   bands = find_runs(survey, sample => survey.request.is_near_zero(sample))
   for done, band in bands {
+    invariant every earlier in bands[..done] {
+      any root in roots { is_within(survey, earlier, root.x) }
+    }
+
     invariant are_in_order(roots)
     invariant every root in roots {
       done > 0 and root.x <= survey.samples[bands[done - 1].last].x
@@ -26,7 +35,26 @@ pub fn find_roots(survey: Survey) -> List<Root> {
     roots.append(roots_in(survey, band))
   }
 
+  prove every band in bands {
+    every index in band.first..=band.last {
+      is_joined_to_root(survey.samples[index], roots, survey.samples, survey.request.tolerance)
+    }
+  } by {
+    band_joins_its_root(survey, band, roots)
+  }
+
   roots
+}
+
+proof fn band_joins_its_root(survey: Survey, band: Run, roots: [Root]) {
+  require any root in roots { is_within(survey, band, root.x) }
+  require every index in band.first..=band.last {
+    survey.request.is_near_zero(survey.samples[index])
+  }
+
+  claim every index in band.first..=band.last {
+    is_joined_to_root(survey.samples[index], roots, survey.samples, survey.request.tolerance)
+  }
 }
 
 // Returns the roots in a run of samples that are all within tolerance.
@@ -40,6 +68,7 @@ fn roots_in(survey: Survey, band: Run) -> List<Root> {
   claim every root in result { root.is_drawn_from(survey.samples) }
   claim every index in band.first..=band.last { has_root_if_due(survey, result, index) }
   claim every root in result { root.has_grounds(survey.samples, survey.request) }
+  claim result.size > 0
   claim are_in_order(result) and every root in result { is_within(survey, band, root.x) }
 
   clusters = clusters_in(survey, band)

@@ -45,6 +45,11 @@ test "a sharp touch is followed past the resolution" {
   expect_roots(report, [0.312])
 }
 
+test "each dip that comes within tolerance is a root of its own" {
+  report = checked_search(over(1.0, 10.0, 20), x => x.sin().powi(2) + 5e-10)
+  expect_roots(report, [pi, 2.0 * pi, 3.0 * pi], margin: 3e-5)
+}
+
 test "a dip that stops short of the tolerance isn't a root" {
   expect_roots(checked_search(over(0.0, 1.0), x => (x - 0.312).powi(2) + 2e-9), [])
   expect_roots(

@@ -35,6 +35,7 @@ pub fn checked_search(request: Request, formula: fn(F64) -> F64) -> Report {
   for suspect in report.suspects { check_evidence(suspect.evidence, log, margin: 3) }
   for stretch in report.unexamined { check_evidence(stretch.evidence, log, margin: 0) }
   check_order(report)
+  check_bands(report, request, log)
   check_runs_are_whole(report, log)
   check_nothing_is_hushed_up(report, request, log)
 
@@ -48,6 +49,24 @@ fn check_order(report: Report) {
   }
 
   expect report.unexamined.map(stretch => stretch.evidence.low).is_sorted()
+}
+
+// Each band of calls within tolerance has a root. If it neither reaches zero nor changes sign,
+// that's one root, at its smallest value, whose evidence encloses all of it.
+fn check_bands(report: Report, request: Request, log: [Sample]) {
+  for band in log.split_where(call => not call.value.abs() <= request.tolerance) {
+    first = band.first() else continue
+    last = band[band.size - 1]
+    roots = report.roots.filter(root => first.x <= root.x <= last.x)
+    expect not roots.is_empty()
+
+    start = log.find(first) else panic("a band is part of the log")
+    around = log[max(start - 1, 0)..min(start + band.size + 1, log.size)]
+    if around.all(call => not call.value <= 0.0) or around.all(call => not call.value >= 0.0) {
+      expect roots.size == 1 and encloses([roots[0].evidence], first, last)
+      expect band.all(call => roots[0].value.abs() <= call.value.abs())
+    }
+  }
 }
 
 // A run of failures or of infinities is one finding, and isn't reported in pieces.
@@ -80,7 +99,6 @@ fn check_nothing_is_hushed_up(report: Report, request: Request, log: [Sample]) {
 
   for i, call in log {
     if call.value == 0.0 { expect encloses(roots, call, call) }
-    if call.value.abs() <= request.tolerance { expect not roots.is_empty() }
     if call.value.is_nan() { expect encloses(undefined, call, call) }
     if is_infinite(call.value) { expect encloses(blowups, call, call) }
     if i > 0 and log[i - 1].value.sign() * call.value.sign() < 0.0 {
