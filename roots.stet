@@ -26,6 +26,9 @@ export fn search(request: Request, formula: fn(F64) -> F64) -> Report fails BadR
 
   claim before call_formula(_, _) { call_formula.calls.size < request.budget }
 
+  // The whole grid is sampled, whatever else the budget allows.
+  claim if succeeds { has_grid(result.samples, request, request.grid_points) }
+
   // A root is within tolerance of zero, and every sample in the report is a call of the formula.
   claim if succeeds {
     every root in result.roots { root.value.abs() <= request.tolerance }
@@ -51,6 +54,7 @@ export fn search(request: Request, formula: fn(F64) -> F64) -> Report fails BadR
   var ledger = Ledger.new(request.low, request.high, request.budget)
   for index in 0..request.grid_points {
     invariant is_up_to_date(ledger)
+    invariant ledger.samples.size <= index and has_grid(ledger.samples, request, index)
 
     // In a range that holds few doubles, some of the grid's points are the same.
     _ = ledger.evaluate(request.grid_point(index), formula)
@@ -61,7 +65,7 @@ export fn search(request: Request, formula: fn(F64) -> F64) -> Report fails BadR
   sharp = request.sharpened()
   var turn = first_turn
   loop {
-    invariant is_up_to_date(ledger)
+    invariant is_up_to_date(ledger) and has_grid(ledger.samples, request, request.grid_points)
     decreases ledger.budget - ledger.samples.size
 
     survey = Survey.new(sharp, ledger.samples)
@@ -76,6 +80,13 @@ spec fn makes_sense(request: Request) -> Bool {
     and 0.0 <= request.tolerance < F64.infinity()
     and 0.0 <= request.resolution < F64.infinity()
     and 2 <= request.grid_points <= request.budget
+}
+
+// The first points of the grid are among the samples.
+spec fn has_grid(samples: [Sample], request: Request, points: Int) -> Bool {
+  every index in 0..points {
+    any sample in samples { request.is_grid_point(index, sample.x) }
+  }
 }
 
 // The samples are the calls so far, with none added, left out or repeated.

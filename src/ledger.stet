@@ -13,6 +13,9 @@ pub type Ledger {
   claim @samples.size <= @budget
   claim every sample in @samples { @low <= sample.x <= @high }
   claim every sample in @samples { @tried.has(key_of(sample.x)) }
+  claim every key in @tried {
+    any sample in @samples { key_of(sample.x) == key }
+  }
   claim has_no_repeats(@samples)
 
 pub fn Ledger.new(low: F64, high: F64, budget: Int) -> Ledger {

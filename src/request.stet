@@ -1,5 +1,7 @@
 // What the caller asks for.
 
+part grid
+
 import ./sample { Gap, Sample }
 
 // Describes one search.
@@ -52,18 +54,6 @@ pub fn Request.is_near_zero(self, sample: Sample) -> Bool { sample.height() <= @
 // Returns true if both ends of the gap are near zero.
 pub fn Request.is_flat(self, gap: Gap) -> Bool {
   @is_near_zero(gap.left) and @is_near_zero(gap.right)
-}
-
-pub fn Request.grid_point(self, index: Int) -> F64 {
-  // The arithmetic below could round to either side of the upper end.
-  if F64(index) >= @gaps() { return @high }
-
-  // Multiplying first keeps round numbers round, but it overflows in a huge range.
-  offset = (@high - @low) * F64(index) / @gaps()
-  if offset.is_finite() { return @low + offset }
-
-  fraction = F64(index) / @gaps()
-  @low * (1.0 - fraction) + @high * fraction
 }
 
 // A part that's more than either golden section of the whole.

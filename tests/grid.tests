@@ -23,6 +23,16 @@ test "a range may be wider than the largest double" {
   expect inputs(over(-top, top, 3)) == [-top, 0.0, top]
 }
 
+test "the grid is evenly spaced in a range that's too large or too small for the proof" {
+  (scale, grid_points) = (each(1e-305, 1e-60, 1e60, F64.max_value()), each(2, 7, 100))
+  (low, high) = each((-1.0, 1.0), (-1.0, -0.25), (0.0, 0.5))
+  grid = inputs(over(low * scale, high * scale, grid_points))
+  expect grid.size == grid_points
+  for index, x in grid {
+    expect (x / scale).is_near(low + (high - low) * F64(index) / F64(grid_points - 1), 1e-15)
+  }
+}
+
 test "a bad request is refused before any call" {
   good = over(0.0, 1.0)
   bad = each(-1.0, F64.nan(), F64.infinity())

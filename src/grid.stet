@@ -1,0 +1,64 @@
+// Where the first samples are taken.
+
+part of request
+
+pub fn Request.grid_point(self, index: Int) -> F64 {
+  require 0 <= index < @grid_points
+  claim if @fault() is none { @low <= result <= @high }
+  claim if @fault() is none { @is_grid_point(index, result) }
+
+  if index == 0 { return @low }
+  if index == @grid_points - 1 { return @high }
+
+  proof if @is_moderate() {
+    point_is_in_reach(@low, @high, F64(index), @gaps())
+    point_is_not_too_low(@low, @high, F64(index), @gaps())
+    point_is_not_too_high(@low, @high, F64(index), @gaps())
+  }
+
+  // Multiplying first keeps round numbers round, but it overflows in a huge range.
+  offset = (@high - @low) * F64(index) / @gaps()
+  fraction = F64(index) / @gaps()
+  x = if offset.is_finite() { @low + offset } else { @low * (1.0 - fraction) + @high * fraction }
+
+  // The ledger would skip a point that rounding had put outside the range.
+  if x > @high { @high } else if x >= @low { x } else { @low }
+}
+
+// The grid has both ends of the range, and its other points are evenly spaced but for rounding.
+pub spec fn Request.is_grid_point(self, index: Int, x: F64) -> Bool {
+  if index == 0 { return x == @low }
+  if index == @grid_points - 1 { return x == @high }
+  if not (@is_moderate() and 0 < index < @grid_points) { return true }
+  is_part_way(@low, @high, F64(index) / (F64(@grid_points) - 1.0), x)
+}
+
+// The prover can't follow rounding among numbers that are much larger than these.
+spec fn Request.is_moderate(self) -> Bool {
+  -1e40 <= @low <= @high <= 1e40 and @grid_points <= 1_000_000_000_000
+}
+
+spec fn is_part_way(low: F64, high: F64, fraction: F64, x: F64) -> Bool {
+  exact = low + (high - low) * fraction
+  min(exact - rounding(low, high), high) <= x <= exact + rounding(low, high)
+}
+
+spec fn rounding(low: F64, high: F64) -> F64 { 1e-14 * (low.abs() + high.abs()) + 1e-30 }
+
+// These are separate lemmas because the prover can't follow the rounding of all three at once.
+proof fn point_is_in_reach(low: F64, high: F64, index: F64, gaps: F64) {
+  require -1e40 <= low <= high <= 1e40, 1.0 <= index <= gaps <= 1e12
+  claim ((high - low) * index / gaps).is_finite() and low + (high - low) * index / gaps >= low
+}
+
+proof fn point_is_not_too_low(low: F64, high: F64, index: F64, gaps: F64) {
+  require -1e40 <= low <= high <= 1e40, 1.0 <= index <= gaps <= 1e12
+  claim low + (high - low) * (index / gaps) - rounding(low, high)
+    <= low + (high - low) * index / gaps
+}
+
+proof fn point_is_not_too_high(low: F64, high: F64, index: F64, gaps: F64) {
+  require -1e40 <= low <= high <= 1e40, 1.0 <= index <= gaps <= 1e12
+  claim low + (high - low) * index / gaps
+    <= low + (high - low) * (index / gaps) + rounding(low, high)
+}
