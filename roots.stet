@@ -42,6 +42,9 @@ export fn search(request: Request, formula: fn(F64) -> F64) -> Report fails BadR
   // Each finding has grounds for its kind, and is no wider than they are.
   claim if succeeds { result.has_grounds(request) }
 
+  // Each sign change and edge is narrowed to the resolution, or is reported as unfinished.
+  claim if succeeds { result.is_narrowed(request.resolution) }
+
   // Each list is in order of x.
   claim if succeeds { result.is_sorted() }
 

@@ -1,6 +1,6 @@
 // Turns the final samples into findings.
 
-import ./report { Report, Stretch, Suspect, has_blowup, has_undefined }
+import ./report { Report, Stretch, Suspect, has_blowup, has_undefined, has_unfinished }
 import ./root_findings { find_roots }
 import ./runs { Run, evidence, find_runs, widen }
 import ./survey { Survey }
@@ -11,6 +11,7 @@ pub fn report_on(survey: Survey) -> Report {
   claim if survey.request.tolerance >= 0.0 { result.hides_nothing(survey.request.tolerance) }
   claim every root in result.roots { root.value.abs() <= survey.request.tolerance }
   claim result.has_grounds(survey.request)
+  claim if survey.request.tolerance.is_finite() { result.is_narrowed(survey.request.resolution) }
   claim result.is_sorted()
 
   var suspects = breaks(survey) + infinities(survey)
@@ -139,6 +140,6 @@ fn unfinished_gap(survey: Survey, index: Size) -> Stretch? {
 
 spec fn has_stretch_if_due(survey: Survey, stretches: [Stretch], index: Size) -> Bool {
   if survey.gap(index) is some(gap) and survey.gap_lead(index) is not none {
-    any stretch in stretches { stretch.evidence.encloses(gap.left, gap.right) }
+    has_unfinished(stretches, gap.left, gap.right)
   }
 }

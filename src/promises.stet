@@ -82,6 +82,29 @@ pub spec fn has_undefined(stretches: [Stretch], sample: Sample) -> Bool {
   }
 }
 
+// Wherever neighbors differ in sign, or in whether they failed or overflowed, they're within the
+// resolution or have no midpoint, or else the gap is reported as unfinished.
+pub spec fn Report.is_narrowed(self, resolution: F64) -> Bool {
+  every i in 1..@samples.size {
+    (left, right) = (@samples[i - 1], @samples[i])
+    if needs_narrowing(left, right, resolution) { has_unfinished(@unexamined, left, right) }
+  }
+}
+
+pub spec fn needs_narrowing(left: Sample, right: Sample, resolution: F64) -> Bool {
+  is_boundary = differ_in_sign(left.value, right.value)
+    or left.value.is_nan() != right.value.is_nan()
+    or left.value.is_finite() != right.value.is_finite()
+
+  is_boundary and right.x - left.x > resolution and left.x < left.x / 2.0 + right.x / 2.0 < right.x
+}
+
+pub spec fn has_unfinished(stretches: [Stretch], left: Sample, right: Sample) -> Bool {
+  any stretch in stretches {
+    stretch.kind is not :undefined and stretch.evidence.encloses(left, right)
+  }
+}
+
 // The samples bear out what each finding's kind says of it.
 pub spec fn Report.has_grounds(self, request: Request) -> Bool {
   (every root in @roots { root.has_grounds(@samples, request) })

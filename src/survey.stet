@@ -2,6 +2,7 @@
 // how they came to be taken.
 
 import ./dip { Dip, could_reach_zero, golden_section }
+import ./report { needs_narrowing }
 import ./request { Request, most }
 import ./sample { Gap, Sample, has_no_repeats, is_in_order }
 import ./trend { Trend, steps_to_judge, trend }
@@ -56,6 +57,10 @@ pub fn Survey.leads(self) -> List<Lead> {
 pub fn Survey.gap_lead(self, index: Size) -> Lead? {
   claim if result is some(lead) {
     @gap(index) is some(gap) and (lead is :sign_change(_)) == gap.changes_sign()
+  }
+
+  claim if @request.tolerance.is_finite() and @gap(index) is some(gap) and result is none {
+    not needs_narrowing(gap.left, gap.right, @request.resolution)
   }
 
   gap = try @gap(index)
