@@ -10,7 +10,7 @@ import ./src/pursuit { pursue }
 import ./src/report { Report }
 import ./src/request { BadRequest, Request }
 import ./src/sample { Sample, is_among }
-import ./src/survey { Survey }
+import ./src/survey { Survey, stays_open }
 
 // The most calls that a lead gets in the first round. That's enough for a smooth root, so a jump or
 // a pole, which takes dozens, can't use up the budget ahead of one.
@@ -45,6 +45,9 @@ export fn search(request: Request, formula: fn(F64) -> F64) -> Report fails BadR
   // Each sign change and edge is narrowed to the resolution, or is reported as unfinished.
   claim if succeeds { result.is_narrowed(request.resolution) }
 
+  // Nothing is left unfinished unless the whole budget was spent.
+  claim if succeeds and result.samples.size < request.budget { result.is_finished() }
+
   // Each list is in order of x.
   claim if succeeds { result.is_sorted() }
 
@@ -69,10 +72,27 @@ export fn search(request: Request, formula: fn(F64) -> F64) -> Report fails BadR
   var turn = first_turn
   loop {
     invariant is_up_to_date(ledger) and has_grid(ledger.samples, request, request.grid_points)
+    invariant turn > 0
     decreases ledger.budget - ledger.samples.size
 
     survey = Survey.new(sharp, ledger.samples)
-    for lead in survey.leads() { pursue(lead, turn, sharp, edit ledger, formula) }
+    leads = survey.leads()
+    prove every lead in leads { lead.is_open_in(ledger.samples) } by {
+      stays_open(lead, survey.samples, ledger.samples)
+    }
+
+    // The first lead gets a call if the budget allows, so a round only makes none if it's the last.
+    spec surveyed = ledger
+    for done, lead in leads {
+      invariant if done == 0 { identical(ledger, surveyed) }
+      invariant ledger.samples.size >= survey.samples.size
+      invariant if done > 0 and not surveyed.is_spent() {
+        ledger.samples.size > survey.samples.size
+      }
+
+      pursue(lead, turn, sharp, edit ledger, formula)
+    }
+
     if ledger.samples.size == survey.samples.size { return report_on(survey) }
     if turn <= request.budget / 2 { turn *= 2 }
   }

@@ -20,6 +20,11 @@ pub fn Dip.width(self) -> F64 { @right.x - @left.x }
 
 pub fn Dip.has_room(self) -> Bool { @sides().any(side => side.has_room()) }
 
+pub spec fn Dip.is_open_in(self, samples: [Sample]) -> Bool {
+  [left, right] = @sides()
+  @has_room() and left.is_open_in(samples) and right.is_open_in(samples)
+}
+
 // Returns true if the dip could reach zero, and hasn't been seen to lie within tolerance
 // throughout.
 pub fn Dip.is_suspicious(self, request: Request) -> Bool {
@@ -40,6 +45,10 @@ pub fn could_reach_zero(bottom: Sample, wall: Gap, distance: F64, request: Reque
 // Chooses the lowest point of a parabola through the samples. If the last step did little to narrow
 // the dip from `last_width`, it takes a golden section of the wider side instead.
 pub fn Dip.next_input(self, last_width: F64) -> F64 {
+  claim if @has_room() {
+    @left.x < result < @bottom.x or @bottom.x < result < @right.x
+  }
+
   wider = @wider_side()
   if @width() > most * last_width { return @step_into(wider, golden_section) }
 
@@ -73,7 +82,11 @@ fn Dip.sides(self) -> [Gap; 2] {
 
 fn Dip.wider_side(self) -> Gap {
   [left, right] = @sides()
-  if left.width() > right.width() or not right.has_room() { left } else { right }
+  if (left.has_room() and left.width() > right.width()) or not right.has_room() {
+    left
+  } else {
+    right
+  }
 }
 
 fn Dip.step_into(self, side: Gap, part: F64) -> F64 {

@@ -12,6 +12,7 @@ pub fn report_on(survey: Survey) -> Report {
   claim every root in result.roots { root.value.abs() <= survey.request.tolerance }
   claim result.has_grounds(survey.request)
   claim if survey.request.tolerance.is_finite() { result.is_narrowed(survey.request.resolution) }
+  claim if survey.is_settled() { result.is_finished() }
   claim result.is_sorted()
 
   var suspects = breaks(survey) + infinities(survey)
@@ -104,6 +105,7 @@ fn unfinished(survey: Survey) -> List<Stretch> {
   claim every stretch in result { stretch.evidence.is_drawn_from(survey.samples) }
   claim every stretch in result { stretch.has_grounds(survey.samples) }
   claim every index in 0..survey.samples.size { has_stretch_if_due(survey, result, index) }
+  claim if survey.is_settled() { result.is_empty() }
 
   var stretches = List<Stretch>()
   for index in 0..survey.samples.size {

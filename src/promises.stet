@@ -91,6 +91,10 @@ pub spec fn Report.is_narrowed(self, resolution: F64) -> Bool {
   }
 }
 
+pub spec fn Report.is_finished(self) -> Bool {
+  every stretch in @unexamined { stretch.kind is :undefined }
+}
+
 pub spec fn needs_narrowing(left: Sample, right: Sample, resolution: F64) -> Bool {
   is_boundary = differ_in_sign(left.value, right.value)
     or left.value.is_nan() != right.value.is_nan()

@@ -26,8 +26,18 @@ pub fn pursue(
   edit ledger: Ledger,
   formula: fn(F64) -> F64,
 ) {
+  // It makes a call if the budget allows one.
+  claim if turn > 0 and not (old ledger).is_spent() and lead.is_open_in((old ledger).samples) {
+    ledger.samples.size > (old ledger).samples.size
+  }
+
   var pursuit = Pursuit.new(lead, request)
-  for _ in 0..turn {
+  for calls in 0..turn {
+    invariant ledger.samples.size == (old ledger).samples.size + calls
+    invariant if calls == 0 {
+      identical(ledger, old ledger) and identical(pursuit, Pursuit.new(lead, request))
+    }
+
     sample = ledger.evaluate(pursuit.next_input(), formula) else return
     if not pursuit.advance(sample, request) { return }
   }

@@ -31,6 +31,13 @@ pub spec fn has_input(samples: [Sample], x: F64) -> Bool {
   any sample in samples { sample.x == x }
 }
 
+// The input lies between two of the samples, and isn't one itself.
+pub spec fn is_untried(x: F64, samples: [Sample]) -> Bool {
+  not has_input(samples, x)
+    and (any sample in samples { sample.x < x })
+    and any sample in samples { x < sample.x }
+}
+
 // Each sample has a greater x than those before it.
 pub spec fn is_in_order(samples: [Sample]) -> Bool {
   every j in 0..samples.size {
@@ -60,6 +67,13 @@ pub fn Gap.has(self, x: F64) -> Bool { @left.x < x < @right.x }
 
 // Returns false if the ends are neighboring doubles.
 pub fn Gap.has_room(self) -> Bool { @has(@middle()) }
+
+// The ends are neighbors among the samples.
+pub spec fn Gap.is_open_in(self, samples: [Sample]) -> Bool {
+  has_input(samples, @left.x)
+    and has_input(samples, @right.x)
+    and every sample in samples { not @has(sample.x) }
+}
 
 // Returns `x`, unless rounding or overflow has put it outside the gap.
 pub fn Gap.inside(self, x: F64) -> F64 {

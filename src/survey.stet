@@ -4,7 +4,7 @@
 import ./dip { Dip, could_reach_zero, golden_section }
 import ./report { needs_narrowing }
 import ./request { Request, most }
-import ./sample { Gap, Sample, has_no_repeats, is_in_order }
+import ./sample { Gap, Sample, has_no_repeats, is_among, is_in_order, is_untried }
 import ./trend { Trend, steps_to_judge, trend }
 
 pub type Survey { pub readonly request: Request, pub readonly samples: List<Sample> }
@@ -19,6 +19,23 @@ pub type Lead =
   | edge(Gap)
   // A gap that needs just one call, at this input, to show what it holds.
   | probe(F64)
+
+// There's an untried input for the lead to begin with.
+pub spec fn Lead.is_open_in(self, samples: [Sample]) -> Bool {
+  match self {
+    :sign_change(gap) | :edge(gap) => gap.has_room() and gap.is_open_in(samples)
+    :dip(dip) => dip.is_open_in(samples)
+    :probe(x) => is_untried(x, samples)
+  }
+}
+
+// The order of the samples makes no difference to that.
+pub proof fn stays_open(lead: Lead, samples: [Sample], reordered: [Sample]) {
+  require lead.is_open_in(samples)
+  require every sample in samples { is_among(sample, reordered) }
+  require every sample in reordered { is_among(sample, samples) }
+  claim lead.is_open_in(reordered)
+}
 
 fn Lead.rank(self) -> Int {
   match self {
@@ -42,8 +59,15 @@ pub fn Survey.gap(self, index: Int) -> Gap? {
   Gap { left: @samples[index], right: @samples[index + 1] }
 }
 
+pub spec fn Survey.is_settled(self) -> Bool {
+  every index in 0..@samples.size { @gap_lead(index) is none and @suspicious_dip(index) is none }
+}
+
 // Returns all the leads, with those that are likeliest to hold a root first.
 pub fn Survey.leads(self) -> List<Lead> {
+  claim every lead in result { lead.is_open_in(@samples) }
+  claim if result.is_empty() { @is_settled() }
+
   var leads = List<Lead>()
   for index in 0..@samples.size {
     if @gap_lead(index) is some(lead) { leads.push(lead) }
@@ -55,6 +79,7 @@ pub fn Survey.leads(self) -> List<Lead> {
 }
 
 pub fn Survey.gap_lead(self, index: Size) -> Lead? {
+  claim if result is some(lead) { lead.is_open_in(@samples) }
   claim if result is some(lead) {
     @gap(index) is some(gap) and (lead is :sign_change(_)) == gap.changes_sign()
   }
@@ -136,11 +161,12 @@ fn Survey.is_zero(self, index: Int) -> Bool { @samples.get(index)?.value == 0.0 
 fn Survey.beside(self, zero: Sample, neighbor: Sample) -> F64 {
   gap = Gap.joining(zero, neighbor)
   x = zero.x + (@request.resolution / 2.0).copysign(neighbor.x - zero.x)
-  if gap.has(x) { x } else { zero.x.nextafter(neighbor.x) }
+  if gap.has(x) { x } else { gap.inside(zero.x.nextafter(neighbor.x)) }
 }
 
 // Returns the dip whose bottom is this sample, if it needs a closer look.
 pub fn Survey.suspicious_dip(self, index: Size) -> Dip? {
+  claim if result is some(dip) { dip.is_open_in(@samples) }
   claim if result is not none {
     index < @samples.size
       and @samples[index].is_ordinary()
