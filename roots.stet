@@ -5,7 +5,7 @@ must not panic
 must terminate
 
 import ./src/findings { report_on }
-import ./src/ledger { Ledger, call_formula }
+import ./src/ledger { Ledger }
 import ./src/pursuit { pursue }
 import ./src/report { Report }
 import ./src/request { BadRequest, Request }
@@ -63,7 +63,7 @@ export fn search(request: Request, formula: fn(F64) -> F64) -> Report fails BadR
     invariant ledger.samples.size <= index and has_grid(ledger.samples, request, index)
 
     // In a range that holds few doubles, some of the grid's points are the same.
-    _ = ledger.evaluate(request.grid_point(index), formula)
+    _ = ledger.evaluate(request.grid_point(index), x => call_formula(x, formula))
   }
 
   // Each round follows all the leads that there are, and its samples may show new ones. The turns
@@ -90,13 +90,18 @@ export fn search(request: Request, formula: fn(F64) -> F64) -> Report fails BadR
         ledger.samples.size > survey.samples.size
       }
 
-      pursue(lead, turn, sharp, edit ledger, formula)
+      pursue(lead, turn, sharp, edit ledger, x => call_formula(x, formula))
     }
 
     if ledger.samples.size == survey.samples.size { return report_on(survey) }
     if turn <= request.budget / 2 { turn *= 2 }
   }
 }
+
+// A claim can't name a callback's calls, so claims name this function's instead. `search` passes
+// the formula to nothing else, so no other code has a way to call it that the claims wouldn't
+// count.
+fn call_formula(x: F64, formula: fn(F64) -> F64) -> F64 { formula(x) }
 
 spec fn makes_sense(request: Request) -> Bool {
   -F64.infinity() < request.low <= request.high < F64.infinity()

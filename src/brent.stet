@@ -24,6 +24,8 @@ pub fn Brent.bracket(self) -> Gap { Gap.joining(@best, @other) }
 
 // Chooses the next input, on the way to a bracket that's no wider than `goal`.
 pub fn Brent.next_input(edit self, goal: F64) -> F64 {
+  claim if (old self).bracket().has_room() { (old self).bracket().has(result) }
+
   // Interpolation tends to close in from one side. A step of this size lands on the other side.
   least_step = max(goal / 2.0, @best.x.abs() * F64.epsilon())
   to_middle = @other.x / 2.0 - @best.x / 2.0

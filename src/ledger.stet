@@ -1,7 +1,7 @@
 // Keeps every answer that the formula has given. All calls of the formula go through here, so no
 // mistake in the numerical code can repeat an input, leave the range or overspend the budget.
 
-import ./sample { Sample, has_no_repeats }
+import ./sample { Sample, has_no_repeats, is_untried }
 
 pub type Ledger {
   pub readonly low: F64,
@@ -30,17 +30,15 @@ pub fn Ledger.is_spent(self) -> Bool { @samples.size >= @budget }
 
 // Calls the formula, unless the budget is spent, or `x` is out of range or has been tried.
 pub fn Ledger.evaluate(edit self, x: F64, formula: fn(F64) -> F64) -> Sample? {
+  claim if not (old self).is_spent() and is_untried(x, old @samples) { result is not none }
+
   if @is_spent() or not @low <= x <= @high or @has_tried(x) { return none }
 
-  sample = Sample { x, value: call_formula(x, formula) }
+  sample = Sample { x, value: formula(x) }
   _ = @tried.add(key_of(x))
   @samples.push(sample)
   sample
 }
-
-// A claim can't name a callback's calls, so claims name this function's instead. Never call the
-// formula in any other way.
-pub fn call_formula(x: F64, formula: fn(F64) -> F64) -> F64 { formula(x) }
 
 // 0.0 and -0.0 have different bits, but they're the same input.
 fn key_of(x: F64) -> u64 {

@@ -4,7 +4,7 @@ import ./brent { Brent }
 import ./dip { Dip }
 import ./ledger { Ledger }
 import ./request { Request }
-import ./sample { Gap, Sample }
+import ./sample { Gap, Sample, is_untried }
 import ./survey { Lead }
 
 // How much to narrow a lead that's already within the resolution, before it's judged again.
@@ -38,7 +38,9 @@ pub fn pursue(
       identical(ledger, old ledger) and identical(pursuit, Pursuit.new(lead, request))
     }
 
-    sample = ledger.evaluate(pursuit.next_input(), formula) else return
+    x = pursuit.next_input()
+    prove if calls == 0 and lead.is_open_in(ledger.samples) { is_untried(x, ledger.samples) }
+    sample = ledger.evaluate(x, formula) else return
     if not pursuit.advance(sample, request) { return }
   }
 }
