@@ -1,0 +1,80 @@
+// Holds the search to the numbers of calls that README.md gives. Change the two together.
+
+import ../src/report { Report }
+import ../src/request { Request }
+import ./helpers { checked_search, over }
+
+// The calls beyond the grid that a feature takes on average, and at worst.
+table Feature     | usual: Int | worst: Int | findings: Str {
+  simple_root     | 5          | 7          | "crossing"
+  curved_root     | 6          | 7          | "crossing"
+  parabola        | 4          | 15         | "touch"
+  double_root     | 14         | 17         | "touch"
+  pair            | 23         | 27         | "crossing crossing"
+  closer_pair     | 38         | 42         | "crossing crossing"
+  closest_pair    | 54         | 60         | "crossing crossing"
+  triple_root     | 77         | 80         | "crossing"
+  jump            | 29         | 35         | "jump"
+  lopsided_jump   | 42         | 55         | "jump"
+  weak_pole       | 34         | 35         | "blowup"
+  pole            | 40         | 45         | "blowup"
+  strong_pole     | 44         | 55         | "blowup"
+  level_edge      | 27         | 27         | "undefined"
+  curved_edge     | 30         | 35         | "undefined"
+  root_at_an_edge | 62         | 70         | "touch undefined"
+}
+
+// Returns the value of a formula that has the feature, at an offset from it.
+fn Feature.value(self, offset: F64) -> F64 {
+  match self {
+    :simple_root => offset.tanh()
+    :curved_root => offset.exp() - 1.0
+    :parabola => offset.powi(2)
+    :double_root => offset.powi(2) * (offset / 3.0).exp()
+    :pair => offset * (offset - 0.1)
+    :closer_pair => offset * (offset - 0.003)
+    :closest_pair => offset * (offset - 1e-4)
+    :triple_root => offset.powi(3)
+    :jump => if offset < 0.0 { -1.0 } else { 2.0 }
+    :lopsided_jump => if offset < 0.0 { -1e-3 } else { 1e3 }
+    :weak_pole => 1.0 / offset.cbrt()
+    :pole => 1.0 / offset
+    :strong_pole => 1.0 / offset.powi(3)
+    :level_edge => if offset > 0.0 { F64.nan() } else { 1.0 }
+    :curved_edge => 1.0 + offset.sqrt()
+    :root_at_an_edge => offset.sqrt()
+  }
+}
+
+const places = 200
+
+// Returns the calls beyond the grid, for each of the places across a grid step. A search that got
+// cheaper by missing the feature fails here.
+fn costs(feature: Feature, resolution: F64) -> List<Int> {
+  request = Request { ..over(0.0, 10.0), resolution }
+  List.filled_by(places, place => {
+    at = 4.0 + (F64(place) + 0.37) / F64(places)
+    report = checked_search(request, x => feature.value(x - at))
+    expect kinds(report) == feature.findings
+    report.samples.size - request.grid_points
+  })
+}
+
+fn kinds(report: Report) -> Text {
+  names = report.roots.map(each => copy each.kind.name)
+    + report.suspects.map(each => copy each.kind.name)
+    + report.unexamined.map(each => copy each.kind.name)
+  names.join(" ")
+}
+
+test "each feature costs no more calls than README.md says" {
+  feature = each(Feature.all)
+  calls = costs(feature, resolution: 1e-8)
+  expect calls.sum() <= feature.usual * places
+  expect calls.all(count => count <= feature.worst)
+}
+
+test "a resolution of 1e-4 steps saves over a third on a triple root, a jump, a pole or an edge" {
+  feature = each(Feature.triple_root, :jump, :pole, :curved_edge)
+  expect 3 * costs(feature, resolution: 1e-4).sum() < 2 * feature.usual * places
+}
