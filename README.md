@@ -56,13 +56,14 @@ Each finding's `evidence` has the `low` and `high` inputs that enclose it, and i
 ## Choosing the request
 - **Grid.** Make it finer than the formula's features. Anything between two grid points that leaves no sign change or dip in the samples is missed, and three roots in one step may be found as one.
 - **Tolerance.** Keep it above the formula's own noise, or one root becomes a cluster of roots and tiny jumps.
-- **Budget.** Beyond the grid, allow these calls for each feature. They're for a resolution of 1e-8 grid steps and the smooth formulas in tests/costs.tests. A resolution of 1e-4 steps saves over a third on a triple root, a jump, a pole or an edge. It saves nothing on a simple root, which still has to come within tolerance.
+- **Budget.** Beyond the grid, allow these calls for each feature. They're for a resolution of 1e-8 grid steps and the formulas in tests/costs.tests. A resolution of 1e-4 steps saves over a third on a triple root, a jump, a pole or an edge. It saves nothing on a simple root, which still has to come within tolerance.
 
 | Feature | Calls on average | At worst |
 |-|-|-|
 | Simple root | 5 to 6 | 7 |
 | Double root | 4 to 14 | 17 |
 | Two roots, from 0.1 to 0.0001 of a step apart | 23 to 54 | 60 |
+| Sharp, lopsided corner that touches zero | 63 | 70 |
 | Triple root | 77 | 80 |
 | Jump | 29 to 42 | 55 |
 | Pole | 34 to 44 | 55 |

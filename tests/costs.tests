@@ -10,6 +10,7 @@ table Feature     | usual: Int | worst: Int | findings: Str {
   curved_root     | 6          | 7          | "crossing"
   parabola        | 4          | 15         | "touch"
   double_root     | 14         | 17         | "touch"
+  lopsided_corner | 63         | 70         | "touch"
   pair            | 23         | 27         | "crossing crossing"
   closer_pair     | 38         | 42         | "crossing crossing"
   closest_pair    | 54         | 60         | "crossing crossing"
@@ -31,6 +32,7 @@ fn Feature.value(self, offset: F64) -> F64 {
     :curved_root => offset.exp() - 1.0
     :parabola => offset.powi(2)
     :double_root => offset.powi(2) * (offset / 3.0).exp()
+    :lopsided_corner => max(-offset, 100.0 * offset)
     :pair => offset * (offset - 0.1)
     :closer_pair => offset * (offset - 0.003)
     :closest_pair => offset * (offset - 1e-4)

@@ -19,6 +19,7 @@ pub fn checked_search(request: Request, formula: fn(F64) -> F64) -> Report {
     value
   })
 
+  check_no_call_is_among_failures(log)
   log.sort_by(call => call.x)
   expect log.size <= request.budget
   expect log.all(call => request.low <= call.x <= request.high)
@@ -40,6 +41,20 @@ pub fn checked_search(request: Request, formula: fn(F64) -> F64) -> Report {
   check_nothing_is_hushed_up(report, request, log)
 
   report
+}
+
+// No call is made between two neighbors that have both failed. `calls` is in the order they were
+// made.
+fn check_no_call_is_among_failures(calls: [Sample]) {
+  var earlier = List<Sample>()
+  for call in calls {
+    at = earlier.partition_point(other => other.x < call.x)
+    if 0 < at < earlier.size {
+      expect not (earlier[at - 1].value.is_nan() and earlier[at].value.is_nan())
+    }
+
+    earlier.insert(at, call)
+  }
 }
 
 fn check_order(report: Report) {
