@@ -35,7 +35,8 @@ test "a lead gets 12 calls in the first round, and twice as many in each later o
 test "a coarse resolution is sharpened to 1/256 of a grid step" {
   request = Request { ..over(0.0, 10.0), resolution: 5.0 }
   report = checked_search(request, x => if x > 4.3 { F64.nan() } else { 1.0 })
-  expect 4.3 - 1.0 / 256.0 <= report.unexamined[0].evidence.low <= 4.3
+  shown = report.unexamined[0].evidence.samples
+  expect shown[0].x <= 4.3 < shown[1].x <= shown[0].x + 1.0 / 256.0
   expect report.samples.size <= 11 + 9
 }
 
