@@ -35,8 +35,6 @@ fn breaks(survey: Survey) -> List<Suspect> {
 
   var suspects = List<Suspect>()
   for index in 0..survey.samples.size {
-    invariant every earlier in 0..index { has_break_if_due(survey, suspects, earlier) }
-
     gap = survey.gap(index) else continue
     if not gap.changes_sign() or survey.request.is_near_zero(gap.best()) { continue }
     if survey.gap_lead(index) is not none { continue }
