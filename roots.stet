@@ -26,7 +26,8 @@ export fn search(request: Request, formula: fn(F64) -> F64) -> Report fails BadR
 
   claim before call_formula(_, _) { call_formula.calls.size < request.budget }
 
-  // The whole grid is sampled, whatever else the budget allows.
+  // The whole grid is sampled, with both ends of the range.
+  claim if succeeds { call_formula called }
   claim if succeeds { has_grid(result.samples, request, request.grid_points) }
 
   // A root is within tolerance of zero, and every sample in the report is a call of the formula.

@@ -46,6 +46,7 @@ pub fn Request.fault(self) -> BadRequest? {
 const coarsest_resolution = 1.0 / 256.0
 
 pub fn Request.sharpened(self) -> Request {
+  claim identical(result, Request { ..self, resolution: result.resolution })
   claim if @fault() is none { result.resolution <= @resolution }
 
   Request { ..self, resolution: min(@resolution, @part_of_step(coarsest_resolution)) }
