@@ -12,15 +12,19 @@
 2. My formula is never called twice with the same input.
 3. My formula is never called outside my range.
 4. My formula is never called more often than my budget allows.
-5. Nothing that the search saw is hushed up. Each sign change, zero and failure is in some finding, even if the budget ran out.
-6. The samples in a finding are my formula's own answers.
+5. Nothing that the search saw is hushed up. Each sign change, zero, infinity and failure is in some finding, and each value within tolerance is in a band that has a root, even if the budget ran out.
+6. The samples in a finding are my formula's own answers, with none left out, and they bear out its kind.
 7. The search ends, and doesn't crash my program, whatever my formula returns.
+8. The whole grid is sampled, with both ends of my range.
+9. Each sign change is narrowed to my resolution or reported as unfinished, and nothing is left unfinished while there's budget to spend.
+10. Each list in the report is in order of x.
 
 ## Other rules
 - 0.0 and -0.0 are the same input. The range may be a single point.
 - A resolution that's coarser than 1/256 of a grid step is sharpened to that. Zero means neighboring doubles, which can take over 1,000 calls for a finding at x = 0.
 - The search goes past the resolution while the values are still heading for zero, so that a steep root isn't called a jump. One that's far steeper than the resolution can show may still be.
 - A crossing that no double brings within tolerance is a jump, not a root.
+- An infinity has a sign, so a zero between a negative value and a positive infinity is a `crossing`.
 - A `touch` is only located to somewhere in the band where the formula is within tolerance, which may be wider than the resolution. So is the edge of a stretch of zeros.
 - A dip is followed if it could reach zero at 100 times the slope that its samples show. One that stays clear of zero isn't reported.
 - Where the samples stay within tolerance and have an exact zero or a sign change, only those are reported as roots.

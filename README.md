@@ -73,15 +73,38 @@ Each finding's `evidence` has the `low` and `high` inputs that enclose it, and i
 The search itself takes about half a microsecond and 80 bytes for each call. It keeps no state, so threads may search at once, and a formula may run a search of its own. The formula is called on the caller's thread, in the processor's default floating-point mode. Running out of memory aborts the process, unless the call is inside `roots_TRY` (see out/roots_rt.h).
 
 ## What's proved
-These hold whatever the formula returns.
+These hold whatever the formula returns. They're the claims on `search` in roots.stet, whose terms are in src/promises.stet and src/grid.stet.
+
+**The calls**
 - No input is evaluated twice or outside the range, and the calls never exceed the budget.
-- Each root's value is within tolerance of zero, and is what the formula gave for its `x`.
-- The report's samples are the calls that were made, in order of x, and each finding's samples are among them.
-- Each exact zero lies in a root, each infinity in a blowup and each NaN in an undefined stretch. Each sign change between neighboring finite samples lies in a finding of some kind, even if the budget ran out.
+- Both ends of the range are sampled, and so is each grid point, to within a rounding error of 1e-14 × (|low| + |high|) + 1e-30. That spacing is proved for a range within ±1e40 and up to 1e12 points.
+- The report's samples are just the calls that were made.
 - A request is refused exactly when its range isn't finite and in order, its tolerance or resolution is negative or not finite, it has fewer than two grid points or its budget doesn't cover them. A refusal makes no call.
 - The search ends if the formula does, and it doesn't panic.
 
-The proofs see the calls that go through one small function in src/ledger.stet. That nothing goes around it is only tested, by logs that the tests' formulas keep.
+**Each finding has grounds.** Its `low` and `high` were both tried, and it shows every sample from one to the other, in order, and none that's made up.
+- A root's `x` lies from `low` to `high`, and its value is what the formula gave there. That value is within tolerance, and so is every one strictly between the ends. The ends have opposite signs in a crossing, and don't in a touch. A flat root has samples within tolerance that are over 0.7 of a grid step apart.
+- A jump is a sign change between two finite neighbors, neither of them within tolerance. A blowup is the same, or else has an infinity, and nothing but infinities between its ends.
+- An undefined stretch has a failure, and nothing but failures between its ends.
+- An unfinished sign change is one between two finite neighbors, and an unfinished gap is some other pair of neighbors. An unfinished dip is one sample and at most its two neighbors, of which any that's finite has the same sign and is further from zero.
+
+**Nothing is hushed up,** even if the budget ran out.
+- Each exact zero lies in a root, each infinity in a blowup and each NaN in an undefined stretch.
+- Each value within tolerance is joined to a root's `x` by samples that are all within tolerance. It may lie outside that root's evidence.
+- Each sign change between neighboring samples lies in a finding. That's a blowup if either value is infinite, or else a root if either is within tolerance, or else a suspect or an unfinished stretch.
+
+**The work gets done.**
+- Each sign change, and each edge of a run of failures or infinities, is narrowed until it's within the resolution or its midpoint rounds to an end, or else it's reported as unfinished.
+- Nothing is reported as unfinished unless the whole budget was spent.
+- The samples and the roots are in strict order of `x`. The suspects and the stretches are in order of `low`.
+
+The claims count the calls of `call_formula` in roots.stet. `search` hands the formula to nothing else, which you can see by reading it, and which the tests' own logs of the calls check. The proofs stop at the C interface.
 
 ## What's only tested
-That the search finds what's there: where it samples, how closely it locates things, which dips it follows, whether it calls something a jump or a blowup, and that it leaves a lead unfinished only for lack of budget. The tests use known formulas, generated ones with planted features, and ones that answer at random. hosts/c/tests.c covers the C interface, threads and a grid of a million points.
+- That the search finds what's between its grid points: which dips it follows, how closely it locates a touch, and that it follows a steep root past the resolution.
+- Whether a sign change is called a jump or a blowup, and that a suspect shows three more samples on each side.
+- That a run of failures or infinities is one finding, and that no call is spent inside an undefined stretch.
+- The numbers of calls in the table above, and the order in which the leads get them.
+- The grid's spacing in a huge or a tiny range, that a midpoint only rounds to an end between neighboring doubles, and which reason a refusal gives.
+
+The tests use known formulas, generated ones with planted features, and ones that answer at random. hosts/c/tests.c covers the C interface, threads and a grid of a million points. The time and memory for each call were measured by hand.
