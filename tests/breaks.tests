@@ -53,6 +53,27 @@ test "a steep root is followed past the resolution until it's within tolerance" 
   }
 }
 
+test "a jump on a grid point is a jump, though its side dies away within a step" {
+  request = Request { ..over(-3.0, 3.0, 7), resolution: 1e-6 }
+  report = checked_search(request, x => if x < 0.0 { -1.0 } else { (-5.0 * x).exp() })
+  expect_suspects(report, [(:jump, 0.0)], width: 1e-6)
+}
+
+test "a resonance's root that's just off a grid point isn't taken for a pole" {
+  at = 4.0 - 1e-11
+  request = Request { ..over(0.0, 10.0), resolution: 1e-4 }
+  report = checked_search(request, x => (x - at) / ((x - at).powi(2) + 1e-6))
+  expect_roots(report, [at])
+  expect_suspects(report, [])
+}
+
+test "a root at the foot of a step is found, though it's just off a grid point" {
+  at = 4.0 - 1e-12
+  report = checked_search(over(0.0, 10.0), x => if x < at { -1.0 } else { 1e4 * (x - at) })
+  expect_roots(report, [at])
+  expect_suspects(report, [])
+}
+
 test "a crossing that no double brings within tolerance is a jump" {
   report = checked_search(Request { ..over(1.0, 2.0), tolerance: 0.0 }, x => x * x - 2.0)
   expect_roots(report, [])
