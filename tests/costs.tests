@@ -1,8 +1,7 @@
 // Holds the search to the numbers of calls that README.md gives. Change the two together.
 
-import ../src/report { Report }
 import ../src/request { Request }
-import ./helpers { checked_search, over }
+import ./helpers { checked_search, kinds, over }
 
 // The calls beyond the grid that a feature takes on average, and at worst.
 table Feature     | usual: Int | worst: Int | findings: Str {
@@ -60,13 +59,6 @@ fn costs(feature: Feature, resolution: F64) -> List<Int> {
     expect kinds(report) == feature.findings
     report.samples.size - request.grid_points
   })
-}
-
-fn kinds(report: Report) -> Text {
-  names = report.roots.map(each => copy each.kind.name)
-    + report.suspects.map(each => copy each.kind.name)
-    + report.unexamined.map(each => copy each.kind.name)
-  names.join(" ")
 }
 
 test "each feature costs no more calls than README.md says" {

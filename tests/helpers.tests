@@ -137,6 +137,14 @@ fn check_evidence(evidence: Evidence, log: [Sample], margin: Int) {
   expect are_same(evidence.samples, log[max(first - margin, 0)..min(last + margin + 1, log.size)])
 }
 
+// Names the kinds of the roots, the suspects and the stretches, in that order.
+pub fn kinds(report: Report) -> Text {
+  names = report.roots.map(each => copy each.kind.name)
+    + report.suspects.map(each => copy each.kind.name)
+    + report.unexamined.map(each => copy each.kind.name)
+  names.join(" ")
+}
+
 // Expects the report to have just these roots.
 pub fn expect_roots(report: Report, expected: [F64], margin: F64 = 1e-9) {
   expect report.roots.size == expected.size
