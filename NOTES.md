@@ -22,12 +22,13 @@
 ## Other rules
 - 0.0 and -0.0 are the same input. The range may be a single point.
 - A resolution that's coarser than 1/256 of a grid step is sharpened to that. Zero means neighboring doubles, which can take over 1,000 calls for a finding at x = 0.
-- The search goes past the resolution while the values are still heading for zero, so that a steep root isn't called a jump. One that's far steeper than the resolution can show may still be.
+- The search goes past the resolution while the values are still heading for zero, so that a steep root isn't called a jump. A root, a jump and a pole are told apart if the formula's bend there is 50 resolutions wide or more. In a narrower one, they may be taken for each other.
+- A sign change whose values aren't heading for zero is only judged once each side has a sample within four of its widths. Until then it's unfinished.
 - A crossing that no double brings within tolerance is a jump, not a root.
 - An infinity has a sign, so a zero between a negative value and a positive infinity is a `crossing`.
 - A `touch` is only located to somewhere in the band where the formula is within tolerance, which may be wider than the resolution. So is the edge of a stretch of zeros.
 - A dip is followed if it could reach zero at 100 times the slope that its samples show. One that stays clear of zero isn't reported.
 - Where the samples stay within tolerance and have an exact zero or a sign change, only those are reported as roots.
 - No calls are spent inside an undefined stretch. A sign change across one isn't a root, and a pole at which the formula gave NaN is reported as undefined.
-- Sign changes get calls first, then dips, then edges. Each gets 12 calls in the first round and twice as many in each later one, so poles don't starve roots.
+- Sign changes get calls first, then dips, then single probes, then edges. Each gets 12 calls in the first round and twice as many in each later one, so poles don't starve roots.
 - If the budget runs out, a sample within tolerance is still a root, and what's unfinished around it is reported as well.

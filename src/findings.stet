@@ -131,9 +131,11 @@ fn unfinished_gap(survey: Survey, index: Size) -> Stretch? {
     stretch.evidence.is_drawn_from(survey.samples) and stretch.has_grounds(survey.samples)
   }
 
-  lead = try survey.gap_lead(index)
+  gap = try survey.gap(index)
+  if survey.gap_lead(index) is none { return none }
+
   Stretch {
-    kind: if lead is :sign_change(_) { :unfinished_sign_change } else { :unfinished_gap },
+    kind: if gap.changes_sign() { :unfinished_sign_change } else { :unfinished_gap },
     evidence: evidence(survey, Run { first: index, last: index + 1 }),
   }
 }

@@ -11,13 +11,17 @@ pub type Survey { pub readonly request: Request, pub readonly samples: List<Samp
   claim is_in_order(@samples)
   claim every sample in @samples { not sample.x.is_nan() }
 
+// A sign change is only judged once each side has a sample within this many widths of it.
+const judging_distance = 4.0
+
 // A place that needs more calls.
 pub type Lead =
   | sign_change(Gap)
   | dip(Dip)
   // The boundary of a stretch where the formula is undefined, infinite or exactly zero.
   | edge(Gap)
-  // A gap that needs just one call, at this input, to show what it holds.
+  // A gap that needs just one call, at this input, to show what it holds. For a sign change, the
+  // input is beside the gap.
   | probe(F64)
 
 // There's an untried input for the lead to begin with.
@@ -80,19 +84,13 @@ pub fn Survey.leads(self) -> List<Lead> {
 
 pub fn Survey.gap_lead(self, index: Size) -> Lead? {
   claim if result is some(lead) { lead.is_open_in(@samples) }
-  claim if result is some(lead) {
-    @gap(index) is some(gap) and (lead is :sign_change(_)) == gap.changes_sign()
-  }
-
   claim if @request.tolerance.is_finite() and @gap(index) is some(gap) and result is none {
     not needs_narrowing(gap.left, gap.right, @request.resolution)
   }
 
   gap = try @gap(index)
+  if gap.changes_sign() { return @sign_change_lead(index, gap) }
   if not gap.has_room() { return none }
-  if gap.changes_sign() {
-    return if @is_sign_change_settled(index, gap) { none } else { :sign_change(gap) }
-  }
 
   // The probe is off center, since a periodic formula could have a root in the middle too.
   if @may_hide_hump(index, gap) or @may_hide_dip(index, gap) {
@@ -107,15 +105,32 @@ pub fn Survey.gap_lead(self, index: Size) -> Lead? {
 
 // A sign change that's as narrow as the resolution may still be a steep root, so it's only settled
 // once it has come within tolerance, or plainly isn't going to.
-fn Survey.is_sign_change_settled(self, index: Size, gap: Gap) -> Bool {
+fn Survey.sign_change_lead(self, index: Size, gap: Gap) -> Lead? {
   require index < @samples.size - 1
 
-  if gap.width() > @request.resolution { return false }
-  if @request.is_near_zero(gap.best()) { return true }
+  narrowing: Lead? = if gap.has_room() { :sign_change(gap) } else { none }
+  if gap.has_room() and gap.width() > @request.resolution { return narrowing }
+  if @request.is_near_zero(gap.best()) { return none }
 
   trends = @trends(index, index + 1)
-  if trends.any(side => side.nears_zero()) { return false }
-  trends.has(:blowing_up) or (trends.has(:level) and not trends.has(:rising))
+  if trends.any(side => side.nears_zero()) { return narrowing }
+
+  // An end that was close from the start has only distant samples behind it, and those show the
+  // formula's shape at large, not what it does here.
+  if @gap(index - 1) is some(before) and is_too_wide_beside(before, gap) {
+    return :probe(before.inside(gap.left.x - 2.0 * gap.width()))
+  }
+
+  if @gap(index + 1) is some(after) and is_too_wide_beside(after, gap) {
+    return :probe(after.inside(gap.right.x + 2.0 * gap.width()))
+  }
+
+  is_plain = trends.has(:blowing_up) or (trends.has(:level) and not trends.has(:rising))
+  if is_plain { none } else { narrowing }
+}
+
+fn is_too_wide_beside(side: Gap, sign_change: Gap) -> Bool {
+  side.has_room() and side.width() > judging_distance * sign_change.width()
 }
 
 // A formula may reach zero just as it ceases to be defined, as a square root does, so an edge is

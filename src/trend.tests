@@ -22,7 +22,9 @@ test "a trend has to last to be believed" {
 }
 
 test "a sample that's far off, or of another kind, isn't evidence alone" {
-  expect trend_of([1.0, 1e6, 2e6, 4e6], x => 1.0 / x) == :blowing_up
+  expect trend_of([1.0, 1e6, 2e6, 4e6], x => 1.0 / x) == :unknown
+  expect trend_of([1.0, 4.0, 1e6, 4e6], x => 1.0 / x) == :blowing_up
+  expect trend_of([1.0, 4.0, 200.0, 900.0], x => 1.0 + 10.0 / x) == :rising
   expect trend_of([1.0, 1e6], x => x) == :unknown
   expect trend_of(doubling, x => 1.5 - x) == :unknown
   expect trend_of(doubling, _ => F64.infinity()) == :unknown
