@@ -34,6 +34,14 @@ test "a pole is a blowup whatever its order, strength or place, and the resoluti
   expect_suspects(report, [(:blowup, at)], width: resolution)
 }
 
+test "a pole is a blowup at a resolution that's finer than the formula's own rounding" {
+  exact = checked_search(Request { ..over(1.0, 3.0), resolution: 0.0 }, x => (x + 100.0).tan())
+  expect exact.suspects.map(suspect => suspect.kind) == [:blowup]
+
+  single = checked_search(over(1.0, 3.0), x => F64(F32(x)).tan())
+  expect single.suspects.map(suspect => suspect.kind) == [:blowup]
+}
+
 test "a pole on just one side is a blowup" {
   at = each(0.312345, 0.5, 0.55, 0.987)
   report = checked_search(over(0.0, 1.0), x => if x <= at { -1.0 } else { 1.0 / (x - at) })
