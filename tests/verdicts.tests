@@ -58,3 +58,31 @@ test "a shape that's 50 resolutions wide or more gets the right verdict anywhere
     expect "{shape}: {kinds(report)}" == "{shape}: {shape.verdict}"
   }
 }
+
+test "a pole is a blowup, with samples that show it, however the input is rounded" (seed: u64) {
+  var rng = random.new(seed)
+  request = Request { ..over(0.0, 10.0), resolution: between(edit rng, 1e-16, 1e-3) }
+  stair = between(edit rng, 1e-15, 1e-6)
+  at = draw_place(edit rng)
+  order = between(edit rng, 1.0, 3.0)
+
+  // No stair is at the pole itself, where the value would be infinite.
+  offset = 0.01 + 0.98 * rng.float()
+  report = checked_search(request, x => {
+    distance = stair * (((x - at) / stair).floor() + offset)
+    distance.sign() / distance.abs().pow(order)
+  })
+
+  expect kinds(report) == "blowup"
+  heights = report.suspects[0].evidence.samples.map(sample => sample.value.abs())
+  expect heights.any(top => top > 2.0 * heights[0] or top > 2.0 * heights[heights.size - 1])
+}
+
+test "a jump between stairs that any resolution can see is a jump" (seed: u64) {
+  var rng = random.new(seed)
+  request = Request { ..over(0.0, 10.0), resolution: between(edit rng, 1e-16, 1e-4) }
+  stair = between(edit rng, 1.0 / 200.0, 1.0)
+  at = draw_place(edit rng)
+  report = checked_search(request, x => 1.0 / (((x - at) / stair).floor() + 0.5))
+  expect kinds(report) == "jump"
+}
