@@ -24,6 +24,7 @@
 - A resolution that's coarser than 1/256 of a grid step is sharpened to that. Zero means neighboring doubles, which can take over 1,000 calls for a finding at x = 0.
 - The search goes past the resolution while the values are still heading for zero, so that a steep root isn't called a jump. A root, a jump and a pole are told apart if the formula's bend there is 50 resolutions wide or more. In a narrower one, they may be taken for each other.
 - A sign change whose values aren't heading for zero is only judged once each side has a sample within four of its widths. Until then it's unfinished.
+- A pole is still a blowup if the formula rounds its input, as in single precision, so that it climbs by stairs narrower than 1/256 of a grid step. Such a pole may be called a jump if it's weak or on one side only.
 - A crossing that no double brings within tolerance is a jump, not a root.
 - An infinity has a sign, so a zero between a negative value and a positive infinity is a `crossing`.
 - A `touch` is only located to somewhere in the band where the formula is within tolerance, which may be wider than the resolution. So is the edge of a stretch of zeros.

@@ -103,7 +103,7 @@ The claims count the calls of `call_formula` in roots.stet. `search` hands the f
 
 ## What's only tested
 - That the search finds what's between its grid points: which dips it follows, how closely it locates a touch, and that it follows a steep root past the resolution.
-- That a root isn't given up as a jump or a blowup, which of those two a suspect is called, and that a suspect shows three more samples on each side.
+- That a root isn't given up as a jump or a blowup, which of those two a suspect is called, and that a suspect shows three more samples on each side, or as many as it takes to show a blowup.
 - That a run of failures or infinities is one finding, and that no call is spent inside an undefined stretch.
 - The numbers of calls in the table above, and the order in which the leads get them.
 - The grid's spacing in a huge or a tiny range, that a midpoint only rounds to an end between neighboring doubles, and which reason a refusal gives.

@@ -39,9 +39,10 @@ fn breaks(survey: Survey) -> List<Suspect> {
     if not gap.changes_sign() or survey.request.is_near_zero(gap.best()) { continue }
     if survey.gap_lead(index) is not none { continue }
 
+    blowup = survey.samples_showing_blowup(index)
     suspects.push(Suspect {
-      kind: if survey.trends(index, index + 1).has(:blowing_up) { :blowup } else { :jump },
-      evidence: evidence(survey, Run { first: index, last: index + 1 }, steps_to_judge),
+      kind: if blowup is none { :jump } else { :blowup },
+      evidence: evidence(survey, Run { first: index, last: index + 1 }, blowup else steps_to_judge),
     })
   }
 

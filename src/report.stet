@@ -19,7 +19,7 @@ pub data Evidence {
   // The finding lies between these two inputs, which were both tried.
   low: F64,
   high: F64,
-  // All the samples from `low` to `high`. A suspect also has the nearest few on each side, which
+  // All the samples from `low` to `high`. A suspect also has three or more on each side, which
   // show whether the values level off or grow.
   samples: List<Sample>,
 }

@@ -65,6 +65,9 @@ pub const most = 0.7
 // Returns true if the width is most of a grid step, or more.
 pub fn Request.is_wide(self, width: F64) -> Bool { width > @part_of_step(most) }
 
+// Returns true if the width is too small for the coarsest resolution to see into.
+pub fn Request.is_fine(self, width: F64) -> Bool { width <= @part_of_step(coarsest_resolution) }
+
 fn Request.part_of_step(self, part: F64) -> F64 { part * @high / @gaps() - part * @low / @gaps() }
 
 fn Request.gaps(self) -> F64 { F64(@grid_points) - 1.0 }

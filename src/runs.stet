@@ -56,7 +56,7 @@ pub fn find_runs(survey: Survey, belongs: fn(Sample) -> Bool) -> List<Run> {
 }
 
 // Adds some samples on each side of a run, as far as the range allows.
-pub fn widen(survey: Survey, run: Run, margin: u8) -> Run {
+pub fn widen(survey: Survey, run: Run, margin: Size) -> Run {
   require run.last < survey.samples.size
 
   Run { first: max(run.first - margin, 0), last: min(run.last + margin, survey.samples.size - 1) }
@@ -68,7 +68,7 @@ pub fn ends(survey: Survey, run: Run) -> Gap {
   Gap { left: survey.samples[run.first], right: survey.samples[run.last] }
 }
 
-pub fn evidence(survey: Survey, place: Run, margin: u8 = 0) -> Evidence {
+pub fn evidence(survey: Survey, place: Run, margin: Size = 0) -> Evidence {
   require place.last < survey.samples.size
   claim result.is_drawn_from(survey.samples)
   claim result.low == survey.samples[place.first].x and result.high == survey.samples[place.last].x

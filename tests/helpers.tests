@@ -1,7 +1,7 @@
 // What the tests of whole searches share.
 
 import ../roots { search }
-import ../src/report { Evidence, Report, SuspectKind }
+import ../src/report { Evidence, Report, Suspect, SuspectKind }
 import ../src/request { Request }
 import ../src/sample { Sample }
 
@@ -33,7 +33,7 @@ pub fn checked_search(request: Request, formula: fn(F64) -> F64) -> Report {
     check_evidence(root.evidence, log, margin: 0)
   }
 
-  for suspect in report.suspects { check_evidence(suspect.evidence, log, margin: 3) }
+  for suspect in report.suspects { check_evidence(suspect.evidence, log, margin_of(suspect)) }
   for stretch in report.unexamined { check_evidence(stretch.evidence, log, margin: 0) }
   check_order(report)
   check_bands(report, request, log)
@@ -127,6 +127,21 @@ fn check_nothing_is_hushed_up(report: Report, request: Request, log: [Sample]) {
 
 fn encloses(findings: [Evidence], left: Sample, right: Sample) -> Bool {
   findings.any(evidence => evidence.low <= left.x and right.x <= evidence.high)
+}
+
+// A suspect shows three samples on each side, or more if it's a blowup that climbs by stairs.
+fn margin_of(suspect: Suspect) -> Int {
+  shown = suspect.evidence.samples
+  var has_stair = false
+  for i in 1..shown.size {
+    if (shown[i].value / shown[i - 1].value).is_near(1.0, 2e-4) { has_stair = true }
+  }
+
+  if suspect.kind != :blowup or not has_stair { return 3 }
+
+  before = shown.count(sample => sample.x < suspect.evidence.low)
+  after = shown.count(sample => sample.x > suspect.evidence.high)
+  max(3, max(before, after))
 }
 
 // Evidence has the calls from `low` to `high`, and `margin` more on each side if there are any.
