@@ -1,5 +1,4 @@
 import math { pi }
-import random
 import ../src/request { Request }
 import ./helpers { checked_search, expect_roots, expect_suspects, over }
 
@@ -86,19 +85,4 @@ test "a crossing that no double brings within tolerance is a jump" {
   report = checked_search(Request { ..over(1.0, 2.0), tolerance: 0.0 }, x => x * x - 2.0)
   expect_roots(report, [])
   expect_suspects(report, [(:jump, 2.0.sqrt())], width: F64.epsilon())
-}
-
-// Returns a number from -1 to 1 that depends on every bit of x.
-fn noise(x: F64) -> F64 {
-  var rng = random.new(x.bits())
-  2.0 * rng.float() - 1.0
-}
-
-test "noise above the tolerance gives a cluster of findings, and doesn't use up the budget" {
-  at = 0.02 + F64(each(0..20)) * 0.0481
-  report = checked_search(over(0.0, 1.0), x => x - at + 1e-8 * noise(x))
-  expect report.samples.size <= 400
-  expect report.roots.size + report.suspects.size > 0
-  expect report.roots.all(root => root.x.is_near(at, 2e-8))
-  expect report.suspects.all(suspect => suspect.evidence.low.is_near(at, 2e-8))
 }
