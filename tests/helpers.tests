@@ -1,5 +1,6 @@
 // What the tests of whole searches share.
 
+import random
 import ../roots { search }
 import ../src/report { Evidence, Report, Suspect, SuspectKind }
 import ../src/request { Request }
@@ -9,6 +10,9 @@ import ../src/sample { Sample }
 pub fn over(low: F64, high: F64, grid_points: Int = 11) -> Request {
   Request { low, high, tolerance: 1e-9, resolution: 1e-9, grid_points, budget: 2000 }
 }
+
+// Draws a number whose logarithm is evenly spread.
+pub fn between(edit rng: random.Rng, low: F64, high: F64) -> F64 { low * (high / low).pow(rng.float()) }
 
 // Searches, and checks the rules in NOTES.md against its own log of the formula's calls.
 pub fn checked_search(request: Request, formula: fn(F64) -> F64) -> Report {

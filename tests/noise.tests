@@ -1,7 +1,8 @@
 // Formulas whose values have noise in them, as those of an iterative solver do.
 
 import random
-import ./helpers { checked_search, over }
+import ../src/request { Request }
+import ./helpers { between, checked_search, expect_roots, over }
 
 // Returns a number from -1 to 1 that depends on every bit of x.
 fn noise(x: F64) -> F64 {
@@ -23,4 +24,23 @@ test "noise that's a tenth of the tolerance doesn't use up the budget around a t
   report = checked_search(over(0.0, 10.0), x => (x - at).powi(3) + 1e-10 * noise(x))
   expect report.unexamined.is_empty()
   expect report.samples.size <= 150
+}
+
+test "any root in noise under half the tolerance is found, within 500 calls" (seed: u64) {
+  var rng = random.new(seed)
+  request = Request { ..over(0.0, 10.0), resolution: between(edit rng, 1e-16, 1e-3) }
+  size = request.tolerance * between(edit rng, 1e-3, 0.5)
+  at = 4.0 + rng.float()
+  for power in 1..=5 {
+    report = checked_search(request, x => (x - at).powi(power) + size * noise(x))
+    expect report.samples.size <= 500
+    expect report.suspects.is_empty() and not report.roots.is_empty()
+  }
+}
+
+test "a shallow dip beside a root isn't taken for noise" {
+  request = Request { ..over(0.0, 10.0), tolerance: 3.2e-8, resolution: 1e-12 }
+  (first, second) = (4.382069097, 4.382085595)
+  report = checked_search(request, x => 0.0186 * ((x - first) * (x - second)).abs().sqrt())
+  expect_roots(report, [first, second], margin: 2e-7)
 }

@@ -3,7 +3,7 @@
 
 import random
 import ../src/request { Request }
-import ./helpers { checked_search, kinds, over }
+import ./helpers { between, checked_search, kinds, over }
 
 table Shape         | verdict: Str {
   saturating_root   | "crossing"
@@ -30,9 +30,6 @@ fn Shape.value(self, u: F64) -> F64 {
     :pole_on_one_side => if u <= 0.0 { -1.0 } else { 1.0 + 1.0 / u }
   }
 }
-
-// Draws a number whose logarithm is evenly spread.
-fn between(edit rng: random.Rng, low: F64, high: F64) -> F64 { low * (high / low).pow(rng.float()) }
 
 // Draws a place that's on the grid point at 4, close to it, or anywhere in the next step.
 fn draw_place(edit rng: random.Rng) -> F64 {
