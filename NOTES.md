@@ -29,6 +29,7 @@
 - An infinity has a sign, so a zero between a negative value and a positive infinity is a `crossing`.
 - A `touch` is only located to somewhere in the band where the formula is within tolerance, which may be wider than the resolution. So is the edge of a stretch of zeros.
 - A dip is followed if it could reach zero at 100 times the slope that its samples show. One that stays clear of zero isn't reported.
+- A dip that's narrower than 1/256 of a grid step is taken for noise, and isn't followed, if no more than the tolerance parts it from a lower sample and three other dips.
 - Where the samples stay within tolerance and have an exact zero or a sign change, only those are reported as roots.
 - No calls are spent inside an undefined stretch. A sign change across one isn't a root, and a pole at which the formula gave NaN is reported as undefined.
 - Sign changes get calls first, then dips, then single probes, then edges. Each gets 12 calls in the first round and twice as many in each later one, so poles don't starve roots.

@@ -56,7 +56,7 @@ Each finding's `evidence` has the `low` and `high` inputs that enclose it, and i
 ## Choosing the request
 - **Grid.** Make it finer than the formula's features. Anything between two grid points that leaves no sign change or dip in the samples is missed, and three roots in one step may be found as one.
 - **Resolution.** Keep it under 1/50 of the width of the formula's sharpest bend. Otherwise a steep root may be reported as a jump or a blowup, and those may be taken for each other.
-- **Tolerance.** Keep it above the formula's own noise, or one root becomes a cluster of roots and tiny jumps.
+- **Tolerance.** Keep it at least twice the formula's own noise, or one root becomes a cluster of roots and tiny jumps, which can take the whole budget. Even then, noise now and again adds a `touch` beside a root, where the values flicker in and out of tolerance.
 - **Budget.** Beyond the grid, allow these calls for each feature. They're for a resolution of 1e-8 grid steps and the formulas in tests/costs.tests. A resolution of 1e-4 steps saves over a third on a triple root, a jump, a pole or an edge. It saves nothing on a simple root, which still has to come within tolerance.
 
 | Feature | Calls on average | At worst |
@@ -102,7 +102,7 @@ These hold whatever the formula returns. They're the claims on `search` in roots
 The claims count the calls of `call_formula` in roots.stet. `search` hands the formula to nothing else, which you can see by reading it, and which the tests' own logs of the calls check. The proofs stop at the C interface.
 
 ## What's only tested
-- That the search finds what's between its grid points: which dips it follows, how closely it locates a touch, and that it follows a steep root past the resolution.
+- That the search finds what's between its grid points: which dips it follows and which it takes for noise, how closely it locates a touch, and that it follows a steep root past the resolution.
 - That a root isn't given up as a jump or a blowup, which of those two a suspect is called, and that a suspect shows three more samples on each side, or as many as it takes to show a blowup.
 - That a run of failures or infinities is one finding, and that no call is spent inside an undefined stretch.
 - The numbers of calls in the table above, and the order in which the leads get them.

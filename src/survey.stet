@@ -20,6 +20,10 @@ const stair_tilt = 1e-4
 // The drop from a top stair is sudden if it's seen within this many times that stair's width.
 const sudden_drop = 64.0
 
+// A dip may be noise if there are this many others within so many samples on either side of it.
+const dips_in_noise = 3
+const ripple_reach = 32
+
 // A place that needs more calls.
 pub type Lead =
   | sign_change(Gap)
@@ -202,6 +206,7 @@ pub fn Survey.suspicious_dip(self, index: Size) -> Dip? {
   last = try @rim(index, index + 1)
   dip = Dip { left: @samples[first], bottom, right: @samples[last] }
   if not dip.has_room() or not dip.is_suspicious(@request) { return none }
+  if @request.is_fine(dip.width()) and @is_ripple(index) { return none }
   if dip.width() > @request.resolution { return dip }
 
   // It's followed past the resolution while it heads for zero. That has to be steady, because in
@@ -211,6 +216,34 @@ pub fn Survey.suspicious_dip(self, index: Size) -> Dip? {
   } else {
     none
   }
+}
+
+// Noise makes dips wherever samples are close, and following one makes more. So where several dips
+// are parted by no more than the tolerance, all but the lowest are taken for ripples of noise.
+fn Survey.is_ripple(self, index: Size) -> Bool {
+  require index < @samples.size
+
+  height = @samples[index].height()
+  var has_lower = false, other_dips = 0
+  for direction in [-1, 1] {
+    for count in 1..=ripple_reach {
+      at = index + direction * count
+      sample = @samples.get(at) else break
+      if not sample.height() <= height + @request.tolerance { break }
+      if sample.height() < height { has_lower = true }
+      if @is_below_neighbors(at) { other_dips += 1 }
+    }
+  }
+
+  has_lower and other_dips >= dips_in_noise
+}
+
+fn Survey.is_below_neighbors(self, index: Size) -> Bool {
+  require index < @samples.size
+
+  [index - 1, index + 1].all(beside => {
+    @samples.get(beside) is some(neighbor) and neighbor.height() > @samples[index].height()
+  })
 }
 
 // Returns true if the gap is the floor of a suspicious dip that three samples don't show. Either

@@ -12,7 +12,9 @@ pub fn over(low: F64, high: F64, grid_points: Int = 11) -> Request {
 }
 
 // Draws a number whose logarithm is evenly spread.
-pub fn between(edit rng: random.Rng, low: F64, high: F64) -> F64 { low * (high / low).pow(rng.float()) }
+pub fn between(edit rng: random.Rng, low: F64, high: F64) -> F64 {
+  low * (high / low).pow(rng.float())
+}
 
 // Searches, and checks the rules in NOTES.md against its own log of the formula's calls.
 pub fn checked_search(request: Request, formula: fn(F64) -> F64) -> Report {
