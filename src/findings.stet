@@ -1,5 +1,6 @@
 // Turns the final samples into findings.
 
+import ./blowup { samples_showing_blowup }
 import ./report { Report, Stretch, Suspect, has_blowup, has_undefined, has_unfinished }
 import ./root_findings { find_roots }
 import ./runs { Run, evidence, find_runs, widen }
@@ -39,10 +40,10 @@ fn breaks(survey: Survey) -> List<Suspect> {
     if not gap.changes_sign() or survey.request.is_near_zero(gap.best()) { continue }
     if survey.gap_lead(index) is not none { continue }
 
-    blowup = survey.samples_showing_blowup(index)
+    margin = samples_showing_blowup(survey, index)
     suspects.push(Suspect {
-      kind: if blowup is none { :jump } else { :blowup },
-      evidence: evidence(survey, Run { first: index, last: index + 1 }, blowup else steps_to_judge),
+      kind: if margin is none { :jump } else { :blowup },
+      evidence: evidence(survey, Run { first: index, last: index + 1 }, margin else steps_to_judge),
     })
   }
 

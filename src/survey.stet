@@ -14,12 +14,6 @@ pub type Survey { pub readonly request: Request, pub readonly samples: List<Samp
 // A sign change is only judged once each side has a sample within this many widths of it.
 const judging_distance = 4.0
 
-// Values that differ by no more than this part are one stair, since other terms may tilt it.
-const stair_tilt = 1e-4
-
-// The drop from a top stair is sudden if it's seen within this many times that stair's width.
-const sudden_drop = 64.0
-
 // A dip may be noise if there are this many others within so many samples on either side of it.
 const dips_in_noise = 3
 const ripple_reach = 32
@@ -290,44 +284,4 @@ pub fn Survey.trends(self, first: Size, last: Size) -> [Trend; 2] {
   left = @samples[..=first].last_items(steps_to_judge + 1).reversed()
   right = @samples[last..].first_items(steps_to_judge + 1)
   [trend(left, @samples[last].x), trend(right, @samples[first].x)]
-}
-
-// If the values blow up toward this gap, returns how many samples on each side it takes to show it.
-pub fn Survey.samples_showing_blowup(self, index: Size) -> Size? {
-  require index < @samples.size - 1
-
-  if @trends(index, index + 1).has(:blowing_up) { return steps_to_judge }
-  @stairs_showing_blowup(index, index + 1) else @stairs_showing_blowup(index + 1, index)
-}
-
-// A formula that rounds its input, as `tanf(x)` and `tan(x + 100)` do, climbs to a pole by stairs,
-// and the top one looks like the side of a jump. So this judges by one sample from each stair.
-fn Survey.stairs_showing_blowup(self, end: Size, far_end: Size) -> Size? {
-  require end < @samples.size, far_end < @samples.size
-
-  origin = @samples[far_end].x
-  var stairs = List<Sample>()
-  for count in 0..@samples.size {
-    sample = try @samples.get(if end < far_end { end - count } else { end + count })
-    if sample.region() != @samples[end].region() { return none }
-
-    if edit stairs.last() is some(stair) and is_one_stair(stair, sample) {
-      stair = sample
-      continue
-    }
-
-    stairs.push(sample)
-    if stairs.size > steps_to_judge {
-      // A top that's wide, or that may slope off gently between its samples, is a real jump's.
-      (top, drop) = ((stairs[0].x - origin).abs(), (stairs[1].x - origin).abs())
-      is_rounding = @request.is_fine(drop) and drop <= sudden_drop * top
-      return if is_rounding and trend(stairs, origin) is :blowing_up { count } else { none }
-    }
-  }
-
-  none
-}
-
-fn is_one_stair(a: Sample, b: Sample) -> Bool {
-  (a.value - b.value).abs() <= stair_tilt * a.height()
 }

@@ -1,0 +1,52 @@
+// Tells a blowup from a jump, at a sign change that has been settled outside the tolerance.
+
+import ./sample { Sample }
+import ./survey { Survey }
+import ./trend { steps_to_judge, trend }
+
+// Values that differ by no more than this part are one stair, since other terms may tilt it.
+const stair_tilt = 1e-4
+
+// The drop from a top stair is sudden if it's seen within this many times that stair's width.
+const sudden_drop = 64.0
+
+// If the values blow up toward this gap, returns how many samples on each side it takes to show it.
+pub fn samples_showing_blowup(survey: Survey, index: Size) -> Size? {
+  require index < survey.samples.size - 1
+
+  if survey.trends(index, index + 1).has(:blowing_up) { return steps_to_judge }
+  stairs_showing_blowup(survey, index, index + 1)
+    else stairs_showing_blowup(survey, index + 1, index)
+}
+
+// A formula that rounds its input, as `tanf(x)` and `tan(x + 100)` do, climbs to a pole by stairs,
+// and the top one looks like the side of a jump. So this judges by one sample from each stair.
+fn stairs_showing_blowup(survey: Survey, end: Size, far_end: Size) -> Size? {
+  require end < survey.samples.size, far_end < survey.samples.size
+
+  origin = survey.samples[far_end].x
+  var stairs = List<Sample>()
+  for count in 0..survey.samples.size {
+    sample = try survey.samples.get(if end < far_end { end - count } else { end + count })
+    if sample.region() != survey.samples[end].region() { return none }
+
+    if edit stairs.last() is some(stair) and is_one_stair(stair, sample) {
+      stair = sample
+      continue
+    }
+
+    stairs.push(sample)
+    if stairs.size > steps_to_judge {
+      // A top that's wide, or that may slope off gently between its samples, is a real jump's.
+      (top, drop) = ((stairs[0].x - origin).abs(), (stairs[1].x - origin).abs())
+      is_rounding = survey.request.is_fine(drop) and drop <= sudden_drop * top
+      return if is_rounding and trend(stairs, origin) is :blowing_up { count } else { none }
+    }
+  }
+
+  none
+}
+
+fn is_one_stair(a: Sample, b: Sample) -> Bool {
+  (a.value - b.value).abs() <= stair_tilt * a.height()
+}
