@@ -6,6 +6,9 @@
 - **When are two close zeros one root?** When they're less than 0.7 of a grid step apart and the formula stays within tolerance between them, since rounding makes a double root look just like that. The root's evidence encloses both, and a smaller tolerance separates them.
 - **What if the budget is too small for the first sampling?** The request is refused before any call. The other choice was to thin the grid, which would spend the whole budget on a search that wasn't asked for.
 - **Are jumps and poles wanted where the sign stays the same?** They can't be mistaken for roots, so they aren't looked for. One is only reported if a call there gives an infinity.
+- **Should a touch that no double brings within tolerance be reported?** Today it leaves no finding, as with `sqrt(2 - x*x)` at its edge and a tolerance of 1e-9, or `sin(x)^2` and a tolerance of 0. It can't be a root. It could be a new kind of suspect, which callers would have to handle.
+- **Is a stretch that's zero but for rounding one root?** Today its chance zeros and sign changes come out as several, so `sin(x)^2 + cos(x)^2 - 1` can have five. Making it one `flat` root would also merge the real roots of a formula whose values are all tiny.
+- **Should a suspect be narrowed past the resolution, to be sure of it?** Today it isn't, so a root that's steeper than the resolution can show may be given up as a jump or a blowup. Going on to neighboring doubles would about double the calls for each real jump and pole.
 
 ## Rules that must always hold
 1. Whatever is called a root is an input at which my formula really gave a value within my tolerance of zero.
@@ -21,10 +24,11 @@
 
 ## Other rules
 - 0.0 and -0.0 are the same input. The range may be a single point.
-- A resolution that's coarser than 1/256 of a grid step is sharpened to that. Zero means neighboring doubles, which can take over 1,000 calls for a finding at x = 0.
+- A resolution that's coarser than 1/256 of a grid step is sharpened to that. Zero means neighboring doubles, which can take over 1,000 calls for a finding at x = 0. So can a tolerance of zero.
 - The search goes past the resolution while the values are still heading for zero, so that a steep root isn't called a jump. A root, a jump and a pole are told apart if the formula's bend there is 50 resolutions wide or more. In a narrower one, they may be taken for each other.
 - A sign change whose values aren't heading for zero is only judged once each side has a sample within four of its widths. Until then it's unfinished.
 - A pole is still a blowup if the formula rounds its input, as in single precision, so that it climbs by stairs narrower than 1/256 of a grid step. Such a pole may be called a jump if it's weak or on one side only.
+- Values that grow more slowly than one over a fifth root, as a logarithm's do, count as level. So a sign change there is usually a jump.
 - A crossing that no double brings within tolerance is a jump, not a root.
 - An infinity has a sign, so a zero between a negative value and a positive infinity is a `crossing`.
 - A `touch` is only located to somewhere in the band where the formula is within tolerance, which may be wider than the resolution. So is the edge of a stretch of zeros.

@@ -55,7 +55,7 @@ Each finding's `evidence` has the `low` and `high` inputs that enclose it, and i
 
 ## Choosing the request
 - **Grid.** Make it finer than the formula's features. Anything between two grid points that leaves no sign change or dip in the samples is missed, and three roots in one step may be found as one.
-- **Resolution.** Keep it under 1/50 of the width of the formula's sharpest bend. Otherwise a steep root may be reported as a jump or a blowup, and those may be taken for each other.
+- **Resolution.** Keep it under 1/50 of the width of the formula's sharpest bend. Otherwise a steep root may be reported as a jump or a blowup, and those may be taken for each other. A resolution that's finer than the formula's own rounding gains nothing, and can cost thousands of calls near a pole.
 - **Tolerance.** Keep it at least twice the formula's own noise, or one root becomes a cluster of roots and tiny jumps, which can take the whole budget. Even then, noise now and again adds a `touch` beside a root, where the values flicker in and out of tolerance.
 - **Budget.** Beyond the grid, allow these calls for each feature. They're for a resolution of 1e-8 grid steps and the formulas in tests/costs.tests. A resolution of 1e-4 steps saves over a third on a triple root, a jump, a pole or an edge. It saves nothing on a simple root, which still has to come within tolerance.
 
@@ -71,7 +71,7 @@ Each finding's `evidence` has the `low` and `high` inputs that enclose it, and i
 | Edge of an undefined stretch | 27 to 30 | 35 |
 | Root at such an edge, as of a square root | 62 | 70 |
 
-The search itself takes about half a microsecond and 80 bytes for each call. It keeps no state, so threads may search at once, and a formula may run a search of its own. The formula is called on the caller's thread, in the processor's default floating-point mode. Running out of memory aborts the process, unless the call is inside `roots_TRY` (see out/roots_rt.h).
+The search itself usually takes about half a microsecond and 80 bytes for each call. It takes up to 10 microseconds if a tolerance of zero has it follow a root down to x = 0, and 10 nanoseconds for each grid point that repeats another in a tiny range. It keeps no state, so threads may search at once, and a formula may run a search of its own. The formula is called on the caller's thread, in the processor's default floating-point mode. Running out of memory aborts the process, unless the call is inside `roots_TRY` (see out/roots_rt.h).
 
 ## What's proved
 These hold whatever the formula returns. They're the claims on `search` in roots.stet, whose terms are in src/promises.stet and src/grid.stet.
