@@ -56,3 +56,15 @@ test "a root that's steep on one side and a step on the other is followed past t
 test "the edge of a stretch of zeros isn't narrowed where the values are within tolerance" {
   expect later_inputs(over(0.0, 10.0), x => if x < 4.3 { 0.0 } else { 1e-10 }).size <= 10
 }
+
+test "no call is spent inside an undefined stretch that's right beside a sign change" {
+  top = F64.max_value()
+  request = Request { ..over(-top, top, 5), tolerance: 1e-12, resolution: 1e300, budget: 100 }
+  _ = checked_search(request, x => (x + 1.0).sqrt() - 7.0)
+
+  step = checked_search(over(0.0, 10.0), x => {
+    if x < 4.0 { F64.nan() } else if x == 4.0 { -1.0 } else { 1.0 }
+  })
+
+  expect_suspects(step, [(:jump, 4.0)])
+}
