@@ -26,7 +26,7 @@
 - 0.0 and -0.0 are the same input. The range may be a single point.
 - A resolution that's coarser than 1/256 of a grid step is sharpened to that. Zero means neighboring doubles, which can take over 1,000 calls for a finding at x = 0. So can a tolerance of zero.
 - The search goes past the resolution while the values are still heading for zero, so that a steep root isn't called a jump. A root, a jump and a pole are told apart if the formula's bend there is 50 resolutions wide or more. In a narrower one, they may be taken for each other.
-- A sign change whose values aren't heading for zero is only judged once each side has a sample within four of its widths. Until then it's unfinished.
+- A sign change whose values aren't heading for zero is only judged once each side has a sample within four of its widths, or ends at some other finding. Until then it's unfinished.
 - A pole is still a blowup if the formula rounds its input, as in single precision, so that it climbs by stairs narrower than 1/256 of a grid step. Such a pole may be called a jump if it's weak or on one side only.
 - Values that grow more slowly than one over a fifth root, as a logarithm's do, count as level. So a sign change there is usually a jump.
 - A crossing that no double brings within tolerance is a jump, not a root.

@@ -121,11 +121,11 @@ fn Survey.sign_change_lead(self, index: Size, gap: Gap) -> Lead? {
 
   // An end that was close from the start has only distant samples behind it, and those show the
   // formula's shape at large, not what it does here.
-  if @gap(index - 1) is some(before) and is_too_wide_beside(before, gap) {
+  if @gap(index - 1) is some(before) and needs_probe(before, gap) {
     return :probe(before.inside(gap.left.x - 2.0 * gap.width()))
   }
 
-  if @gap(index + 1) is some(after) and is_too_wide_beside(after, gap) {
+  if @gap(index + 1) is some(after) and needs_probe(after, gap) {
     return :probe(after.inside(gap.right.x + 2.0 * gap.width()))
   }
 
@@ -133,8 +133,11 @@ fn Survey.sign_change_lead(self, index: Size, gap: Gap) -> Lead? {
   if is_plain { none } else { narrowing }
 }
 
-fn is_too_wide_beside(side: Gap, sign_change: Gap) -> Bool {
-  side.has_room() and side.width() > judging_distance * sign_change.width()
+// A side whose ends differ in kind has a lead of its own, so it's left to that one.
+fn needs_probe(side: Gap, sign_change: Gap) -> Bool {
+  side.left.region() == side.right.region()
+    and side.has_room()
+    and side.width() > judging_distance * sign_change.width()
 }
 
 // A formula may reach zero just as it ceases to be defined, as a square root does, so an edge is
