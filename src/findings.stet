@@ -22,7 +22,17 @@ pub fn report_on(survey: Survey) -> Report {
   var unexamined = failures(survey) + unfinished(survey)
   unexamined.sort_by(stretch => stretch.evidence.low)
 
-  Report { roots: find_roots(survey), suspects, unexamined, samples: survey.samples }
+  // The better end of a sign change is the one that's due a root. Without this the proof is slow.
+  roots = find_roots(survey)
+  prove every index in 0..survey.samples.size {
+    if survey.gap(index) is some(gap)
+        and gap.changes_sign()
+        and survey.request.is_near_zero(gap.best()) {
+      any root in roots { root.evidence.encloses(gap.left, gap.right) }
+    }
+  }
+
+  Report { roots, suspects, unexamined, samples: survey.samples }
 }
 
 // Returns the sign changes that are settled, and aren't roots.
