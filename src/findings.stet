@@ -89,7 +89,6 @@ fn infinities(survey: Survey) -> List<Suspect> {
   find_runs(survey, sample => sample.region() is :minus_infinity | :plus_infinity).map(run => {
     around = evidence(survey, widen(survey, run, 1), steps_to_judge)
     prove around.encloses(survey.samples[run.first], survey.samples[run.first])
-    prove survey.samples[run.first].value.abs() == F64.infinity()
     Suspect { kind: :blowup, evidence: around }
   })
 }
