@@ -1,14 +1,7 @@
 # Notes
 
 ## Open questions
-- **How does a formula fail?** SPEC.md doesn't say. Here it returns NaN, as C's own functions do. An infinite value is a blowup, and not a failure.
-- **Is there one tolerance or two?** SPEC.md gives one, on the formula's value. The caller also gives a `resolution`, which says how closely to locate the input.
-- **When are two close zeros one root?** When they're less than 0.7 of a grid step apart and the formula stays within tolerance between them, since rounding makes a double root look just like that. The root's evidence encloses both, and a smaller tolerance separates them.
-- **What if the budget is too small for the first sampling?** The request is refused before any call. The other choice was to thin the grid, which would spend the whole budget on a search that wasn't asked for.
-- **Are jumps and poles wanted where the sign stays the same?** They can't be mistaken for roots, so they aren't looked for. One is only reported if a call there gives an infinity.
-- **Should a touch that no double brings within tolerance be reported?** Today it leaves no finding, as with `sqrt(2 - x*x)` at its edge and a tolerance of 1e-9, or `sin(x)^2` and a tolerance of 0. It can't be a root. It could be a new kind of suspect, which callers would have to handle.
-- **Is a stretch that's zero but for rounding one root?** Today its chance zeros and sign changes come out as several, so `sin(x)^2 + cos(x)^2 - 1` can have five. Making it one `flat` root would also merge the real roots of a formula whose values are all tiny.
-- **Should a suspect be narrowed past the resolution, to be sure of it?** Today it isn't, so a root that's steeper than the resolution can show may be given up as a jump or a blowup. Going on to neighboring doubles would about double the calls for each real jump and pole.
+None.
 
 ## Rules that must always hold
 1. Whatever is called a root is an input at which my formula really gave a value within my tolerance of zero.
@@ -23,6 +16,14 @@
 10. Each list in the report is in order of x.
 
 ## Other rules
+- A formula fails by returning NaN, as C's own functions do. An infinite value is a blowup, and not a failure.
+- The tolerance is on the formula's value. The caller also gives a `resolution`, which says how closely to locate the input.
+- Two close zeros are one root if they're less than 0.7 of a grid step apart and the formula stays within tolerance between them. The root's evidence encloses both, and a smaller tolerance separates them.
+- A budget that's too small for the grid is refused before any call. The grid is never thinned to fit it.
+- Jumps and poles where the sign stays the same aren't looked for. One is only reported if a sample there is infinite.
+- A touch that no double brings within tolerance leaves no finding.
+- A stretch that's zero but for rounding may come out as several roots, one for each chance zero or sign change.
+- A suspect isn't narrowed past the resolution to be sure of it, so a root that's steeper than the resolution can show may be given up as a jump or a blowup.
 - 0.0 and -0.0 are the same input. The range may be a single point.
 - A resolution that's coarser than 1/256 of a grid step is sharpened to that. Zero means neighboring doubles, which can take over 1,000 calls for a finding at x = 0. So can a tolerance of zero.
 - The search goes past the resolution while the values are still heading for zero, so that a steep root isn't called a jump. A root, a jump and a pole are told apart if the formula's bend there is 50 resolutions wide or more. In a narrower one, they may be taken for each other.

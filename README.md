@@ -73,6 +73,13 @@ Each finding's `evidence` has the `low` and `high` inputs that enclose it, and i
 
 The search itself usually takes about half a microsecond and 80 bytes for each call. It takes up to 10 microseconds if a tolerance of zero has it follow a root down to x = 0, and 10 nanoseconds for each grid point that repeats another in a tiny range. It keeps no state, so threads may search at once, and a formula may run a search of its own. The formula is called on the caller's thread, in the processor's default floating-point mode. Running out of memory aborts the process, unless the call is inside `roots_TRY` (see out/roots_rt.h).
 
+## What it doesn't find
+- **Two zeros that are close together** are one root if they're less than 0.7 of a grid step apart and the formula stays within tolerance between them, since rounding makes a double root look just like that. The evidence encloses both, and a smaller tolerance separates them.
+- **A jump or a pole where the sign stays the same,** as in `1 / (x - 4.3)^2`, isn't looked for. It's only reported if a sample there is infinite.
+- **A touch that no double brings within tolerance** leaves no finding, as with `sqrt(2 - x*x)` at its edge and a tolerance of 1e-9, or `sin(x)^2` and a tolerance of 0. A crossing like that is a jump.
+- **A stretch that's zero but for rounding** may come out as several roots, and not as one flat one. `sin(x)^2 + cos(x)^2 - 1` can have five.
+- **A root that's steeper than the resolution can show** may be given up as a jump or a blowup, since a suspect isn't narrowed past the resolution to be sure of it.
+
 ## What's proved
 These hold whatever the formula returns. They're the claims on `search` in roots.stet, whose terms are in src/promises.stet and src/grid.stet.
 
