@@ -4,22 +4,28 @@
 None.
 
 ## Rules that must always hold
+The known samples that I hand in count as my formula's answers in each of these, if they're in my range.
+
 1. Whatever is called a root is an input at which my formula really gave a value within my tolerance of zero.
-2. My formula is never called twice with the same input.
+2. My formula is never called twice with the same input, or at an input that I handed in.
 3. My formula is never called outside my range.
-4. My formula is never called more often than my budget allows.
-5. Nothing that the search saw is hushed up. Each sign change, zero, infinity and failure is in some finding, and each value within tolerance is in a band that has a root, even if the budget ran out.
+4. My formula is never called more often than my budget allows. The budget counts new calls only.
+5. Nothing that the search saw is hushed up. Each sign change, zero, infinity and failure is in some finding, and each value within tolerance is in a band that has a root, even if the budget ran out or I stopped the search.
 6. The samples in a finding are my formula's own answers, with none left out, and they bear out its kind.
 7. The search ends, and doesn't crash my program, whatever my formula returns.
-8. The whole grid is sampled, with both ends of my range.
-9. Each sign change is narrowed to my resolution or reported as unfinished, and nothing is left unfinished while there's budget to spend.
+8. In a report, each grid point is known or sampled, with both ends of my range. If I stop the search before that, there's no report.
+9. Each sign change is narrowed to my resolution or reported as unfinished, and nothing is left unfinished while there's budget to spend, unless I stopped the search.
 10. Each list in the report is in order of x.
+11. No sample in my range, known or new, is lost, however the search ends. My own list is left unchanged.
+12. If a report has nothing unfinished, handing its samples back with the same request makes no call and gives the same findings.
+13. I'm asked whether to go on just before each call, and at no other time. Once I say stop, there's no more calling or asking.
+14. With no known samples and no stop, the calls and findings are those of `search`.
 
 ## Other rules
 - A formula fails by returning NaN, as C's own functions do. An infinite value is a blowup, and not a failure.
 - The tolerance is on the formula's value. The caller also gives a `resolution`, which says how closely to locate the input.
 - Two close zeros are one root if they're less than 0.7 of a grid step apart and the formula stays within tolerance between them. The root's evidence encloses both, and a smaller tolerance separates them.
-- A budget that's too small for the grid is refused before any call. The grid is never thinned to fit it.
+- A budget that's less than the number of grid points that aren't known is refused before any call, so it may be zero. Points that rounding makes the same each count. The grid is never thinned to fit it.
 - Jumps and poles where the sign stays the same aren't looked for. One is only reported if a sample there is infinite.
 - A touch that no double brings within tolerance leaves no finding.
 - A stretch that's zero but for rounding may come out as several roots, one for each chance zero or sign change.
@@ -36,6 +42,10 @@ None.
 - A dip is followed if it could reach zero at 100 times the slope that its samples show. One that stays clear of zero isn't reported.
 - A dip that's narrower than 1/256 of a grid step is taken for noise, and isn't followed, if no more than the tolerance parts it from a lower sample and three other dips.
 - Where the samples stay within tolerance and have an exact zero or a sign change, only those are reported as roots.
-- No calls are spent inside an undefined stretch. A sign change across one isn't a root, and a pole at which the formula gave NaN is reported as undefined.
+- No calls are spent inside an undefined stretch, except for the grid's. A sign change across one isn't a root, and a pole at which the formula gave NaN is reported as undefined.
 - Sign changes get calls first, then dips, then single probes, then edges. Each gets 12 calls in the first round and twice as many in each later one, so poles don't starve roots.
 - If the budget runs out, a sample within tolerance is still a root, and what's unfinished around it is reported as well.
+- Known samples come in any order, and those outside the range are ignored. An input that's given twice with equal values, or two failures, counts once, and the first is kept.
+- A request is refused for the first of these: its range, tolerance, resolution or grid, a known input that isn't finite, different values for one known input in the range, and its budget.
+- A grid point is known if a known input equals it. One that isn't an end is also known if a known input in the range is within 1e-15 × (|low| + |high|) of it. A new call never stands in for a grid point that it doesn't equal.
+- A search that's stopped once the grid is complete reports on the samples that it has, as if the budget had run out there, and is marked as stopped. One that's stopped sooner gives just its samples, in order.
