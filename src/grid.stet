@@ -25,6 +25,13 @@ pub fn Request.grid_point(self, index: Int) -> F64 {
   if x > @high { @high } else if x >= @low { x } else { @low }
 }
 
+// How far a known input may be from an inner grid point and still stand in for it, since two grids
+// can round the same point differently.
+pub fn Request.grid_slack(self) -> F64 {
+  size = @low.abs() + @high.abs()
+  if size.is_finite() { 1e-15 * size } else { 2e-15 * (@low.abs() / 2.0 + @high.abs() / 2.0) }
+}
+
 // The grid has both ends of the range, and its other points are evenly spaced but for rounding.
 pub spec fn Request.is_grid_point(self, index: Int, x: F64) -> Bool {
   if index == 0 { return x == @low }

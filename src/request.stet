@@ -30,8 +30,12 @@ pub type BadRequest =
   | bad_resolution
   // The grid has fewer than two points.
   | grid_too_small
-  // The budget is less than `grid_points`.
+  // The budget is less than the number of grid points that aren't known.
   | budget_too_small
+  // A known sample's input isn't finite.
+  | bad_known_input
+  // Two known samples in the range have the same input and different values.
+  | conflicting_samples
 
 pub fn Request.fault(self) -> BadRequest? {
   if not (@low.is_finite() and @high.is_finite() and @low <= @high) { return :bad_range }
