@@ -5,9 +5,10 @@ must not panic
 must terminate
 
 import ./src/findings { report_on }
+import ./src/known { Known }
 import ./src/ledger { Ledger }
 import ./src/pursuit { pursue }
-import ./src/report { Report }
+import ./src/report { Progress, Report }
 import ./src/request { BadRequest, Request }
 import ./src/sample { Sample, is_among }
 import ./src/survey { Survey, stays_open }
@@ -56,12 +57,24 @@ export fn search(request: Request, formula: fn(F64) -> F64) -> Report fails BadR
   claim succeeds == makes_sense(request)
   claim if fails { call_formula never called }
 
+  search_from(request, [], formula).report
+}
+
+// Searches as `search` does, but starts from samples that are known already, in any order. They're
+// trusted, so they have to come from the same formula. They're only read.
+export fn search_from(request: Request, known: List<Sample>, formula: fn(F64) -> F64) -> Progress
+    fails BadRequest {
   if request.fault() is some(fault) { fail fault }
 
-  var ledger = Ledger.new(request.low, request.high, request.budget)
+  start = Known.new(request, known)
+  if not start.leaves_affordable_grid() { fail :budget_too_small }
+
+  var ledger = Ledger.new(request.low, request.high, request.budget, start.samples)
   for index in 0..request.grid_points {
     invariant is_up_to_date(ledger)
     invariant ledger.samples.size <= index and has_grid(ledger.samples, request, index)
+
+    if start.has_grid_point(index) { continue }
 
     // In a range that holds few doubles, some of the grid's points are the same.
     _ = ledger.evaluate(request.grid_point(index), x => call_formula(x, formula))
@@ -74,7 +87,7 @@ export fn search(request: Request, formula: fn(F64) -> F64) -> Report fails BadR
   loop {
     invariant is_up_to_date(ledger) and has_grid(ledger.samples, request, request.grid_points)
     invariant turn > 0
-    decreases ledger.budget - ledger.samples.size
+    decreases ledger.budget - ledger.new_calls
 
     survey = Survey.new(sharp, ledger.samples)
     leads = survey.leads()
@@ -94,7 +107,10 @@ export fn search(request: Request, formula: fn(F64) -> F64) -> Report fails BadR
       pursue(lead, turn, sharp, edit ledger, x => call_formula(x, formula))
     }
 
-    if ledger.samples.size == survey.samples.size { return report_on(survey) }
+    if ledger.samples.size == survey.samples.size {
+      return Progress { new_calls: ledger.new_calls, report: report_on(survey) }
+    }
+
     if turn <= request.budget / 2 { turn *= 2 }
   }
 }

@@ -7,10 +7,12 @@ pub type Ledger {
   pub readonly low: F64,
   pub readonly high: F64,
   pub readonly budget: Int,
-  pub readonly samples: List<Sample> = [],
-  tried: Set<u64> = Set(),
+  // The known samples come first, and then the new ones.
+  pub readonly samples: List<Sample>,
+  pub readonly new_calls: Int = 0,
+  tried: Set<u64>,
 }
-  claim @samples.size <= @budget
+  claim 0 <= @new_calls <= @budget
   claim every sample in @samples { @low <= sample.x <= @high }
   claim every sample in @samples { @tried.has(key_of(sample.x)) }
   claim every key in @tried {
@@ -18,15 +20,18 @@ pub type Ledger {
   }
   claim has_no_repeats(@samples)
 
-pub fn Ledger.new(low: F64, high: F64, budget: Int) -> Ledger {
+pub fn Ledger.new(low: F64, high: F64, budget: Int, known: [Sample]) -> Ledger {
   require budget >= 0
+  proved require has_no_repeats(known) and every sample in known { low <= sample.x <= high }
 
-  Ledger { low, high, budget }
+  var tried = Set<u64>()
+  for sample in known { _ = tried.add(key_of(sample.x)) }
+  Ledger { low, high, budget, samples: known, tried }
 }
 
 pub fn Ledger.has_tried(self, x: F64) -> Bool { @tried.has(key_of(x)) }
 
-pub fn Ledger.is_spent(self) -> Bool { @samples.size >= @budget }
+pub fn Ledger.is_spent(self) -> Bool { @new_calls >= @budget }
 
 // Calls the formula, unless the budget is spent, or `x` is out of range or has been tried.
 pub fn Ledger.evaluate(edit self, x: F64, formula: fn(F64) -> F64) -> Sample? {
@@ -37,6 +42,7 @@ pub fn Ledger.evaluate(edit self, x: F64, formula: fn(F64) -> F64) -> Sample? {
   sample = Sample { x, value: formula(x) }
   _ = @tried.add(key_of(x))
   @samples.push(sample)
+  @new_calls += 1
   sample
 }
 

@@ -10,8 +10,15 @@ pub data Report {
   roots: List<Root>,
   suspects: List<Suspect>,
   unexamined: List<Stretch>,
-  // Every call of the formula.
+  // Every call of the formula, and each known sample that's in the range.
   samples: List<Sample>,
+}
+
+// What came of a search that took known samples.
+pub data Progress {
+  // How many times this search called the formula.
+  new_calls: Int,
+  report: Report,
 }
 
 // Where a finding is, and the samples that support it.

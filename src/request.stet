@@ -16,7 +16,7 @@ pub data Request {
   resolution: F64,
   // How many evenly spaced inputs to try first, counting both ends of the range.
   grid_points: Int,
-  // The most calls of the formula to make, counting those for the grid.
+  // The most calls of the formula to make, counting those for the grid. Known samples don't count.
   budget: Int,
 }
 
@@ -37,12 +37,12 @@ pub type BadRequest =
   // Two known samples in the range have the same input and different values.
   | conflicting_samples
 
+// The budget is judged later, since what it has to cover depends on the known samples.
 pub fn Request.fault(self) -> BadRequest? {
   if not (@low.is_finite() and @high.is_finite() and @low <= @high) { return :bad_range }
   if not (@tolerance.is_finite() and @tolerance >= 0.0) { return :bad_tolerance }
   if not (@resolution.is_finite() and @resolution >= 0.0) { return :bad_resolution }
-  if @grid_points < 2 { return :grid_too_small }
-  if @budget < @grid_points { :budget_too_small } else { none }
+  if @grid_points < 2 { :grid_too_small } else { none }
 }
 
 // Findings are told apart by samples that are much closer together than the grid's, so a coarse

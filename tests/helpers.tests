@@ -1,8 +1,8 @@
 // What the tests of whole searches share.
 
 import random
-import ../roots { search }
-import ../src/report { Evidence, Report, Suspect, SuspectKind }
+import ../roots { search, search_from }
+import ../src/report { Evidence, Progress, Report, Suspect, SuspectKind }
 import ../src/request { Request }
 import ../src/sample { Sample }
 
@@ -25,9 +25,80 @@ pub fn checked_search(request: Request, formula: fn(F64) -> F64) -> Report {
     value
   })
 
-  check_no_call_is_among_failures(log)
-  log.sort_by(call => call.x)
-  expect log.size <= request.budget
+  check_no_call_is_among_failures([], log)
+  check_calls(report, request, log.size)
+  check_report(report, request, log.sorted_by(call => call.x))
+  report
+}
+
+// Does the same for a search that starts from known samples.
+pub fn checked_search_from(
+  request: Request,
+  known: List<Sample>,
+  formula: fn(F64) -> F64,
+) -> Progress {
+  var log = List<Sample>()
+  progress = search_from(request, known, x => {
+    value = formula(x)
+    log.push(Sample { x, value })
+    value
+  })
+
+  var kept = List<Sample>()
+  for sample in known {
+    is_repeat = kept.any(other => other.x == sample.x)
+    if request.low <= sample.x <= request.high and not is_repeat { kept.push(sample) }
+  }
+
+  // The grid comes first, and it's sampled even among known failures.
+  grid = unknown_grid_points(request, known)
+  expect log.first_items(grid.size).map(call => call.x) == grid
+  check_no_call_is_among_failures(kept + log[..grid.size], log[grid.size..])
+
+  expect progress.new_calls == log.size
+  check_calls(progress.report, request, log.size)
+  check_report(progress.report, request, (kept + log).sorted_by(call => call.x))
+  progress
+}
+
+// Returns the inputs that the grid still needs, once each.
+fn unknown_grid_points(request: Request, known: [Sample]) -> List<F64> {
+  var inputs = List<F64>()
+  for index in 0..request.grid_points {
+    if not is_known(request, index, known) { _ = inputs.push_unique(request.grid_point(index)) }
+  }
+
+  inputs
+}
+
+// A slow version of the rule in NOTES.md.
+pub fn is_known(request: Request, index: Int, known: [Sample]) -> Bool {
+  x = request.grid_point(index)
+  size = request.low.abs() + request.high.abs()
+  slack = if size.is_finite() {
+    1e-15 * size
+  } else {
+    1e-15 * request.low.abs() + 1e-15 * request.high.abs()
+  }
+
+  known.any(sample => {
+    is_close = request.low <= sample.x <= request.high and (sample.x - x).abs() <= slack
+    sample.x == x or (0 < index < request.grid_points - 1 and is_close)
+  })
+}
+
+// It keeps to the budget, and gives up on a lead only for lack of it.
+fn check_calls(report: Report, request: Request, calls: Int) {
+  expect calls <= request.budget
+  if not is_finished(report) { expect calls == request.budget }
+}
+
+pub fn is_finished(report: Report) -> Bool {
+  report.unexamined.all(stretch => stretch.kind == :undefined)
+}
+
+// `log` has all that the formula is known to have answered, in order of x.
+fn check_report(report: Report, request: Request, log: [Sample]) {
   expect log.all(call => request.low <= call.x <= request.high)
   for i in 1..log.size { expect log[i - 1].x < log[i].x }
   expect are_same(report.samples, log)
@@ -44,15 +115,13 @@ pub fn checked_search(request: Request, formula: fn(F64) -> F64) -> Report {
   check_order(report)
   check_bands(report, request, log)
   check_runs_are_whole(report, log)
-  check_nothing_is_hushed_up(report, request, log)
-
-  report
+  check_nothing_is_hushed_up(report, log)
 }
 
 // No call is made between two neighbors that have both failed. `calls` is in the order they were
 // made.
-fn check_no_call_is_among_failures(calls: [Sample]) {
-  var earlier = List<Sample>()
+fn check_no_call_is_among_failures(before: [Sample], calls: [Sample]) {
+  var earlier = before.sorted_by(sample => sample.x)
   for call in calls {
     at = earlier.partition_point(other => other.x < call.x)
     if 0 < at < earlier.size {
@@ -110,7 +179,7 @@ fn count_runs(log: [Sample], belongs: fn(F64) -> Bool) -> Int {
 
 fn is_infinite(value: F64) -> Bool { value.abs() == F64.infinity() }
 
-fn check_nothing_is_hushed_up(report: Report, request: Request, log: [Sample]) {
+fn check_nothing_is_hushed_up(report: Report, log: [Sample]) {
   roots = report.roots.map(root => root.evidence)
   findings = roots
     + report.suspects.map(each => each.evidence)
@@ -126,9 +195,6 @@ fn check_nothing_is_hushed_up(report: Report, request: Request, log: [Sample]) {
       expect encloses(findings, log[i - 1], call)
     }
   }
-
-  // It gives up on a lead only for lack of budget.
-  if undefined.size < report.unexamined.size { expect log.size == request.budget }
 }
 
 fn encloses(findings: [Evidence], left: Sample, right: Sample) -> Bool {
@@ -192,7 +258,11 @@ pub fn expect_undefined(report: Report, expected: [(F64, F64)]) {
   }
 }
 
-// Unlike ==, this takes a NaN to be the same as itself.
-fn are_same(a: [Sample], b: [Sample]) -> Bool {
+// Unlike ==, these take a NaN to be the same as itself.
+pub fn is_same_report(a: Report, b: Report) -> Bool {
+  are_same(a.samples, b.samples) and "{a}" == "{b}"
+}
+
+pub fn are_same(a: [Sample], b: [Sample]) -> Bool {
   a.map(each => (each.x, each.value.bits())) == b.map(each => (each.x, each.value.bits()))
 }

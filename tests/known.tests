@@ -1,0 +1,143 @@
+// Searches that start from known samples.
+
+import ../roots { search_from }
+import ../src/request { Request }
+import ../src/sample { Sample }
+import ./helpers {
+  checked_search, checked_search_from, expect_roots, is_finished, is_same_report, kinds, over,
+}
+
+fn request_for(low: F64, high: F64, grid_points: Int, budget: Int) -> Request {
+  Request { ..over(low, high, grid_points), resolution: 1e-8, budget }
+}
+
+fn samples(pairs: [(F64, F64)]) -> List<Sample> { pairs.map(((x, value)) => Sample { x, value }) }
+
+// Returns the reason for a refusal, which mustn't cost a call.
+fn refusal(request: Request, known: List<Sample>) -> Text {
+  _ = search_from(request, known, _ => panic("the formula was called")) catch reason {
+    return reason.name
+  }
+
+  "none"
+}
+
+test "a finished report's samples give the same report with no call" {
+  request = Request { ..request_for(-1.0, 5.0, 20, 100), resolution: 1e-6 }
+  first = checked_search_from(request, [], x => x.ln() - 1.0)
+  expect first.new_calls == 43 and kinds(first.report) == "crossing undefined"
+  expect_roots(first.report, [2.71828], margin: 1e-5)
+  expect is_same_report(first.report, checked_search(request, x => x.ln() - 1.0))
+
+  known = first.report.samples.reversed()
+  again = checked_search_from(Request { ..request, budget: each(100, 0) }, known, x => x.ln() - 1.0)
+  expect again.new_calls == 0 and is_same_report(again.report, first.report)
+}
+
+test "a search goes on after its budget has run out" {
+  var report = checked_search(request_for(0.0, 15.0, 60, 80), x => x.tan() - x)
+  var calls = report.samples.size
+  while not is_finished(report) {
+    next = checked_search_from(request_for(0.0, 15.0, 60, 40), report.samples, x => x.tan() - x)
+    calls += next.new_calls
+    expect calls <= 400
+    report = next.report
+  }
+
+  expect report.samples.size == calls
+  expect_roots(report, [0.0, 4.49341, 7.72525, 10.90412, 14.06619], margin: 5e-6)
+  expect report.suspects.map(suspect => suspect.kind) == List.filled(5, :blowup)
+  for i, pole in [1.57080, 4.71239, 7.85398, 10.99557, 14.13717] {
+    expect report.suspects[i].evidence.low.is_near(pole, 5e-6)
+  }
+}
+
+test "a finer grid reuses the points that only differ by rounding" {
+  known = checked_search(request_for(0.0, 0.7, 11, 100), _ => 1.0).samples
+  fine = checked_search(request_for(0.0, 0.7, 31, 100), _ => 1.0).samples
+  expect known.size == 11 and known.count(sample => not fine.has(sample)) == 3
+  expect refusal(request_for(0.0, 0.7, 31, 19), known) == "budget_too_small"
+
+  progress = checked_search_from(request_for(0.0, 0.7, 31, 20), known, _ => 1.0)
+  expect progress.new_calls == 20 and progress.report.samples.size == 31
+  expect kinds(progress.report) == ""
+}
+
+fn notch(x: F64) -> F64 { min(1.0, 1000.0 * (x - 0.55).abs() - 1.0) }
+
+test "a known sample leads the search to what the grid misses" {
+  request = request_for(0.0, 1.0, 11, 200)
+  expect kinds(checked_search(request, notch)) == ""
+
+  report = checked_search_from(request, samples([(0.55, -1.0)]), notch).report
+  expect kinds(report) == "crossing crossing"
+  expect_roots(report, [0.549, 0.551])
+}
+
+test "repeats count once, and samples outside the range are ignored" {
+  known = samples([(0.0, 1.0), (-0.0, 1.0), (7.0, 1.0), (7.0, 2.0)])
+  progress = checked_search_from(request_for(-1.0, 1.0, 3, 100), known, _ => 1.0)
+  expect progress.new_calls == 2
+  expect progress.report.samples == samples([(-1.0, 1.0), (0.0, 1.0), (1.0, 1.0)])
+}
+
+test "samples that conflict or have no finite input are refused" {
+  request = request_for(-1.0, 1.0, 3, 100)
+  expect refusal(request, samples([(0.0, 1.0), (-0.0, 2.0)])) == "conflicting_samples"
+
+  x = each(F64.nan(), F64.infinity(), -F64.infinity())
+  expect refusal(request, samples([(x, 1.0)])) == "bad_known_input"
+}
+
+test "a refusal gives the first reason that applies" {
+  var known = samples([(0.5, 1.0), (0.5, 2.0), (F64.nan(), 1.0)])
+  var request = Request {
+    low: 2.0,
+    high: 1.0,
+    tolerance: -1.0,
+    resolution: -1.0,
+    grid_points: 1,
+    budget: 0,
+  }
+
+  expect refusal(request, known) == "bad_range"
+  request.low = 0.0
+  expect refusal(request, known) == "bad_tolerance"
+  request.tolerance = 0.0
+  expect refusal(request, known) == "bad_resolution"
+  request.resolution = 0.0
+  expect refusal(request, known) == "grid_too_small"
+  request.grid_points = 2
+  expect refusal(request, known) == "bad_known_input"
+  known.truncate(2)
+  expect refusal(request, known) == "conflicting_samples"
+  known.truncate(1)
+  expect refusal(request, known) == "budget_too_small"
+}
+
+test "a budget of zero just judges the samples under this request" {
+  request = request_for(0.0, 1.0, 3, 0)
+  known = samples([(0.0, -0.375), (0.5, 0.125), (1.0, 0.625)])
+  report = checked_search_from(request, known, x => x - 0.375).report
+  expect kinds(report) == "unfinished_sign_change"
+  expect report.unexamined[0].evidence.low == 0.0 and report.unexamined[0].evidence.high == 0.5
+
+  loose = checked_search_from(Request { ..request, tolerance: 0.2 }, known, x => x - 0.375).report
+  expect kinds(loose) == "crossing unfinished_sign_change"
+  expect_roots(loose, [0.5])
+  expect refusal(request, copy known[..2]) == "budget_too_small"
+}
+
+test "known failures and infinities are findings" {
+  known = samples([(0.25, F64.nan()), (0.75, F64.infinity())])
+  report = checked_search_from(request_for(0.0, 1.0, 3, 200), known, _ => 1.0).report
+  expect kinds(report) == "blowup undefined"
+}
+
+test "a tighter tolerance goes on from a looser one" {
+  request = request_for(1.0, 10.0, 10, 100)
+  rough = checked_search(Request { ..request, tolerance: 1e-2, resolution: 1e-2 }, x => x.sin())
+  progress = checked_search_from(request, rough.samples, x => x.sin())
+  expect kinds(progress.report) == "crossing crossing crossing"
+  expect progress.new_calls < checked_search(request, x => x.sin()).samples.size - 10
+}
