@@ -8,7 +8,7 @@ import ./src/findings { report_on }
 import ./src/known { Known }
 import ./src/ledger { Ledger }
 import ./src/pursuit { pursue }
-import ./src/report { Progress, Report }
+import ./src/report { Outcome, Progress, Report }
 import ./src/request { BadRequest, Request }
 import ./src/sample { Sample, is_among }
 import ./src/survey { Survey, stays_open }
@@ -57,13 +57,26 @@ export fn search(request: Request, formula: fn(F64) -> F64) -> Report fails BadR
   claim succeeds == makes_sense(request)
   claim if fails { call_formula never called }
 
-  search_from(request, [], formula).report
+  :report(report) =
+    search_from(request, [], formula).outcome else panic("nothing stops this search")
+  report
 }
 
 // Searches as `search` does, but starts from samples that are known already, in any order. They're
 // trusted, so they have to come from the same formula. They're only read.
 export fn search_from(request: Request, known: List<Sample>, formula: fn(F64) -> F64) -> Progress
     fails BadRequest {
+  search_from_while(request, known, formula, () => true)
+}
+
+// Searches as `search_from` does, but asks `go_on` just before each call, and stops for good once
+// that returns false.
+export fn search_from_while(
+  request: Request,
+  known: List<Sample>,
+  formula: fn(F64) -> F64,
+  go_on: fn() -> Bool,
+) -> Progress fails BadRequest {
   if request.fault() is some(fault) { fail fault }
 
   start = Known.new(request, known)
@@ -77,7 +90,10 @@ export fn search_from(request: Request, known: List<Sample>, formula: fn(F64) ->
     if start.has_grid_point(index) { continue }
 
     // In a range that holds few doubles, some of the grid's points are the same.
-    _ = ledger.evaluate(request.grid_point(index), x => call_formula(x, formula))
+    _ = ledger.evaluate(request.grid_point(index), x => ask_and_call(x, formula, go_on))
+    if ledger.is_stopped {
+      return progress(ledger, :grid_incomplete(ledger.samples.sorted_by(sample => sample.x)))
+    }
   }
 
   // Each round follows all the leads that there are, and its samples may show new ones. The turns
@@ -104,21 +120,30 @@ export fn search_from(request: Request, known: List<Sample>, formula: fn(F64) ->
         ledger.samples.size > survey.samples.size
       }
 
-      pursue(lead, turn, sharp, edit ledger, x => call_formula(x, formula))
+      pursue(lead, turn, sharp, edit ledger, x => ask_and_call(x, formula, go_on))
     }
 
     if ledger.samples.size == survey.samples.size {
-      return Progress { new_calls: ledger.new_calls, report: report_on(survey) }
+      return progress(ledger, :report(report_on(survey)))
     }
 
     if turn <= request.budget / 2 { turn *= 2 }
   }
 }
 
-// A claim can't name a callback's calls, so claims name this function's instead. `search` passes
-// the formula to nothing else, so no other code has a way to call it that the claims wouldn't
-// count.
+fn progress(ledger: Ledger, take outcome: Outcome) -> Progress {
+  Progress { new_calls: ledger.new_calls, is_stopped: ledger.is_stopped, outcome }
+}
+
+fn ask_and_call(x: F64, formula: fn(F64) -> F64, go_on: fn() -> Bool) -> F64? {
+  if ask(go_on) { call_formula(x, formula) } else { none }
+}
+
+// A claim can't name a callback's calls, so claims name those of these two functions instead. The
+// callbacks are only passed on inside `ask_and_call`, so no other code has a way to call them that
+// the claims wouldn't count.
 fn call_formula(x: F64, formula: fn(F64) -> F64) -> F64 { formula(x) }
+fn ask(go_on: fn() -> Bool) -> Bool { go_on() }
 
 spec fn makes_sense(request: Request) -> Bool {
   -F64.infinity() < request.low <= request.high < F64.infinity()

@@ -1,5 +1,6 @@
 // Keeps every answer that the formula has given. All calls of the formula go through here, so no
-// mistake in the numerical code can repeat an input, leave the range or overspend the budget.
+// mistake in the numerical code can repeat an input, leave the range, overspend the budget or go on
+// after a stop.
 
 import ./sample { Sample, has_no_repeats, is_untried }
 
@@ -10,6 +11,7 @@ pub type Ledger {
   // The known samples come first, and then the new ones.
   pub readonly samples: List<Sample>,
   pub readonly new_calls: Int = 0,
+  pub readonly is_stopped: Bool = false,
   tried: Set<u64>,
 }
   claim 0 <= @new_calls <= @budget
@@ -31,15 +33,24 @@ pub fn Ledger.new(low: F64, high: F64, budget: Int, known: [Sample]) -> Ledger {
 
 pub fn Ledger.has_tried(self, x: F64) -> Bool { @tried.has(key_of(x)) }
 
-pub fn Ledger.is_spent(self) -> Bool { @new_calls >= @budget }
+// A stop ends the calls just as the budget's running out does.
+pub fn Ledger.is_spent(self) -> Bool { @is_stopped or @new_calls >= @budget }
 
-// Calls the formula, unless the budget is spent, or `x` is out of range or has been tried.
-pub fn Ledger.evaluate(edit self, x: F64, formula: fn(F64) -> F64) -> Sample? {
-  claim if not (old self).is_spent() and is_untried(x, old @samples) { result is not none }
+// Calls the formula, unless the budget is spent, or `x` is out of range or has been tried. The
+// formula returns none if the caller would rather stop.
+pub fn Ledger.evaluate(edit self, x: F64, formula: fn(F64) -> F64?) -> Sample? {
+  claim if not (old self).is_spent() and is_untried(x, old @samples) {
+    result is not none or @is_stopped
+  }
 
   if @is_spent() or not @low <= x <= @high or @has_tried(x) { return none }
 
-  sample = Sample { x, value: formula(x) }
+  value = formula(x) else {
+    @is_stopped = true
+    return none
+  }
+
+  sample = Sample { x, value }
   _ = @tried.add(key_of(x))
   @samples.push(sample)
   @new_calls += 1

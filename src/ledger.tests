@@ -16,3 +16,10 @@ test "a known input isn't evaluated, and doesn't count against the budget" {
   expect ledger.evaluate(1.0, x => x) is not none
   expect ledger.is_spent() and ledger.new_calls == 1 and ledger.samples.size == 2
 }
+
+test "nothing is evaluated after a stop" {
+  var ledger = Ledger.new(-1.0, 1.0, 5, [])
+  expect ledger.evaluate(0.0, _ => none) is none
+  expect ledger.evaluate(1.0, x => x) is none
+  expect ledger.is_stopped and ledger.new_calls == 0 and ledger.samples.is_empty()
+}

@@ -24,11 +24,11 @@ pub fn pursue(
   turn: Int,
   request: Request,
   edit ledger: Ledger,
-  formula: fn(F64) -> F64,
+  formula: fn(F64) -> F64?,
 ) {
-  // It makes a call if the budget allows one.
+  // It makes a call if the budget and the caller allow one.
   claim if turn > 0 and not (old ledger).is_spent() and lead.is_open_in((old ledger).samples) {
-    ledger.samples.size > (old ledger).samples.size
+    ledger.samples.size > (old ledger).samples.size or ledger.is_stopped
   }
 
   var pursuit = Pursuit.new(lead, request)

@@ -18,8 +18,17 @@ pub data Report {
 pub data Progress {
   // How many times this search called the formula.
   new_calls: Int,
-  report: Report,
+  // The search was told to stop, so the report may have unfinished stretches with budget left.
+  is_stopped: Bool,
+  outcome: Outcome,
 }
+
+pub type Outcome =
+  // The grid is complete. A search that isn't stopped always gets this far.
+  | report(Report)
+  // The search was stopped too soon for a report, which would read as "no roots". These are the
+  // known samples in the range and the new ones, in order of x, ready to hand in again.
+  | grid_incomplete(List<Sample>)
 
 // Where a finding is, and the samples that support it.
 pub data Evidence {
@@ -57,7 +66,8 @@ pub data Stretch { kind: StretchKind, evidence: Evidence }
 pub type StretchKind =
   // The formula failed at each input that was tried there.
   | undefined
-  // The budget ran out while narrowing a sign change, so it may be a root, a jump or a pole.
+  // The budget ran out while narrowing a sign change, so it may be a root, a jump or a pole. A stop
+  // leaves this kind and the next two as well.
   | unfinished_sign_change
   // The budget ran out before a dip was shown to reach zero or to stay clear of it.
   | unfinished_dip

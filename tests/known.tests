@@ -1,37 +1,24 @@
 // Searches that start from known samples.
 
-import ../roots { search_from }
 import ../src/request { Request }
 import ../src/sample { Sample }
 import ./helpers {
-  checked_search, checked_search_from, expect_roots, is_finished, is_same_report, kinds, over,
-}
-
-fn request_for(low: F64, high: F64, grid_points: Int, budget: Int) -> Request {
-  Request { ..over(low, high, grid_points), resolution: 1e-8, budget }
+  checked_search, checked_search_from, expect_roots, is_finished, is_same_report, kinds, refusal,
+  report_of, request_for,
 }
 
 fn samples(pairs: [(F64, F64)]) -> List<Sample> { pairs.map(((x, value)) => Sample { x, value }) }
 
-// Returns the reason for a refusal, which mustn't cost a call.
-fn refusal(request: Request, known: List<Sample>) -> Text {
-  _ = search_from(request, known, _ => panic("the formula was called")) catch reason {
-    return reason.name
-  }
-
-  "none"
-}
-
 test "a finished report's samples give the same report with no call" {
   request = Request { ..request_for(-1.0, 5.0, 20, 100), resolution: 1e-6 }
   first = checked_search_from(request, [], x => x.ln() - 1.0)
-  expect first.new_calls == 43 and kinds(first.report) == "crossing undefined"
-  expect_roots(first.report, [2.71828], margin: 1e-5)
-  expect is_same_report(first.report, checked_search(request, x => x.ln() - 1.0))
+  expect first.new_calls == 43 and kinds(report_of(first)) == "crossing undefined"
+  expect_roots(report_of(first), [2.71828], margin: 1e-5)
+  expect is_same_report(report_of(first), checked_search(request, x => x.ln() - 1.0))
 
-  known = first.report.samples.reversed()
+  known = report_of(first).samples.reversed()
   again = checked_search_from(Request { ..request, budget: each(100, 0) }, known, x => x.ln() - 1.0)
-  expect again.new_calls == 0 and is_same_report(again.report, first.report)
+  expect again.new_calls == 0 and is_same_report(report_of(again), report_of(first))
 }
 
 test "a search goes on after its budget has run out" {
@@ -41,7 +28,7 @@ test "a search goes on after its budget has run out" {
     next = checked_search_from(request_for(0.0, 15.0, 60, 40), report.samples, x => x.tan() - x)
     calls += next.new_calls
     expect calls <= 400
-    report = next.report
+    report = report_of(next)
   }
 
   expect report.samples.size == calls
@@ -59,8 +46,8 @@ test "a finer grid reuses the points that only differ by rounding" {
   expect refusal(request_for(0.0, 0.7, 31, 19), known) == "budget_too_small"
 
   progress = checked_search_from(request_for(0.0, 0.7, 31, 20), known, _ => 1.0)
-  expect progress.new_calls == 20 and progress.report.samples.size == 31
-  expect kinds(progress.report) == ""
+  expect progress.new_calls == 20 and report_of(progress).samples.size == 31
+  expect kinds(report_of(progress)) == ""
 }
 
 fn notch(x: F64) -> F64 { min(1.0, 1000.0 * (x - 0.55).abs() - 1.0) }
@@ -69,7 +56,7 @@ test "a known sample leads the search to what the grid misses" {
   request = request_for(0.0, 1.0, 11, 200)
   expect kinds(checked_search(request, notch)) == ""
 
-  report = checked_search_from(request, samples([(0.55, -1.0)]), notch).report
+  report = report_of(checked_search_from(request, samples([(0.55, -1.0)]), notch))
   expect kinds(report) == "crossing crossing"
   expect_roots(report, [0.549, 0.551])
 }
@@ -78,7 +65,7 @@ test "repeats count once, and samples outside the range are ignored" {
   known = samples([(0.0, 1.0), (-0.0, 1.0), (7.0, 1.0), (7.0, 2.0)])
   progress = checked_search_from(request_for(-1.0, 1.0, 3, 100), known, _ => 1.0)
   expect progress.new_calls == 2
-  expect progress.report.samples == samples([(-1.0, 1.0), (0.0, 1.0), (1.0, 1.0)])
+  expect report_of(progress).samples == samples([(-1.0, 1.0), (0.0, 1.0), (1.0, 1.0)])
 }
 
 test "samples that conflict or have no finite input are refused" {
@@ -118,11 +105,12 @@ test "a refusal gives the first reason that applies" {
 test "a budget of zero just judges the samples under this request" {
   request = request_for(0.0, 1.0, 3, 0)
   known = samples([(0.0, -0.375), (0.5, 0.125), (1.0, 0.625)])
-  report = checked_search_from(request, known, x => x - 0.375).report
+  report = report_of(checked_search_from(request, known, x => x - 0.375))
   expect kinds(report) == "unfinished_sign_change"
   expect report.unexamined[0].evidence.low == 0.0 and report.unexamined[0].evidence.high == 0.5
 
-  loose = checked_search_from(Request { ..request, tolerance: 0.2 }, known, x => x - 0.375).report
+  loose =
+    report_of(checked_search_from(Request { ..request, tolerance: 0.2 }, known, x => x - 0.375))
   expect kinds(loose) == "crossing unfinished_sign_change"
   expect_roots(loose, [0.5])
   expect refusal(request, copy known[..2]) == "budget_too_small"
@@ -130,7 +118,7 @@ test "a budget of zero just judges the samples under this request" {
 
 test "known failures and infinities are findings" {
   known = samples([(0.25, F64.nan()), (0.75, F64.infinity())])
-  report = checked_search_from(request_for(0.0, 1.0, 3, 200), known, _ => 1.0).report
+  report = report_of(checked_search_from(request_for(0.0, 1.0, 3, 200), known, _ => 1.0))
   expect kinds(report) == "blowup undefined"
 }
 
@@ -138,6 +126,6 @@ test "a tighter tolerance goes on from a looser one" {
   request = request_for(1.0, 10.0, 10, 100)
   rough = checked_search(Request { ..request, tolerance: 1e-2, resolution: 1e-2 }, x => x.sin())
   progress = checked_search_from(request, rough.samples, x => x.sin())
-  expect kinds(progress.report) == "crossing crossing crossing"
+  expect kinds(report_of(progress)) == "crossing crossing crossing"
   expect progress.new_calls < checked_search(request, x => x.sin()).samples.size - 10
 }
