@@ -2,7 +2,12 @@
 
 import random
 import ../src/request { Request }
-import ./helpers { checked_search, over }
+import ../src/report { Report }
+import ../src/sample { Sample }
+import ./helpers {
+  checked_search, checked_search_from, is_finished, is_known, is_same_report, over, refusal,
+  report_of,
+}
 
 const awkward: List<F64> = [
   0.0, -0.0, 5e-324, -5e-324, 1e-300, 1e-12, -1e-12, 1e-9, 0.3, 1.0, -1.0, 1.0000000000000002, -7.0,
@@ -41,6 +46,51 @@ test "the rules hold for smooth formulas in awkward ranges" (seed: u64) {
   _ = checked_search(awkward_request(edit rng), x => (x - at).pow(power) + shift)
 }
 
+// Draws samples at awkward inputs, and at and around the grid's points. Some come twice.
+fn draw_known(edit rng: random.Rng, request: Request, values: [F64]) -> List<Sample> {
+  var known = List<Sample>()
+  for _ in 0..rng.below(30) {
+    point = request.grid_point(rng.below(request.grid_points))
+    near = point + (rng.float() - 0.5) * 8e-15 * max(request.low.abs(), request.high.abs())
+    x = pick(edit rng, [point, near, point * rng.float(), pick(edit rng, awkward)])
+    value = known.first_where(sample => sample.x == x)?.value else pick(edit rng, values)
+    if x.is_finite() { known.push(Sample { x, value }) }
+  }
+
+  known
+}
+
+test "the rules hold with any known samples, and wherever the search is stopped" (seed: u64) {
+  var rng = random.new(seed)
+  values = awkward + [F64.nan(), F64.infinity(), -F64.infinity()]
+  few = List.filled_by(1 + rng.below(6), _ => pick(edit rng, values))
+  var request = awkward_request(edit rng)
+  known = draw_known(edit rng, request, few)
+
+  needed = List.filled_by(request.grid_points, i => i).count(i => not is_known(request, i, known))
+  expect refusal(Request { ..request, budget: needed - 1 }, known) == "budget_too_small"
+
+  request.budget = needed + rng.below(1 + rng.below(200))
+  stop_after = rng.below(1 + rng.below(200))
+  progress = checked_search_from(request, known, _ => pick(edit rng, few), stop_after)
+  :report(report) = progress.outcome else return
+
+  // A report says just what its samples show, however the search came to end.
+  var samples = copy report.samples
+  rng.shuffle(edit samples)
+  budget = if is_finished(report) { request.budget } else { 0 }
+  again = checked_search_from(Request { ..request, budget }, samples, _ => 1.0)
+  expect again.new_calls == 0 and is_same_report(report_of(again), report)
+}
+
+test "with nothing known and no stop, both ways give the same report" (seed: u64) {
+  var rng = random.new(seed)
+  (at, power) = (pick(edit rng, awkward), pick(edit rng, [-1.0, 0.5, 1.0, 2.0, 3.0]))
+  request = awkward_request(edit rng)
+  progress = checked_search_from(request, [], x => (x - at).pow(power), request.budget)
+  expect is_same_report(report_of(progress), checked_search(request, x => (x - at).pow(power)))
+}
+
 // Something that's planted in a formula, as a factor of it.
 type Feature = simple_root | close_pair | double_root | pole | jump | hole
 type Features = List<Feature> where it.size <= 5
@@ -58,13 +108,53 @@ fn Feature.factor(self, offset: F64) -> F64 {
 
 test "the findings are just what was planted" (features: Features, seed: u64) {
   var rng = random.new(seed)
-  places = List.filled_by(features.size, i => 2.0 * F64(i) + 0.5 + 0.5 * rng.float())
-  report = checked_search(over(0.0, 10.0, 41 + rng.below(40)), x => {
-    var product = 1.0
-    for i, feature in features { product *= feature.factor(x - places[i]) }
-    product
-  })
+  places = draw_places(edit rng, features)
+  report = checked_search(over(0.0, 10.0, 41 + rng.below(40)), x => planted(x, features, places))
+  expect_planted(report, features, places)
+}
 
+test "so are those of a search that's stopped again and again" (features: Features, seed: u64) {
+  var rng = random.new(seed)
+  places = draw_places(edit rng, features)
+  request = over(0.0, 10.0, 41 + rng.below(40))
+  var known = List<Sample>()
+  loop {
+    stop_after = 1 + rng.below(60)
+    progress = checked_search_from(request, known, x => planted(x, features, places), stop_after)
+    if not progress.is_stopped { return expect_planted(report_of(progress), features, places) }
+
+    known = match progress.outcome {
+      :report(report) => report.samples
+      :grid_incomplete(samples) => samples
+    }
+
+    expect known.size <= request.budget
+  }
+}
+
+test "so are those of a search that follows a rougher one" (features: Features, seed: u64) {
+  var rng = random.new(seed)
+  places = draw_places(edit rng, features)
+  range = over(F64(rng.below(5) - 2), F64(8 + rng.below(5)), 2 + rng.below(80))
+  rough = Request { ..range, tolerance: 1e-3, resolution: 1e-3 }
+  known = checked_search(rough, x => planted(x, features, places)).samples
+
+  request = over(0.0, 10.0, 41 + rng.below(40))
+  progress = checked_search_from(request, known, x => planted(x, features, places))
+  expect_planted(report_of(progress), features, places)
+}
+
+fn draw_places(edit rng: random.Rng, features: [Feature]) -> List<F64> {
+  List.filled_by(features.size, i => 2.0 * F64(i) + 0.5 + 0.5 * rng.float())
+}
+
+fn planted(x: F64, features: [Feature], places: [F64]) -> F64 {
+  var product = 1.0
+  for i, feature in features { product *= feature.factor(x - places[i]) }
+  product
+}
+
+fn expect_planted(report: Report, features: [Feature], places: [F64]) {
   var roots = List<(Text, F64)>(), others = List<(Text, F64)>()
   for i, feature in features {
     match feature {
