@@ -3,6 +3,8 @@
 #include <pthread.h>
 #include <stdio.h>
 #include <stdlib.h>
+#include <string.h>
+#include <time.h>
 
 #include "roots.h"
 
@@ -151,6 +153,99 @@ static void test_refusal(void) {
   EXPECT(result.kind == roots_ReportOrBadRequest_failed && result.failed == roots_BadRequest_bad_range);
 }
 
+static roots_Report report_of(roots_ProgressOrBadRequest result) {
+  EXPECT(result.kind == roots_ProgressOrBadRequest_ok && result.ok.outcome.kind == roots_Outcome_report);
+  return result.ok.outcome.report;
+}
+
+static void test_own_records(void) {
+  roots_Sample records[] = {{7, 1}, {0.0, 1}, {-0.0, 1}, {7, 2}}, before[4];
+  memcpy(before, records, sizeof records);
+  roots_SampleList known = {.data = records, .size = 4};
+
+  double inputs[2];
+  Watched watched = {cos, inputs, 0, 2};
+  roots_Request request = over(-1, 1, 3, 2);
+  roots_ProgressOrBadRequest result = roots_search_from(&request, known, call_watched, &watched);
+  EXPECT(report_of(result).samples.size == 3 && result.ok.new_calls == 2 && !result.ok.is_stopped);
+  EXPECT(inputs[0] == -1 && inputs[1] == 1);
+  EXPECT(memcmp(before, records, sizeof records) == 0);
+  roots_drop_Progress(&result.ok);
+
+  records[2].value = 2;
+  result = roots_search_from(&request, known, call_watched, &watched);
+  EXPECT(result.kind == roots_ProgressOrBadRequest_failed && result.failed == roots_BadRequest_conflicting_samples);
+}
+
+// A formula that counts in the same place as the callback that stops it.
+typedef struct {
+  int64_t askings, calls, stop_at;
+} Impatient;
+
+static bool go_on(void *context) {
+  Impatient *caller = context;
+  EXPECT(caller->askings == caller->calls);
+  return ++caller->askings != caller->stop_at;
+}
+
+static double call_impatient(void *context, double x) {
+  Impatient *caller = context;
+  EXPECT(++caller->calls == caller->askings);
+  return x - 0.375;
+}
+
+static void test_stop(void) {
+  roots_Request request = over(0, 1, 11, 100);
+  Impatient caller = {.stop_at = 5};
+  roots_ProgressOrBadRequest first =
+    roots_search_from_while(&request, (roots_SampleList){0}, call_impatient, &caller, go_on, &caller);
+  EXPECT(first.kind == roots_ProgressOrBadRequest_ok && first.ok.outcome.kind == roots_Outcome_grid_incomplete);
+  EXPECT(first.ok.is_stopped && first.ok.new_calls == 4 && caller.askings == 5);
+  EXPECT(first.ok.outcome.grid_incomplete.size == 4);
+
+  caller = (Impatient){.stop_at = 8};
+  roots_ProgressOrBadRequest second =
+    roots_search_from_while(&request, first.ok.outcome.grid_incomplete, call_impatient, &caller, go_on, &caller);
+  roots_drop_Progress(&first.ok);
+  EXPECT(report_of(second).unexamined.size == 1 && second.ok.is_stopped && second.ok.new_calls == 7);
+
+  caller = (Impatient){0};
+  roots_ProgressOrBadRequest third =
+    roots_search_from_while(&request, report_of(second).samples, call_impatient, &caller, go_on, &caller);
+  roots_drop_Progress(&second.ok);
+  EXPECT(report_of(third).roots.size == 1 && fabs(report_of(third).roots.data[0].x - 0.375) <= 1e-9);
+  EXPECT(!third.ok.is_stopped && third.ok.new_calls == caller.calls && caller.askings == caller.calls);
+  roots_drop_Progress(&third.ok);
+}
+
+static double one(double x) {
+  (void)x;
+  return 1;
+}
+
+static void test_many_known_samples(void) {
+  roots_Report first = checked_search(over(0, 1, 1000001, 1000001), one);
+  roots_Sample *samples = first.samples.data;
+  for (size_t i = first.samples.size - 1; i > 0; i--) {
+    size_t other = (size_t)rand() % (i + 1);
+    roots_Sample moved = samples[i];
+    samples[i] = samples[other];
+    samples[other] = moved;
+  }
+
+  Watched never_called = {one, NULL, 0, 0};
+  roots_Request request = over(0, 1, 1000001, 0);
+  clock_t start = clock();
+  roots_ProgressOrBadRequest result = roots_search_from(&request, first.samples, call_watched, &never_called);
+  EXPECT(clock() - start < 10 * CLOCKS_PER_SEC);
+
+  roots_Report report = report_of(result);
+  EXPECT(result.ok.new_calls == 0 && report.samples.size == 1000001);
+  EXPECT(report.roots.size == 0 && report.suspects.size == 0 && report.unexamined.size == 0);
+  roots_drop_Progress(&result.ok);
+  roots_drop_Report(&first);
+}
+
 int main(void) {
   test_samples();
   test_roots();
@@ -158,5 +253,8 @@ int main(void) {
   test_threads();
   test_large_searches();
   test_refusal();
+  test_own_records();
+  test_stop();
+  test_many_known_samples();
   puts("The C tests passed.");
 }
