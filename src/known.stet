@@ -29,6 +29,8 @@ fn is_same_answer(a: F64, b: F64) -> Bool { a == b or (a.is_nan() and b.is_nan()
 pub fn Known.has_grid_point(self, index: Int) -> Bool {
   require 0 <= index < @request.grid_points
 
+  if @samples.is_empty() { return false }
+
   x = @request.grid_point(index)
   reach = if index == 0 or index == @request.grid_points - 1 { 0.0 } else { @request.grid_slack() }
   above = @samples.partition_point(sample => sample.x < x)
