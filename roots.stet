@@ -5,12 +5,14 @@ must not panic
 must terminate
 
 import ./src/findings { report_on }
-import ./src/known { Known }
+import ./src/known {
+  Known, are_consistent, covers_same_points, is_known, keeps_all, unknown_points,
+}
 import ./src/ledger { Ledger }
 import ./src/pursuit { pursue }
-import ./src/report { Outcome, Progress, Report }
+import ./src/report { Outcome, Progress, Report, grounds_ignore_resolution }
 import ./src/request { BadRequest, Request }
-import ./src/sample { Sample, is_among }
+import ./src/sample { Sample, has_input, is_among, is_in_order }
 import ./src/survey { Survey, stays_open }
 
 // The most calls that a lead gets in the first round. That's enough for a smooth root, so a jump or
@@ -54,7 +56,7 @@ export fn search(request: Request, formula: fn(F64) -> F64) -> Report fails BadR
   claim if succeeds { result.is_sorted() }
 
   // Only a request that makes no sense is refused, and that costs no call.
-  claim succeeds == makes_sense(request)
+  claim succeeds == (makes_sense(request) and request.grid_points <= request.budget)
   claim if fails { call_formula never called }
 
   :report(report) =
@@ -66,6 +68,10 @@ export fn search(request: Request, formula: fn(F64) -> F64) -> Report fails BadR
 // trusted, so they have to come from the same formula. They're only read.
 export fn search_from(request: Request, known: List<Sample>, formula: fn(F64) -> F64) -> Progress
     fails BadRequest {
+  claim if succeeds {
+    ask never returned false and not result.is_stopped and result.outcome is :report(_)
+  }
+
   search_from_while(request, known, formula, () => true)
 }
 
@@ -77,22 +83,99 @@ export fn search_from_while(
   formula: fn(F64) -> F64,
   go_on: fn() -> Bool,
 ) -> Progress fails BadRequest {
+  // No input is outside the range, known or evaluated twice, and the calls never exceed the budget.
+  claim before call_formula(x, _) { request.low <= x <= request.high and not has_input(known, x) }
+  claim before call_formula(x, _) {
+    every call_formula(earlier, _) returned _ { earlier != x }
+  }
+
+  claim before call_formula(_, _) { call_formula.calls.size < request.budget }
+  claim if succeeds { result.new_calls == call_formula.calls.size }
+
+  // Askings and calls take turns, and nothing follows a stop.
+  claim before ask(_) {
+    ask.calls.size == call_formula.calls.size and ask never returned false
+  }
+
+  claim before call_formula(_, _) {
+    ask.calls.size == call_formula.calls.size + 1 and ask never returned false
+  }
+
+  claim if succeeds { result.is_stopped == (ask returned false) }
+  claim if succeeds { ask.calls.size == result.new_calls + Int(result.is_stopped) }
+  claim if succeeds { ask.calls.size <= request.budget }
+
+  // However it ends, no sample in the range is lost or made up.
+  claim if succeeds { keeps_all(result.samples(), known, request) }
+  claim if succeeds {
+    are_the_answers(result.samples(), known) and is_in_order(result.samples())
+  }
+
+  claim if succeeds {
+    every sample in result.samples() { request.low <= sample.x <= request.high }
+  }
+
+  // There's a report just if the grid is complete, and only a stop leaves it incomplete.
+  claim if succeeds {
+    (result.outcome is :report(_))
+      == covers_grid(result.samples(), request, known, request.grid_points)
+  }
+
+  claim if succeeds { result.is_stopped or result.outcome is :report(_) }
+
+  // The report keeps the promises of `search`, over the known samples and the new ones together.
+  claim if succeeds and result.outcome is :report(report) {
+    every root in report.roots { root.value.abs() <= request.tolerance }
+  }
+
+  claim if succeeds and result.outcome is :report(report) { report.invents_nothing() }
+  claim if succeeds and result.outcome is :report(report) {
+    report.hides_nothing(request.tolerance)
+  }
+
+  claim if succeeds and result.outcome is :report(report) { report.has_grounds(request) }
+  claim if succeeds and result.outcome is :report(report) { report.is_narrowed(request.resolution) }
+  claim if succeeds and result.outcome is :report(report) { report.is_sorted() }
+  claim if succeeds and result.outcome is :report(report) {
+    report.is_finished() or result.is_stopped or result.new_calls == request.budget
+  }
+
+  // Only a request that makes no sense is refused, and that costs no call and no asking.
+  claim succeeds
+    == (makes_sense(request)
+      and are_consistent(known, request)
+      and unknown_points(request, 0, known) <= request.budget)
+  claim if fails { call_formula never called and ask never called }
+
   if request.fault() is some(fault) { fail fault }
 
   start = Known.new(request, known)
+  proof covers_same_points(start, known, 0)
   if not start.leaves_affordable_grid() { fail :budget_too_small }
 
   var ledger = Ledger.new(request.low, request.high, request.budget, start.samples)
   for index in 0..request.grid_points {
     invariant is_up_to_date(ledger)
-    invariant ledger.samples.size <= index and has_grid(ledger.samples, request, index)
+    invariant has_counted(ledger)
+    invariant has_tried_all(ledger, known)
+    invariant not ledger.is_stopped
+    invariant ledger.low == request.low and ledger.high == request.high
+    invariant covers_grid(ledger.samples, request, known, index)
+    invariant ledger.new_calls + unknown_points(request, index, known) <= request.budget
 
     if start.has_grid_point(index) { continue }
 
     // In a range that holds few doubles, some of the grid's points are the same.
     _ = ledger.evaluate(request.grid_point(index), x => ask_and_call(x, formula, go_on))
     if ledger.is_stopped {
-      return progress(ledger, :grid_incomplete(ledger.samples.sorted_by(sample => sample.x)))
+      samples = ledger.samples.sorted_by(sample => sample.x)
+      prove not is_known(request, index, known)
+      prove not has_input(ledger.samples, request.grid_point(index))
+      prove not has_input(samples, request.grid_point(index))
+      prove not covers_grid(samples, request, known, request.grid_points)
+      prove every sample in samples { request.low <= sample.x <= request.high }
+      prove keeps_all(samples, known, request)
+      return progress(ledger, :grid_incomplete(samples))
     }
   }
 
@@ -101,7 +184,11 @@ export fn search_from_while(
   sharp = request.sharpened()
   var turn = first_turn
   loop {
-    invariant is_up_to_date(ledger) and has_grid(ledger.samples, request, request.grid_points)
+    invariant is_up_to_date(ledger)
+    invariant has_counted(ledger)
+    invariant has_tried_all(ledger, known)
+    invariant ledger.low == request.low and ledger.high == request.high
+    invariant covers_grid(ledger.samples, request, known, request.grid_points)
     invariant turn > 0
     decreases ledger.budget - ledger.new_calls
 
@@ -114,17 +201,29 @@ export fn search_from_while(
     // The first lead gets a call if the budget allows, so a round only makes none if it's the last.
     spec surveyed = ledger
     for done, lead in leads {
+      invariant is_up_to_date(ledger)
+      invariant has_counted(ledger)
+      invariant has_tried_all(ledger, known)
       invariant if done == 0 { identical(ledger, surveyed) }
       invariant ledger.samples.size >= survey.samples.size
+      invariant if surveyed.is_spent() { ledger.is_spent() }
       invariant if done > 0 and not surveyed.is_spent() {
-        ledger.samples.size > survey.samples.size
+        ledger.samples.size > survey.samples.size or ledger.is_stopped
       }
 
       pursue(lead, turn, sharp, edit ledger, x => ask_and_call(x, formula, go_on))
     }
 
     if ledger.samples.size == survey.samples.size {
-      return progress(ledger, :report(report_on(survey)))
+      prove leads.is_empty() or ledger.is_spent()
+      report = report_on(survey)
+      prove report.is_finished() or ledger.is_stopped or ledger.new_calls == request.budget
+      prove every sample in ledger.samples { is_among(sample, report.samples) }
+      prove covers_grid(report.samples, request, known, request.grid_points)
+      prove every sample in report.samples { request.low <= sample.x <= request.high }
+      prove keeps_all(report.samples, known, request)
+      proof grounds_ignore_resolution(report, request, sharp)
+      return progress(ledger, :report(report))
     }
 
     if turn <= request.budget / 2 { turn *= 2 }
@@ -149,7 +248,14 @@ spec fn makes_sense(request: Request) -> Bool {
   -F64.infinity() < request.low <= request.high < F64.infinity()
     and 0.0 <= request.tolerance < F64.infinity()
     and 0.0 <= request.resolution < F64.infinity()
-    and 2 <= request.grid_points <= request.budget
+    and 2 <= request.grid_points
+}
+
+// The first points of the grid are known, or are among the samples.
+spec fn covers_grid(samples: [Sample], request: Request, known: [Sample], points: Int) -> Bool {
+  every index in 0..points {
+    is_known(request, index, known) or has_input(samples, request.grid_point(index))
+  }
 }
 
 // The first points of the grid are among the samples.
@@ -170,6 +276,35 @@ spec fn are_the_calls(samples: [Sample]) -> Bool {
     }
 }
 
+// The samples have each call so far, and any others are known ones.
+spec fn are_the_answers(samples: [Sample], known: [Sample]) -> Bool {
+  call_formula.calls.size <= samples.size <= call_formula.calls.size + known.size
+    and (every call_formula(x, _) returned value { is_among(Sample { x, value }, samples) })
+    and every sample in samples {
+      is_among(sample, known) or any call_formula(x, _) returned value {
+        identical(sample.x, x) and identical(sample.value, value)
+      }
+    }
+}
+
 spec fn is_up_to_date(ledger: Ledger) -> Bool {
-  are_the_calls(ledger.samples) and every call_formula(x, _) returned _ { ledger.has_tried(x) }
+  (every call_formula(x, _) returned value { is_among(Sample { x, value }, ledger.samples) })
+    and (every call_formula(x, _) returned _ { ledger.has_tried(x) })
+    and every sample in ledger.samples {
+      is_among(sample, ledger.known) or any call_formula(x, _) returned value {
+        identical(sample.x, x) and identical(sample.value, value)
+      }
+    }
+}
+
+spec fn has_counted(ledger: Ledger) -> Bool {
+  ledger.new_calls == call_formula.calls.size
+    and ledger.is_stopped == (ask returned false)
+    and ask.calls.size == ledger.new_calls + Int(ledger.is_stopped)
+}
+
+spec fn has_tried_all(ledger: Ledger, known: [Sample]) -> Bool {
+  every sample in known {
+    if ledger.low <= sample.x <= ledger.high { ledger.has_tried(sample.x) }
+  }
 }

@@ -28,6 +28,8 @@ pub fn Request.grid_point(self, index: Int) -> F64 {
 // How far a known input may be from an inner grid point and still stand in for it, since two grids
 // can round the same point differently.
 pub fn Request.grid_slack(self) -> F64 {
+  claim if @fault() is none { result >= 0.0 }
+
   size = @low.abs() + @high.abs()
   if size.is_finite() { 1e-15 * size } else { 2e-15 * (@low.abs() / 2.0 + @high.abs() / 2.0) }
 }

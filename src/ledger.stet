@@ -2,7 +2,7 @@
 // mistake in the numerical code can repeat an input, leave the range, overspend the budget or go on
 // after a stop.
 
-import ./sample { Sample, has_no_repeats, is_untried }
+import ./sample { Sample, has_no_repeats, is_among, is_untried }
 
 pub type Ledger {
   pub readonly low: F64,
@@ -12,9 +12,12 @@ pub type Ledger {
   pub readonly samples: List<Sample>,
   pub readonly new_calls: Int = 0,
   pub readonly is_stopped: Bool = false,
+  pub readonly known: ProofOnly<List<Sample>>,
   tried: Set<u64>,
 }
-  claim 0 <= @new_calls <= @budget
+  claim 0 <= @new_calls <= @budget and if @is_stopped { @new_calls < @budget }
+  claim @samples.size == @known.size + @new_calls
+  claim every sample in @known { is_among(sample, @samples) }
   claim every sample in @samples { @low <= sample.x <= @high }
   claim every sample in @samples { @tried.has(key_of(sample.x)) }
   claim every key in @tried {
@@ -25,10 +28,11 @@ pub type Ledger {
 pub fn Ledger.new(low: F64, high: F64, budget: Int, known: [Sample]) -> Ledger {
   require budget >= 0
   proved require has_no_repeats(known) and every sample in known { low <= sample.x <= high }
+  claim identical(result.known, known) and identical(result.samples, known)
 
   var tried = Set<u64>()
   for sample in known { _ = tried.add(key_of(sample.x)) }
-  Ledger { low, high, budget, samples: known, tried }
+  Ledger { low, high, budget, samples: known, known: proof_only(known), tried }
 }
 
 pub fn Ledger.has_tried(self, x: F64) -> Bool { @tried.has(key_of(x)) }

@@ -3,6 +3,13 @@
 
 part of report
 
+pub spec fn Progress.samples(self) -> [Sample] {
+  match @outcome {
+    :report(report) => report.samples
+    :grid_incomplete(samples) => samples
+  }
+}
+
 pub spec fn Report.is_sorted(self) -> Bool {
   is_in_order(@samples)
     and are_in_order(@roots)
@@ -114,6 +121,12 @@ pub spec fn Report.has_grounds(self, request: Request) -> Bool {
   (every root in @roots { root.has_grounds(@samples, request) })
     and (every suspect in @suspects { suspect.has_grounds(@samples, request.tolerance) })
     and (every stretch in @unexamined { stretch.has_grounds(@samples) })
+}
+
+pub proof fn grounds_ignore_resolution(report: Report, request: Request, sharp: Request) {
+  require identical(sharp, Request { ..request, resolution: sharp.resolution })
+  require report.has_grounds(sharp)
+  claim report.has_grounds(request)
 }
 
 // All that's inside a root is within tolerance. The signs at its ends tell a crossing from a touch,

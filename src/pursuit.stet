@@ -31,6 +31,8 @@ pub fn pursue(
     ledger.samples.size > (old ledger).samples.size or ledger.is_stopped
   }
 
+  claim if (old ledger).is_spent() { ledger.is_spent() }
+
   var pursuit = Pursuit.new(lead, request)
   for calls in 0..turn {
     invariant ledger.samples.size == (old ledger).samples.size + calls
