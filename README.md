@@ -49,9 +49,75 @@ out/roots.h documents each field. hosts/c/waveguide.c is a caller that prints al
 | `suspects` | `jump` | The sign changes, but the values level off outside the tolerance. |
 | | `blowup` | The values grow toward a sign change, or are infinite. |
 | `unexamined` | `undefined` | The formula failed there. |
-| | `unfinished_sign_change`, `unfinished_dip`, `unfinished_gap` | The budget ran out. A larger one may find more there. |
+| | `unfinished_sign_change`, `unfinished_dip`, `unfinished_gap` | The budget ran out, or you stopped the search. Going on may find more there. |
 
-Each finding's `evidence` has the `low` and `high` inputs that enclose it, and its `samples`. The report's own `samples` are all of the calls.
+Each finding's `evidence` has the `low` and `high` inputs that enclose it, and its `samples`. The report's own `samples` are all of the calls, with any known samples in the range.
+
+## Going on from known samples
+`roots_search_from` also takes samples that you already have, from reports or your own records, and never calls the formula at their inputs. Use it when the budget has run out, or for a finer grid, a tighter tolerance or another range. **Known samples are trusted, so they must come from the same formula,** with the same parameters.
+
+This is hosts/c/go_on.c, which is built like the first example.
+```c
+// Goes on with a search that has run out of budget, until nothing is unfinished.
+#include <math.h>
+#include <stdio.h>
+
+#include "roots.h"
+
+static double formula(void *context, double x) { return tan(x) - *(double *)context * x; }
+
+static bool is_finished(roots_Report report) {
+  for (size_t i = 0; i < report.unexamined.size; i++) {
+    if (report.unexamined.data[i].kind != roots_StretchKind_undefined) return false;
+  }
+  return true;
+}
+
+int main(void) {
+  double slope = 1;
+  roots_Request request = {
+    .low = 0, .high = 15, .tolerance = 1e-9, .resolution = 1e-8, .grid_points = 60, .budget = 80,
+  };
+
+  roots_ReportOrBadRequest first = roots_search(&request, formula, &slope);
+  if (first.kind == roots_ReportOrBadRequest_failed) return 1;
+
+  roots_Report report = first.ok;
+  while (!is_finished(report)) {
+    roots_ProgressOrBadRequest next = roots_search_from(&request, report.samples, formula, &slope);
+    if (next.kind == roots_ProgressOrBadRequest_failed) return 1;
+
+    printf("%zu known, %d new\n", report.samples.size, (int)next.ok.new_calls);
+    roots_drop_Report(&report);
+    report = next.ok.outcome.report;  // A search that isn't stopped always has one.
+  }
+
+  printf("%zu roots, %zu suspects\n", report.roots.size, report.suspects.size);
+  roots_drop_Report(&report);
+}
+```
+```text
+80 known, 80 new
+160 known, 80 new
+240 known, 31 new
+5 roots, 5 suspects
+```
+- **The samples** may be in any order, and their values may be NaN or infinite. For an array of your own, pass `(roots_SampleList){.data = array, .size = count}`. The list is only read, and is still yours to free.
+- **Those outside the range** are ignored, and aren't in the report. The rest count as the formula's answers: they lead the search, support findings and are among the report's samples.
+- **An input that's given twice** with equal values, or two failures, counts once. With different values in the range, the request is refused as `conflicting_samples`. Any input that isn't finite is refused as `bad_known_input`.
+- **A grid point is known,** and gets no call, if a known input equals it. One that isn't an end is also known if a known input in the range is within 1e-15 × (|low| + |high|) of it.
+- **The budget** counts new calls only, and has to cover the grid points that aren't known. If they all are, a budget of zero just judges the samples under this request.
+- **Each search starts its narrowing afresh,** so give it a dozen calls or more. With one call at a time, a sign change can take thousands.
+
+## Stopping a search
+`roots_search_from_while(&request, known, formula, context, go_on, go_on_context)` is the same, but calls your `bool go_on(void *context)` just before each call of the formula, and at no other time. Once that returns false, the search neither calls nor asks again, and `is_stopped` is set in its result. `go_on` can't be NULL, so use `roots_search_from` if you don't need it. Check the result's `outcome.kind` before you read it.
+
+| `outcome.kind` | When | What you get |
+|-|-|-|
+| `roots_Outcome_report` | The grid is complete, as it always is without a stop. | `outcome.report`. After a stop, it's the report of a budget that ran out there. |
+| `roots_Outcome_grid_incomplete` | You stopped it sooner. | No report, since an empty one would read as "no roots". `outcome.grid_incomplete` has the known samples in range and the new ones, in order, ready to hand in again. |
+
+`roots_drop_Progress` frees either.
 
 ## Choosing the request
 - **Grid.** Make it finer than the formula's features. Anything between two grid points that leaves no sign change or dip in the samples is missed, and three roots in one step may be found as one.
@@ -71,7 +137,7 @@ Each finding's `evidence` has the `low` and `high` inputs that enclose it, and i
 | Edge of an undefined stretch | 27 to 30 | 35 |
 | Root at such an edge, as of a square root | 62 | 70 |
 
-The search itself usually takes about half a microsecond and 80 bytes for each call. It takes up to 10 microseconds if a tolerance of zero has it follow a root down to x = 0, and 10 nanoseconds for each grid point that repeats another in a tiny range. It keeps no state, so threads may search at once, and a formula may run a search of its own. The formula is called on the caller's thread, in the processor's default floating-point mode. Running out of memory aborts the process, unless the call is inside `roots_TRY` (see out/roots_rt.h).
+The search itself usually takes about half a microsecond and 80 bytes for each call. It takes up to 10 microseconds if a tolerance of zero has it follow a root down to x = 0, and 10 nanoseconds for each grid point that repeats another in a tiny range. A million known samples take about a third of a second. If some are known and the budget is less than `grid_points`, checking it takes about 10 nanoseconds for each grid point that's known or that the budget covers. It keeps no state, so threads may search at once, and a formula may run a search of its own. The formula is called on the caller's thread, in the processor's default floating-point mode. Running out of memory aborts the process, unless the call is inside `roots_TRY` (see out/roots_rt.h).
 
 ## What it doesn't find
 - **Two zeros that are close together** are one root if they're less than 0.7 of a grid step apart and the formula stays within tolerance between them, since rounding makes a double root look just like that. The evidence encloses both, and a smaller tolerance separates them.
@@ -79,16 +145,25 @@ The search itself usually takes about half a microsecond and 80 bytes for each c
 - **A touch that no double brings within tolerance** leaves no finding, as with `sqrt(2 - x*x)` at its edge and a tolerance of 1e-9, or `sin(x)^2` and a tolerance of 0. A crossing like that is a jump.
 - **A stretch that's zero but for rounding** may come out as several roots, and not as one flat one. `sin(x)^2 + cos(x)^2 - 1` can have five.
 - **A root that's steeper than the resolution can show** may be given up as a jump or a blowup, since a suspect isn't narrowed past the resolution to be sure of it.
+- **A dip whose lowest samples are two known inputs that differ only by rounding** may be missed, since their values can tie or be in the wrong order. Joining the reports of separate searches on different grids can make such pairs, so hand each search the samples of the one before.
 
 ## What's proved
-These hold whatever the formula returns. They're the claims on `search` in roots.stet, whose terms are in src/promises.stet and src/grid.stet.
+These hold whatever the formula returns. They're the claims in roots.stet, whose terms are in src/promises.stet, src/grid.stet and src/known.stet.
 
-**The calls**
+**The calls of `search`**
 - No input is evaluated twice or outside the range, and the calls never exceed the budget.
 - Both ends of the range are sampled, and so is each grid point, to within a rounding error of 1e-14 × (|low| + |high|) + 1e-30. That spacing is proved for a range within ±1e40 and up to 1e12 points.
 - The report's samples are just the calls that were made.
 - A request is refused exactly when its range isn't finite and in order, its tolerance or resolution is negative or not finite, it has fewer than two grid points or its budget doesn't cover them. A refusal makes no call.
 - The search ends if the formula does, and it doesn't panic.
+
+**The calls of `search_from_while`,** and so of `search_from`, which is that with a `go_on` that never stops
+- No input is evaluated twice, outside the range or where a sample was handed in. `new_calls` is the number of calls, which never exceeds the budget.
+- However it ends, its samples have every call and every known sample in the range, once each and in order, and nothing else.
+- `go_on` is asked once before each call, and once more only if it says stop. After that there's no call and no asking. `is_stopped` says whether it did.
+- There's a report exactly when each grid point is known or sampled, and only a stop leaves it without one. That report keeps all the promises below, over known and new samples together.
+- A request is refused exactly when its range, tolerance, resolution or grid would be refused by `search`, a known input isn't finite, two known values in the range conflict, or the budget is less than the number of grid points that aren't known. A refusal neither calls nor asks.
+- It ends if the callbacks do, and it doesn't panic.
 
 **Each finding has grounds.** Its `low` and `high` were both tried, and it shows every sample from one to the other, in order, and none that's made up.
 - A root's `x` lies from `low` to `high`, and its value is what the formula gave there. That value is within tolerance, and so is every one strictly between the ends. The ends have opposite signs in a crossing, and don't in a touch. A flat root has samples within tolerance that are over 0.7 of a grid step apart.
@@ -96,23 +171,26 @@ These hold whatever the formula returns. They're the claims on `search` in roots
 - An undefined stretch has a failure, and nothing but failures between its ends.
 - An unfinished sign change is one between two finite neighbors, and an unfinished gap is some other pair of neighbors. An unfinished dip is one sample and at most its two neighbors, of which any that's finite has the same sign and is further from zero.
 
-**Nothing is hushed up,** even if the budget ran out.
+**Nothing is hushed up,** even if the budget ran out or the search was stopped.
 - Each exact zero lies in a root, each infinity in a blowup and each NaN in an undefined stretch.
 - Each value within tolerance is joined to a root's `x` by samples that are all within tolerance. It may lie outside that root's evidence.
 - Each sign change between neighboring samples lies in a finding. That's a blowup if either value is infinite, or else a root if either is within tolerance, or else a suspect or an unfinished stretch.
 
 **The work gets done.**
 - Each sign change, and each edge of a run of failures or infinities, is narrowed until it's within the resolution or its midpoint rounds to an end, or else it's reported as unfinished.
-- Nothing is reported as unfinished unless the whole budget was spent.
+- Nothing is reported as unfinished unless the whole budget was spent or the search was stopped.
 - The samples and the roots are in strict order of `x`. The suspects and the stretches are in order of `low`.
 
-The claims count the calls of `call_formula` in roots.stet. `search` hands the formula to nothing else, which you can see by reading it, and which the tests' own logs of the calls check. The proofs stop at the C interface.
+The claims count the calls of `call_formula` and `ask` in roots.stet. The searches hand the callbacks to nothing else, which you can see by reading it, and which the tests' own logs of the calls check. The proofs stop at the C interface.
 
 ## What's only tested
 - That the search finds what's between its grid points: which dips it follows and which it takes for noise, how closely it locates a touch, and that it follows a steep root past the resolution.
 - That a root isn't given up as a jump or a blowup, which of those two a suspect is called, and that a suspect shows three more samples on each side, or as many as it takes to show a blowup.
 - That a run of failures or infinities is one finding, and that no call is spent inside an undefined stretch.
 - The numbers of calls in the table above, and the order in which the leads get them.
+- That the samples of a report with nothing unfinished, handed back with the same request, make no call and give the same findings.
+- That a stopped search's report is the one that its samples give with a budget of zero.
+- How close a known input has to be to stand in for a grid point, and that a known grid point gets no call for the grid.
 - The grid's spacing in a huge or a tiny range, that a midpoint only rounds to an end between neighboring doubles, and which reason a refusal gives.
 
-The tests use known formulas, generated ones with planted features, and ones that answer at random. hosts/c/tests.c covers the C interface, threads and a grid of a million points. The time and memory for each call were measured by hand.
+The tests use known formulas, generated ones with planted features, and ones that answer at random. hosts/c/tests.c covers the C interface, threads, a grid of a million points and a million known samples. The time and memory for each call were measured by hand.

@@ -13,3 +13,6 @@ dist/tests
 
 compile waveguide
 dist/waveguide | diff hosts/c/waveguide.expected -
+
+compile go_on
+dist/go_on | diff hosts/c/go_on.expected -
