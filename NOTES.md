@@ -1,7 +1,8 @@
 # Notes
 
 ## Open questions
-None.
+- **Must a stop after n calls give the very samples that a budget of n gives?** It gives the report of the samples that it has, as a spent budget does. But a lead's turn only doubles while it's within half the budget, so a small budget can pick other inputs than a large one. In drawn trials that changed 1 stop in 400, all within the first 47 calls. Making them agree would change the calls of `search`.
+- **Should two known inputs that differ only by rounding be able to hide a dip?** Today they can, if they're its lowest samples and their values tie or are in the wrong order. Looking past such a pair could change the calls of `search` too, since it judges all samples alike.
 
 ## Rules that must always hold
 The known samples that I hand in count as my formula's answers in each of these, if they're in my range.
@@ -43,7 +44,7 @@ The known samples that I hand in count as my formula's answers in each of these,
 - A dip that's narrower than 1/256 of a grid step is taken for noise, and isn't followed, if no more than the tolerance parts it from a lower sample and three other dips.
 - Where the samples stay within tolerance and have an exact zero or a sign change, only those are reported as roots.
 - No calls are spent inside an undefined stretch, except for the grid's. A sign change across one isn't a root, and a pole at which the formula gave NaN is reported as undefined.
-- Sign changes get calls first, then dips, then single probes, then edges. Each gets 12 calls in the first round and twice as many in each later one, so poles don't starve roots.
+- Sign changes get calls first, then dips, then single probes, then edges. Each gets 12 calls in the first round and twice as many in each later one, as far as the budget goes, so poles don't starve roots.
 - If the budget runs out, a sample within tolerance is still a root, and what's unfinished around it is reported as well.
 - Known samples come in any order, and those outside the range are ignored. An input that's given twice with equal values, or two failures, counts once, and the first is kept.
 - A request is refused for the first of these: its range, tolerance, resolution or grid, a known input that isn't finite, different values for one known input in the range, and its budget.
