@@ -59,8 +59,9 @@ export fn search(request: Request, formula: fn(F64) -> F64) -> Report fails BadR
   claim succeeds == (makes_sense(request) and request.grid_points <= request.budget)
   claim if fails { call_formula never called }
 
-  :report(report) =
-    search_from(request, [], formula).outcome else panic("nothing stops this search")
+  searched = search_from(request, [], formula)
+  :report(report) = searched.outcome else panic("nothing stops this search")
+  prove report.samples.size == searched.new_calls and not searched.is_stopped
   report
 }
 
@@ -108,11 +109,9 @@ export fn search_from_while(
   // However it ends, no sample in the range is lost or made up.
   claim if succeeds { keeps_all(result.samples(), known, request) }
   claim if succeeds {
-    are_the_answers(result.samples(), known) and is_in_order(result.samples())
-  }
-
-  claim if succeeds {
-    every sample in result.samples() { request.low <= sample.x <= request.high }
+    are_the_answers(result.samples(), known)
+      and is_in_order(result.samples())
+      and every sample in result.samples() { request.low <= sample.x <= request.high }
   }
 
   // There's a report just if the grid is complete, and only a stop leaves it incomplete.
