@@ -46,7 +46,6 @@ The known samples that I hand in count as my formula's answers in each of these,
 - No calls are spent inside an undefined stretch, except for the grid's. A sign change across one isn't a root, and a pole at which the formula gave NaN is reported as undefined.
 - Sign changes get calls first, then dips, then single probes, then edges. Each gets 12 calls in the first round and twice as many in each later one, as far as the budget goes, so poles don't starve roots.
 - If the budget runs out, a sample within tolerance is still a root, and what's unfinished around it is reported as well.
-- Known samples come in any order, and those outside the range are ignored. An input that's given twice with equal values, or two failures, counts once, and the first is kept.
+- Of known samples that count once, the first is kept.
 - A request is refused for the first of these: its range, tolerance, resolution or grid, a known input that isn't finite, different values for one known input in the range, and its budget.
-- A grid point is known if a known input equals it. One that isn't an end is also known if a known input in the range is within 1e-15 × (|low| + |high|) of it. A new call never stands in for a grid point that it doesn't equal.
-- A search that's stopped once the grid is complete reports on the samples that it has, as if the budget had run out there, and is marked as stopped. One that's stopped sooner gives just its samples, in order.
+- Only a known input can stand in for a grid point that it doesn't equal. A new call never does.

@@ -157,7 +157,7 @@ fn unknown_grid_points(request: Request, known: [Sample]) -> List<F64> {
   inputs
 }
 
-// A slow version of the rule in NOTES.md.
+// A slow version of the rule in README.md.
 pub fn is_known(request: Request, index: Int, known: [Sample]) -> Bool {
   x = request.grid_point(index)
   size = request.low.abs() + request.high.abs()
