@@ -1,8 +1,7 @@
 # Notes
 
 ## Open questions
-- **Must a stop after n calls give the very samples that a budget of n gives?** It gives the report of the samples that it has, as a spent budget does. But a lead's turn only doubles while it's within half the budget, so a small budget can pick other inputs than a large one. In drawn trials that changed 1 stop in 400, all within the first 47 calls. Making them agree would change the calls of `search`.
-- **Should two known inputs that differ only by rounding be able to hide a dip?** Today they can, if they're its lowest samples and their values tie or are in the wrong order. Looking past such a pair could change the calls of `search` too, since it judges all samples alike.
+- **Is it enough to warn of a root that lies between a rounded sample and the true one?** A sample whose input was rounded has a value that isn't the formula's own there, and it's still trusted. So a sharp touch between the two can be missed, and a crossing between them can hide a second one in the next gap. That takes a rounding error of over a quarter of the resolution. Looking past every close sign change would mend most of it, but makes a double root in noise cost 70% more.
 
 ## Rules that must always hold
 The known samples that I hand in count as my formula's answers in each of these, if they're in my range.
@@ -21,6 +20,7 @@ The known samples that I hand in count as my formula's answers in each of these,
 12. If a report has nothing unfinished, handing its samples back with the same request makes no call and gives the same findings.
 13. I'm asked whether to go on just before each call, and at no other time. Once I say stop, there's no more calling or asking.
 14. With no known samples and no stop, the calls and findings are those of `search`.
+15. Samples whose inputs differ only by rounding don't hide a dip that would be followed with just one of them there, however their values tie or are ordered. If the budget runs out or I stop, it's reported as unfinished.
 
 ## Other rules
 - A formula fails by returning NaN, as C's own functions do. An infinite value is a blowup, and not a failure.
@@ -49,3 +49,7 @@ The known samples that I hand in count as my formula's answers in each of these,
 - Of known samples that count once, the first is kept.
 - A request is refused for the first of these: its range, tolerance, resolution or grid, a known input that isn't finite, different values for one known input in the range, and its budget.
 - Only a known input can stand in for a grid point that it doesn't equal. A new call never does.
+- A stop gives the report of the samples that it has, though a smaller budget might have picked others.
+- Twins whose values differ in sign, or of which just one is zero, infinite or a failure, also have to be within a quarter of the resolution or 1e-15 × |x|. Further apart they're believed, since the search makes such pairs to check a root.
+- The gaps beside twins in a dip get one call in each round, as single probes do. One whose ends are both within tolerance gets none on the twins' account.
+- Twins count as one sample in judging whether to narrow a dip, a sign change or an edge past the resolution.

@@ -12,7 +12,7 @@ pub data Dip { left: Sample, bottom: Sample, right: Sample }
 const hidden_steepness = 100.0
 
 // A step that's less than this part of the wider side says too little about that side.
-const least_step = 1.0 / 16.0
+pub const least_step = 1.0 / 16.0
 
 pub const golden_section = 0.381966011250105
 

@@ -72,5 +72,5 @@ pub type StretchKind =
   // The budget ran out before a dip was shown to reach zero or to stay clear of it.
   | unfinished_dip
   // The budget ran out before the search could see what lies between two samples, such as where an
-  // undefined stretch ends.
+  // undefined stretch ends, or a dip beside samples whose inputs differ only by rounding.
   | unfinished_gap

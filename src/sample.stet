@@ -85,6 +85,12 @@ pub fn Gap.changes_sign(self) -> Bool {
   (@left.region(), @right.region()) is (:negative, :positive) | (:positive, :negative)
 }
 
+// Returns true if both ends are negative or both are positive, and both are finite.
+pub fn Gap.keeps_sign(self) -> Bool {
+  (a, b) = (@left.value, @right.value)
+  a.is_finite() and b.is_finite() and ((a > 0.0 and b > 0.0) or (a < 0.0 and b < 0.0))
+}
+
 // Unlike `changes_sign`, this counts the sign of an infinity.
 pub fn Gap.has_opposite_signs(self) -> Bool {
   @left.value < 0.0 < @right.value or @right.value < 0.0 < @left.value

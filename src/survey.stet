@@ -1,7 +1,9 @@
 // Reads the samples so far, and says where to look next. It goes by the samples alone, and not by
 // how they came to be taken.
 
-import ./dip { Dip, could_reach_zero, golden_section }
+part twins
+
+import ./dip { Dip, could_reach_zero, golden_section, least_step }
 import ./report { needs_narrowing }
 import ./request { Request, most }
 import ./sample { Gap, Sample, has_no_repeats, is_among, is_in_order, is_untried }
@@ -79,7 +81,7 @@ pub fn Survey.leads(self) -> List<Lead> {
   var leads = List<Lead>()
   for index in 0..@samples.size {
     if @gap_lead(index) is some(lead) { leads.push(lead) }
-    if @suspicious_dip(index) is some(dip) { leads.push(:dip(dip)) }
+    if @suspicious_dip(index) is some(dip) { leads.push(@dip_lead(index, dip)) }
   }
 
   leads.sort_by_int(lead => lead.rank())
@@ -101,6 +103,10 @@ pub fn Survey.gap_lead(self, index: Size) -> Lead? {
     return :probe(gap.inside(gap.left.x + golden_section * gap.width()))
   }
 
+  if @may_have_twins_near(index) and @twins_hide_dip(index, gap) {
+    return :probe(gap.inside(@input_past_twins(index)))
+  }
+
   if gap.left.region() == gap.right.region() or @is_edge_settled(index, gap) { return none }
   if @is_lone_zero(index) { return :probe(@beside(gap.left, gap.right)) }
   if @is_lone_zero(index + 1) { return :probe(@beside(gap.right, gap.left)) }
@@ -116,7 +122,7 @@ fn Survey.sign_change_lead(self, index: Size, gap: Gap) -> Lead? {
   if gap.has_room() and gap.width() > @request.resolution { return narrowing }
   if @request.is_near_zero(gap.best()) { return none }
 
-  trends = @trends(index, index + 1)
+  trends = @trends_past_twins(index, index + 1)
   if trends.any(side => side.nears_zero()) { return narrowing }
 
   // An end that was close from the start has only distant samples behind it, and those show the
@@ -147,7 +153,8 @@ fn Survey.is_edge_settled(self, index: Size, gap: Gap) -> Bool {
 
   if @request.is_flat(gap) { return true }
   if gap.width() > @request.resolution { return false }
-  @request.is_near_zero(gap.best()) or not @trends(index, index + 1).any(side => side.nears_zero())
+  @request.is_near_zero(gap.best())
+    or not @trends_past_twins(index, index + 1).any(side => side.nears_zero())
 }
 
 // Two samples near zero may be one root, or separate roots that were hit by chance. So no gap
@@ -201,6 +208,14 @@ pub fn Survey.suspicious_dip(self, index: Size) -> Dip? {
 
   first = try @rim(index, index - 1)
   last = try @rim(index, index + 1)
+  @dip_between(first, index, last)
+}
+
+// Returns the dip with this bottom and these rims, if it needs a closer look.
+fn Survey.dip_between(self, first: Size, index: Size, last: Size) -> Dip? {
+  require first < @samples.size, index < @samples.size, last < @samples.size
+
+  bottom = @samples[index]
   dip = Dip { left: @samples[first], bottom, right: @samples[last] }
   if not dip.has_room() or not dip.is_suspicious(@request) { return none }
   if @request.is_fine(dip.width()) and @is_ripple(index) { return none }
@@ -208,7 +223,7 @@ pub fn Survey.suspicious_dip(self, index: Size) -> Dip? {
 
   // It's followed past the resolution while it heads for zero. That has to be steady, because in
   // noise each call makes new dips, and there would be no end to them.
-  if not @request.is_near_zero(bottom) and @trends(first, last).has(:vanishing) {
+  if not @request.is_near_zero(bottom) and @trends_past_twins(first, last).has(:vanishing) {
     dip
   } else {
     none
@@ -248,7 +263,7 @@ fn Survey.is_below_neighbors(self, index: Size) -> Bool {
 fn Survey.may_hide_dip(self, index: Size, gap: Gap) -> Bool {
   require index < @samples.size - 1
 
-  if not gap.left.is_ordinary() or gap.left.region() != gap.right.region() { return false }
+  if not gap.keeps_sign() { return false }
 
   first = @rim(index, index - 1) else return false
   last = @rim(index + 1, index + 2) else return false
@@ -262,9 +277,12 @@ fn Survey.may_hide_dip(self, index: Size, gap: Gap) -> Bool {
     Gap { left: @samples[first], right: gap.left },
     Gap { left: gap.right, right: @samples[last] },
   ]
-  walls.any(
-    wall => not @request.is_flat(wall) and could_reach_zero(gap.best(), wall, gap.width(), @request)
-  )
+  walls.any(wall => @is_steep(wall, gap))
+}
+
+// Returns true if the formula could reach zero in a dip's floor, going by this wall of the dip.
+fn Survey.is_steep(self, wall: Gap, floor: Gap) -> Bool {
+  not @request.is_flat(wall) and could_reach_zero(floor.best(), wall, floor.width(), @request)
 }
 
 // Returns the index of a dip's rim on one side. That's the bottom's neighbor if it's further from
@@ -275,9 +293,7 @@ fn Survey.rim(self, bottom: Size, beside: Int) -> Size? {
   neighbor = @samples.get(beside) else return bottom
   if not neighbor.value.is_finite() { return bottom }
 
-  is_rim =
-    neighbor.region() == @samples[bottom].region() and neighbor.height() > @samples[bottom].height()
-  if is_rim { beside } else { none }
+  if @is_lower(bottom, beside) { beside } else { none }
 }
 
 // Returns the trends on the left and the right of the place between two samples.

@@ -1,0 +1,178 @@
+// Looks past twins, which are samples so close that their inputs may differ only by rounding. Their
+// values can tie or be in either order, so they don't show which way the formula slopes.
+
+part of survey
+
+// Seen from some distance, a sample's twins are those that are within this part of that distance
+// behind it. It's well under a dip's least step, so following a dip seldom makes twins.
+const twin_distance = 1.0 / 256.0
+
+// The indexes of a sample that may be a dip's bottom, and of its rim on one side.
+data Wall { foot: Size, rim: Size }
+
+// Returns true if the gap would be in a suspicious dip with some twins left out, and isn't in one
+// as the samples stand. A gap that's within tolerance has its root already.
+fn Survey.twins_hide_dip(self, index: Size, gap: Gap) -> Bool {
+  require index < @samples.size - 1
+
+  (left, right) = (index, index + 1)
+  if not gap.keeps_sign() or @request.is_flat(gap) { return false }
+  if @suspicious_dip(left) is not none or @suspicious_dip(right) is not none { return false }
+
+  (left_walls, right_walls) = (@walls(left, right), @walls(right, left))
+  (left_top, right_top) = (@highest_twin(left, right), @highest_twin(right, left))
+  if left_walls.any(wall => @is_suspicious_dip(wall.rim, wall.foot, right_top)) { return true }
+  if right_walls.any(wall => @is_suspicious_dip(left_top, wall.foot, wall.rim)) { return true }
+
+  // The gap may still be a dip's floor, as in `may_hide_dip`.
+  if left_walls.is_empty() or right_walls.is_empty() { return false }
+
+  walls = left_walls + right_walls
+  may_tie = left_walls.any(wall => not @is_lower(right_top, wall.foot))
+    and right_walls.any(wall => not @is_lower(left_top, wall.foot))
+  is_at_end = walls.any(wall => wall.rim == wall.foot) and gap.width() > @request.resolution
+  (may_tie or is_at_end)
+    and walls.any(wall => @is_steep(Gap.joining(@samples[wall.foot], @samples[wall.rim]), gap))
+}
+
+// A quick test that most gaps fail. It looks at the gap's ends, and at the next sample each way.
+inline fn Survey.may_have_twins_near(self, index: Size) -> Bool {
+  if not 2 <= index < @samples.size - 3 { return true }
+
+  near = @samples[index - 2..index + 4]
+  is_close(near[1], near[0], near[2])
+    or is_close(near[2], near[1], near[3])
+    or is_close(near[3], near[4], near[2])
+    or is_close(near[4], near[5], near[3])
+}
+
+// Returns the walls that could stand beyond one end of a gap, if some twins were left out. The foot
+// is that end or a twin of it, and the rim is the next sample or a twin of that.
+fn Survey.walls(self, end: Size, far_end: Size) -> List<Wall> {
+  require end < @samples.size
+
+  step = away_from(far_end, end)
+  twins = @count_twins(end, far_end)
+  next = end + step * (twins + 1)
+  var walls = List<Wall>(), foot = end
+  for count in 1..=twins + 1 + @count_twins(next, end) {
+    at = end + step * count
+
+    // A twin may be a rim too, if what's in its way is a much closer twin, of it or of the end.
+    // Allowing any would make a dip of each cluster in noise.
+    may_be_rim = count > twins or @are_twins(end, end + step, at) or @are_twins(at, end + step, end)
+    if may_be_rim and @rim(foot, at) is some(rim) { walls.push(Wall { foot, rim }) }
+    if count <= twins and @is_lower(at, foot) { foot = at }
+  }
+
+  walls
+}
+
+// Returns the index of whichever is furthest from zero, of a gap's end and its twins.
+fn Survey.highest_twin(self, end: Size, far_end: Size) -> Size {
+  require end < @samples.size
+
+  var highest = end
+  for count in 1..=@count_twins(end, far_end) {
+    at = end + away_from(far_end, end) * count
+    if @is_lower(highest, at) { highest = at }
+  }
+
+  highest
+}
+
+fn Survey.is_suspicious_dip(self, first: Size, bottom: Size, last: Size) -> Bool {
+  require bottom < @samples.size
+
+  (first == bottom or @is_lower(bottom, first))
+    and (last == bottom or @is_lower(bottom, last))
+    and @dip_between(first, bottom, last) is not none
+}
+
+// A dip whose rim is a twin of its bottom is followed a call at a time, as one that twins hide is.
+fn Survey.dip_lead(self, index: Size, dip: Dip) -> Lead {
+  require index < @samples.size
+  claim if dip.is_open_in(@samples) { result.is_open_in(@samples) }
+
+  for far_end in [index - 1, index + 1] {
+    side = min(index, far_end)
+    if @count_twins(index, far_end) > 0 and @gap(side) is some(gap) and gap.has_room() {
+      return :probe(gap.inside(@input_past_twins(side)))
+    }
+  }
+
+  :dip(dip)
+}
+
+// Closes in on the gap's lower end, as following a dip would. But if the gap that's left would be
+// too narrow to see that end's twins as twins, it goes right beside them to check their slope.
+fn Survey.input_past_twins(self, index: Size) -> F64 {
+  require index < @samples.size - 1
+
+  (end, far_end) = if @is_lower(index + 1, index) { (index + 1, index) } else { (index, index + 1) }
+  x = @samples[end].x
+  spread = x - @samples[end + away_from(far_end, end) * @count_twins(end, far_end)].x
+  step = least_step * (@samples[far_end].x - x)
+  x + if spread / step <= twin_distance { step } else { spread }
+}
+
+// Like `trends`, but goes by one sample from each set of twins, since a tie would look level.
+fn Survey.trends_past_twins(self, first: Size, last: Size) -> [Trend; 2] {
+  require first < @samples.size, last < @samples.size
+
+  [@trend_past_twins(first, last), @trend_past_twins(last, first)]
+}
+
+fn Survey.trend_past_twins(self, end: Size, far_end: Size) -> Trend {
+  require far_end < @samples.size
+
+  var side = List<Sample>(), at: Int = end
+  side.reserve(steps_to_judge + 1)
+  for _ in 0..=steps_to_judge {
+    side.push(@samples.get(at) else break)
+    at += away_from(far_end, end) * (1 + @count_twins(at, far_end))
+  }
+
+  trend(side, @samples[far_end].x)
+}
+
+// Counts the twins behind a sample, as seen from the sample at `origin`.
+inline fn Survey.count_twins(self, index: Int, origin: Int) -> Size {
+  require -1 <= index <= @samples.size
+
+  var twins = 0
+  for count in 1..@samples.size {
+    if not @are_twins(index, index + away_from(origin, index) * count, origin) { break }
+    twins = count
+  }
+
+  twins
+}
+
+inline fn Survey.are_twins(self, index: Int, other: Int, origin: Int) -> Bool {
+  sample = @samples.get(index) else return false
+  twin = @samples.get(other) else return false
+  if not is_close(sample, twin, @samples.get(origin) else return false) { return false }
+
+  // The search checks each root with a call half a resolution from it, and has to believe that one.
+  twin.region() == sample.region()
+    or (twin.x - sample.x).abs() <= max(@request.resolution / 4.0, 1e-15 * sample.x.abs())
+}
+
+// Scaling before subtracting avoids an overflow in a huge range.
+fn is_close(sample: Sample, other: Sample, origin: Sample) -> Bool {
+  (other.x - sample.x).abs() <= (twin_distance * sample.x - twin_distance * origin.x).abs()
+}
+
+// Returns true if both samples are finite with the same sign, and the first is nearer to zero.
+fn Survey.is_lower(self, index: Int, other: Int) -> Bool {
+  sample = @samples.get(index) else return false
+  higher = @samples.get(other) else return false
+  0.0 < sample.value < higher.value < F64.infinity()
+    or -F64.infinity() < higher.value < sample.value < 0.0
+}
+
+// Returns the step that leads on from an index.
+fn away_from(origin: Int, index: Int) -> Int {
+  if index < origin { -1 } else { 1 }
+}
