@@ -246,6 +246,31 @@ static void test_many_known_samples(void) {
   roots_drop_Report(&first);
 }
 
+static double shallow_dip(double x) { return 0.9999 - cos(x - 0.33); }
+
+// A million neighboring doubles at a dip's bottom neither hide it nor take quadratic time.
+static void test_many_twins(void) {
+  size_t count = 1000000;
+  roots_Sample *twins = malloc(count * sizeof(roots_Sample));
+  EXPECT(twins);
+  double x = 0.3;
+  for (size_t i = 0; i < count; i++, x = nextafter(x, 1)) twins[i] = (roots_Sample){x, shallow_dip(x)};
+
+  double inputs[200];
+  Watched watched = {shallow_dip, inputs, 0, 200};
+  roots_Request request = over(0, 1, 11, 200);
+  roots_SampleList known = {.data = twins, .size = count};
+  clock_t start = clock();
+  roots_ProgressOrBadRequest result = roots_search_from(&request, known, call_watched, &watched);
+  EXPECT(clock() - start < 10 * CLOCKS_PER_SEC);
+
+  roots_Report report = report_of(result);
+  EXPECT(report.samples.size == count + watched.calls);
+  EXPECT(report.roots.size == 2 && report.suspects.size == 0 && report.unexamined.size == 0);
+  roots_drop_Progress(&result.ok);
+  free(twins);
+}
+
 int main(void) {
   test_samples();
   test_roots();
@@ -256,5 +281,6 @@ int main(void) {
   test_own_records();
   test_stop();
   test_many_known_samples();
+  test_many_twins();
   puts("The C tests passed.");
 }
