@@ -106,6 +106,8 @@ int main(void) {
 - **Those outside the range** are ignored, and aren't in the report. The rest count as the formula's answers: they lead the search, support findings and are among the report's samples.
 - **An input that's given twice** with equal values, or two failures, counts once. With different values in the range, the request is refused as `conflicting_samples`. Any input that isn't finite is refused as `bad_known_input`.
 - **A grid point is known,** and gets no call, if a known input equals it. One that isn't an end is also known if a known input in the range is within 1e-15 × (|low| + |high|) of it.
+- **Inputs that differ only by rounding** don't hide a dip, whether they're known or new, and however their values tie or are ordered. Samples count as such *twins* if they're within 1/256 of the gap beside them, which on the grid is 1/256 of a step. All of them stay in the report and its evidence. If the search ends before it has followed the dip, the gaps beside them are unfinished.
+- **Save samples with all 17 digits,** as `%.17g` does. Rounded ones can cost the grid again, conflict, or show false jumps beside a root. If a root lies within the rounding of a saved input, it or a close neighbor can be missed.
 - **The budget** counts new calls only, and has to cover the grid points that aren't known. If they all are, a budget of zero just judges the samples under this request.
 - **Each search starts its narrowing afresh,** so give it a dozen calls or more. With one call at a time, a sign change can take thousands.
 
@@ -137,7 +139,7 @@ int main(void) {
 | Edge of an undefined stretch | 27 to 30 | 35 |
 | Root at such an edge, as of a square root | 62 | 70 |
 
-The search itself usually takes about half a microsecond and 80 bytes for each call. It takes up to 10 microseconds if a tolerance of zero has it follow a root down to x = 0, and 10 nanoseconds for each grid point that repeats another in a tiny range. A million known samples take about a third of a second. If some are known and the budget is less than `grid_points`, checking it takes about 10 nanoseconds for each grid point that's known or that the budget covers. It keeps no state, so threads may search at once, and a formula may run a search of its own. The formula is called on the caller's thread, in the processor's default floating-point mode. Running out of memory aborts the process, unless the call is inside `roots_TRY` (see out/roots_rt.h).
+The search itself usually takes about half a microsecond and 80 bytes for each call. It takes up to 10 microseconds if a tolerance of zero has it follow a root down to x = 0, and 10 nanoseconds for each grid point that repeats another in a tiny range. A million known samples take about a third of a second, or up to a second if they're all twins. If some are known and the budget is less than `grid_points`, checking it takes about 10 nanoseconds for each grid point that's known or that the budget covers. It keeps no state, so threads may search at once, and a formula may run a search of its own. The formula is called on the caller's thread, in the processor's default floating-point mode. Running out of memory aborts the process, unless the call is inside `roots_TRY` (see out/roots_rt.h).
 
 ## What it doesn't find
 - **Two zeros that are close together** are one root if they're less than 0.7 of a grid step apart and the formula stays within tolerance between them, since rounding makes a double root look just like that. The evidence encloses both, and a smaller tolerance separates them.
@@ -145,7 +147,6 @@ The search itself usually takes about half a microsecond and 80 bytes for each c
 - **A touch that no double brings within tolerance** leaves no finding, as with `sqrt(2 - x*x)` at its edge and a tolerance of 1e-9, or `sin(x)^2` and a tolerance of 0. A crossing like that is a jump.
 - **A stretch that's zero but for rounding** may come out as several roots, and not as one flat one. `sin(x)^2 + cos(x)^2 - 1` can have five.
 - **A root that's steeper than the resolution can show** may be given up as a jump or a blowup, since a suspect isn't narrowed past the resolution to be sure of it.
-- **A dip whose lowest samples are two known inputs that differ only by rounding** may be missed, since their values can tie or be in the wrong order. Joining the reports of separate searches on different grids can make such pairs, so hand each search the samples of the one before.
 
 ## What's proved
 These hold whatever the formula returns. They're the claims in roots.stet, whose terms are in src/promises.stet, src/grid.stet and src/known.stet.
@@ -185,6 +186,7 @@ The claims count the calls of `call_formula` and `ask` in roots.stet. The search
 
 ## What's only tested
 - That the search finds what's between its grid points: which dips it follows and which it takes for noise, how closely it locates a touch, and that it follows a steep root past the resolution.
+- That twins don't hide a dip, and how close samples have to be to count as twins.
 - That a root isn't given up as a jump or a blowup, which of those two a suspect is called, and that a suspect shows three more samples on each side, or as many as it takes to show a blowup.
 - That a run of failures or infinities is one finding, and that no call is spent inside an undefined stretch.
 - The numbers of calls in the table above, and the order in which the leads get them.
@@ -193,4 +195,4 @@ The claims count the calls of `call_formula` and `ask` in roots.stet. The search
 - How close a known input has to be to stand in for a grid point, and that a known grid point gets no call for the grid.
 - The grid's spacing in a huge or a tiny range, that a midpoint only rounds to an end between neighboring doubles, and which reason a refusal gives.
 
-The tests use known formulas, generated ones with planted features, and ones that answer at random. hosts/c/tests.c covers the C interface, threads, a grid of a million points and a million known samples. The time and memory for each call were measured by hand.
+The tests use known formulas, generated ones with planted features, and ones that answer at random. hosts/c/tests.c covers the C interface, threads, a grid of a million points, a million known samples and a million twins. The time and memory for each call were measured by hand.
