@@ -50,6 +50,7 @@ inline fn Survey.may_have_twins_near(self, index: Size) -> Bool {
 // is that end or a twin of it, and the rim is the next sample or a twin of that.
 fn Survey.walls(self, end: Size, far_end: Size) -> List<Wall> {
   require end < @samples.size
+  claim every wall in result { wall.foot < @samples.size and wall.rim < @samples.size }
 
   step = away_from(far_end, end)
   twins = @count_twins(end, far_end)
