@@ -97,7 +97,8 @@ fn Survey.dip_lead(self, index: Size, dip: Dip) -> Lead {
 
   for far_end in [index - 1, index + 1] {
     side = min(index, far_end)
-    if @count_twins(index, far_end) > 0 and @gap(side) is some(gap) and gap.has_room() {
+    gap = @gap(side) else continue
+    if gap.keeps_sign() and gap.has_room() and @count_twins(index, far_end) > 0 {
       return :probe(gap.inside(@input_past_twins(side)))
     }
   }
@@ -109,6 +110,15 @@ fn Survey.dip_lead(self, index: Size, dip: Dip) -> Lead {
 // too narrow to see that end's twins as twins, it goes right beside them to check their slope.
 fn Survey.input_past_twins(self, index: Size) -> F64 {
   require index < @samples.size - 1
+
+  // A sign change on each side may probe this gap too, and a third call could fall between two
+  // failures. So this shares a call with one of them.
+  if @gap(index + 1) is some(next)
+      and next.changes_sign()
+      and @sign_change_lead(index + 1, next) is some(:probe(input))
+      and input < next.left.x {
+    return input
+  }
 
   (end, far_end) = if @is_lower(index + 1, index) { (index + 1, index) } else { (index, index + 1) }
   x = @samples[end].x

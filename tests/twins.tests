@@ -122,3 +122,17 @@ test "a rounded copy doesn't hide a dip once the gap beside it has been narrowed
   report = report_of(checked_search_from(request, known, x => 1.0 - (x - at).cos()))
   expect_roots(report, [at], margin: 5e-5)
 }
+
+// `checked_search_from` fails if a call is made between two failures.
+test "twins at an edge cost no call inside the undefined stretch" {
+  known = [Sample { x: 0.2999999, value: 0.002 }, Sample { x: 0.3, value: 0.001 }]
+  _ = checked_search_from(request_for(0.0, 1.0, 11, 200), known, x => {
+    if x > 0.3 { F64.nan() } else { 0.301 - x }
+  })
+}
+
+test "nor do twins beside a gap that two sign changes probe" {
+  known = [(-2e-9, -1.0), (-1e-9, -1.0), (0.0, 2.0), (2e-6, 1.0), (2.001e-6, -1.0), (2.0, 5.0)]
+  samples = known.map(((x, value)) => Sample { x, value })
+  _ = checked_search_from(request_for(-2e-9, 2.0, 2, 20), samples, _ => F64.nan())
+}
