@@ -51,5 +51,5 @@ The known samples that I hand in count as my formula's answers in each of these,
 - Only a known input can stand in for a grid point that it doesn't equal. A new call never does.
 - A stop gives the report of the samples that it has, though a smaller budget might have picked others.
 - Twins whose values differ in sign, or of which just one is zero, infinite or a failure, also have to be within a quarter of the resolution or 1e-15 × |x|. Further apart they're believed, since the search makes such pairs to check a root.
-- The gaps beside twins in a dip get one call in each round, as single probes do. One whose ends are both within tolerance gets none on the twins' account.
+- Until a dip comes within tolerance, the gaps beside twins at its bottom get one call in each round, as single probes do. A gap whose ends are both within tolerance gets none on the twins' account.
 - Twins count as one sample in judging whether to narrow a dip, a sign change or an edge past the resolution.

@@ -95,6 +95,9 @@ fn Survey.dip_lead(self, index: Size, dip: Dip) -> Lead {
   require index < @samples.size
   claim if dip.is_open_in(@samples) { result.is_open_in(@samples) }
 
+  // This one has its root already, and single calls would make noise dearer.
+  if @request.is_near_zero(dip.bottom) { return :dip(dip) }
+
   for far_end in [index - 1, index + 1] {
     side = min(index, far_end)
     gap = @gap(side) else continue

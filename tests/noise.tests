@@ -27,6 +27,12 @@ test "noise that's a tenth of the tolerance doesn't use up the budget around a t
 }
 
 test "any root in noise under half the tolerance is found, within 500 calls" (seed: u64) {
+  check_roots_in_noise(seed)
+}
+
+test "so is one whose noise makes many twins" { check_roots_in_noise(528) }
+
+fn check_roots_in_noise(seed: u64) {
   var rng = random.new(seed)
   request = Request { ..over(0.0, 10.0), resolution: between(edit rng, 1e-16, 1e-3) }
   size = request.tolerance * between(edit rng, 1e-3, 0.5)
