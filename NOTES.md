@@ -1,7 +1,7 @@
 # Notes
 
 ## Open questions
-- **Is it enough to warn of a root that lies between a rounded sample and the true one?** A sample whose input was rounded has a value that isn't the formula's own there, and it's still trusted. So a sharp touch between the two can be missed, and a crossing between them can hide a second one in the next gap. That takes a rounding error of over a quarter of the resolution. Looking past every close sign change would mend most of it, but makes a double root in noise cost 70% more.
+- **Is it enough to warn of a root that lies between a rounded sample and the true one?** A sample whose input was rounded has a value that isn't the formula's own there, and it's still trusted. So a sharp touch between the two can be missed, and a crossing between them can hide a second one in the next gap if they're over a quarter of the resolution apart. Looking past every close sign change would mend most of the latter, but makes a double root in noise cost 70% more.
 
 ## Rules that must always hold
 The known samples that I hand in count as my formula's answers in each of these, if they're in my range.
