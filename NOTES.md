@@ -1,7 +1,7 @@
 # Notes
 
 ## Open questions
-- **Is it enough to warn of a root that lies between a rounded sample and the true one?** A sample whose input was rounded has a value that isn't the formula's own there, and it's still trusted. So a sharp touch between the two can be missed, and a crossing between them can hide a second one in the next gap if they're over a quarter of the resolution apart. Looking past every close sign change would mend most of the latter, but makes a double root in noise cost 70% more.
+- **Does any caller fill in a `roots_Request` that it never initialized?** The spacing is a new last field, and zero means even, so any initializer that leaves it out gets the even grid. But after a bare `roots_Request request;` or a `malloc`, assigning the six old fields leaves it as garbage, which can abort the call or choose the ratio grid. Such a caller needs `= {0}`. Only a second set of search functions would spare it that.
 
 ## Rules that must always hold
 The known samples that I hand in count as my formula's answers in each of these, if they're in my range.
@@ -21,6 +21,8 @@ The known samples that I hand in count as my formula's answers in each of these,
 13. I'm asked whether to go on just before each call, and at no other time. Once I say stop, there's no more calling or asking.
 14. With no known samples and no stop, the calls and findings are those of `search`.
 15. Samples whose inputs differ only by rounding don't hide a dip that would be followed with just one of them there, however their values tie or are ordered. If the budget runs out or I stop, it's reported as unfinished.
+16. A ratio grid gives each decade of my range the same share of its points, but for rounding.
+17. A request that doesn't ask for a ratio grid makes the same calls and gives the same findings as before there was one.
 
 ## Other rules
 - A formula fails by returning NaN, as C's own functions do. An infinite value is a blowup, and not a failure.
@@ -46,8 +48,10 @@ The known samples that I hand in count as my formula's answers in each of these,
 - No calls are spent inside an undefined stretch, except for the grid's. A sign change across one isn't a root, and a pole at which the formula gave NaN is reported as undefined.
 - Sign changes get calls first, then dips, then single probes, then edges. Each gets 12 calls in the first round and twice as many in each later one, as far as the budget goes, so poles don't starve roots.
 - If the budget runs out, a sample within tolerance is still a root, and what's unfinished around it is reported as well.
+- A known sample is trusted even if its input was rounded, so a root within that rounding, or a close neighbor, can be missed. README.md's warning is enough.
+- On a ratio grid, a grid step is the gap between the grid points around the place. A stretch that meets several steps goes by the lowest. One that begins at a grid point, or at an input that could stand in for it, goes by the step above that point.
 - Of known samples that count once, the first is kept.
-- A request is refused for the first of these: its range, tolerance, resolution or grid, a known input that isn't finite, different values for one known input in the range, and its budget.
+- A request is refused for the first of these: its range, tolerance, resolution or grid, a ratio grid whose lower end isn't above zero, a known input that isn't finite, different values for one known input in the range, and its budget.
 - Only a known input can stand in for a grid point that it doesn't equal. A new call never does.
 - A stop gives the report of the samples that it has, though a smaller budget might have picked others.
 - Twins whose values differ in sign, or of which just one is zero, infinite or a failure, also have to be within a quarter of the resolution or 1e-15 × |x|. Further apart they're believed, since the search makes such pairs to check a root.
