@@ -248,6 +248,7 @@ spec fn makes_sense(request: Request) -> Bool {
     and 0.0 <= request.tolerance < F64.infinity()
     and 0.0 <= request.resolution < F64.infinity()
     and 2 <= request.grid_points
+    and (request.spacing is :even or 0.0 < request.low)
 }
 
 // The first points of the grid are known, or are among the samples.

@@ -16,13 +16,34 @@ pub fn Request.grid_point(self, index: Int) -> F64 {
     point_is_not_too_high(@low, @high, F64(index), @gaps())
   }
 
-  // Multiplying first keeps round numbers round, but it overflows in a huge range.
-  offset = (@high - @low) * F64(index) / @gaps()
-  fraction = F64(index) / @gaps()
-  x = if offset.is_finite() { @low + offset } else { @low * (1.0 - fraction) + @high * fraction }
+  x = match @spacing {
+    :even => @even_point(index)
+    :ratio => @ratio_point(index)
+  }
 
   // The ledger would skip a point that rounding had put outside the range.
   if x > @high { @high } else if x >= @low { x } else { @low }
+}
+
+fn Request.even_point(self, index: Int) -> F64 {
+  // Multiplying first keeps round numbers round, but it overflows in a huge range.
+  offset = (@high - @low) * F64(index) / @gaps()
+  fraction = F64(index) / @gaps()
+  if offset.is_finite() { @low + offset } else { @low * (1.0 - fraction) + @high * fraction }
+}
+
+// Returns low * (high / low)^(index / gaps). Over many decades that ratio can overflow, and it
+// magnifies the exponent's rounding until two grids no longer share their points. So the whole
+// powers of two are set aside, and only what's left of them is rounded.
+fn Request.ratio_point(self, index: Int) -> F64 {
+  (low, low_exponent) = @low.frexp()
+  (high, high_exponent) = @high.frexp()
+  doublings = (F64(high_exponent) - F64(low_exponent)) * F64(index)
+  whole = (doublings / @gaps()).floor()
+  rest = (doublings - whole * @gaps()) / @gaps()
+
+  x = low * (high / low).pow(F64(index) / @gaps()) * rest.exp2()
+  x.ldexp((F64(low_exponent) + whole).to_int_clamped())
 }
 
 // How far a known input may be from an inner grid point and still stand in for it, since two grids
@@ -34,11 +55,12 @@ pub fn Request.grid_slack(self) -> F64 {
   if size.is_finite() { 1e-15 * size } else { 2e-15 * (@low.abs() / 2.0 + @high.abs() / 2.0) }
 }
 
-// The grid has both ends of the range, and its other points are evenly spaced but for rounding.
+// The grid has both ends of the range, and an even grid's other points are evenly spaced but for
+// rounding. The prover can't follow `pow`, so a ratio grid's spacing is left to the tests.
 pub spec fn Request.is_grid_point(self, index: Int, x: F64) -> Bool {
   if index == 0 { return x == @low }
   if index == @grid_points - 1 { return x == @high }
-  if not (@is_moderate() and 0 < index < @grid_points) { return true }
+  if not (@spacing is :even and @is_moderate() and 0 < index < @grid_points) { return true }
   is_part_way(@low, @high, F64(index) / (F64(@grid_points) - 1.0), x)
 }
 

@@ -14,11 +14,20 @@ pub data Request {
   tolerance: F64,
   // How closely to locate each finding, in the input's units. Zero means as closely as doubles can.
   resolution: F64,
-  // How many evenly spaced inputs to try first, counting both ends of the range.
+  // How many inputs to try first, counting both ends of the range.
   grid_points: Int,
   // The most calls of the formula to make, counting those for the grid. Known samples don't count.
   budget: Int,
+  // How the grid's points are spread over the range. A request that leaves this out gets `even`.
+  spacing: Spacing = :even,
 }
+
+// How a grid's points are spread. `even` has to come first, since C fills a missing field with 0.
+pub type Spacing =
+  // Each point is the same distance from the one before.
+  | even
+  // Each point is the same multiple of the one before. `low` has to be above zero.
+  | ratio
 
 // Why a request was refused. The formula hasn't been called.
 pub type BadRequest =
@@ -36,13 +45,16 @@ pub type BadRequest =
   | bad_known_input
   // Two known samples in the range have the same input and different values.
   | conflicting_samples
+  // The spacing is by ratio, and `low` isn't above zero.
+  | low_not_positive
 
 // The budget is judged later, since what it has to cover depends on the known samples.
 pub fn Request.fault(self) -> BadRequest? {
   if not (@low.is_finite() and @high.is_finite() and @low <= @high) { return :bad_range }
   if not (@tolerance.is_finite() and @tolerance >= 0.0) { return :bad_tolerance }
   if not (@resolution.is_finite() and @resolution >= 0.0) { return :bad_resolution }
-  if @grid_points < 2 { :grid_too_small } else { none }
+  if @grid_points < 2 { return :grid_too_small }
+  if @spacing is :ratio and @low <= 0.0 { :low_not_positive } else { none }
 }
 
 // Findings are told apart by samples that are much closer together than the grid's, so a coarse

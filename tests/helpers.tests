@@ -16,6 +16,11 @@ pub fn request_for(low: F64, high: F64, grid_points: Int, budget: Int) -> Reques
   Request { ..over(low, high, grid_points), resolution: 1e-8, budget }
 }
 
+// A request for a grid that's spaced by ratio.
+pub fn by_ratio(low: F64, high: F64, grid_points: Int, budget: Int = 500) -> Request {
+  Request { low, high, tolerance: 1e-9, resolution: 1e-15, grid_points, budget, spacing: :ratio }
+}
+
 // Draws a number whose logarithm is evenly spread.
 pub fn between(edit rng: random.Rng, low: F64, high: F64) -> F64 {
   low * (high / low).pow(rng.float())

@@ -1,0 +1,105 @@
+// Grids that are spaced by ratio.
+
+import random
+import ../src/request { Request }
+import ../src/sample { Sample }
+import ./helpers {
+  between, by_ratio, checked_search, checked_search_from, kinds, refusal, report_of,
+}
+
+fn inputs(request: Request) -> List<F64> {
+  checked_search(request, _ => 1.0).samples.map(sample => sample.x)
+}
+
+fn expect_close(found: [F64], expected: [F64], part: F64) {
+  expect found.size == expected.size
+  for i, x in found { expect (x / expected[i]).is_near(1.0, part) }
+}
+
+fn ten_to(power: Int) -> F64 { F64.from_decimal(1, power) }
+
+test "each point is the same multiple of the one before" {
+  request = by_ratio(1e-6, 1.0, 7)
+  expect kinds(checked_search(request, _ => 1.0)) == ""
+  expect_close(inputs(request), [1e-6, 1e-5, 1e-4, 1e-3, 0.01, 0.1, 1.0], 1e-15)
+  expect inputs(by_ratio(55.0, 880.0, 5)) == [55.0, 110.0, 220.0, 440.0, 880.0]
+}
+
+test "the points are those of the plain formula" (seed: u64) {
+  var rng = random.new(seed)
+  low = ten_to(rng.below(570) - 300) * between(edit rng, 1.0, 10.0)
+  high = low * (1.0 + between(edit rng, 1e-10, 1e30))
+  points = 2 + rng.below(100)
+  plain = List.filled_by(points, i => low * (high / low).pow(F64(i) / F64(points - 1)))
+  expect_close(inputs(by_ratio(low, high, points)), plain, 1e-14)
+}
+
+test "each decade gets the same share of the points" (seed: u64) {
+  var rng = random.new(seed)
+  first = rng.below(615) - 307
+  (decades, share) = (1 + rng.below(308 - first), 1 + rng.below(4))
+  grid = inputs(by_ratio(ten_to(first), ten_to(first + decades), decades * share + 1, 3000))
+  starts = List.filled_by(decades + 1, decade => ten_to(first + decade))
+  expect_close(grid.chunks(share).map(decade => decade[0]), starts, 1e-15)
+}
+
+test "a ratio grid may span all the positive doubles" {
+  grid = inputs(by_ratio(5e-324, F64.max_value(), 1050, 1050))
+  powers = List.filled_by(1049, i => 1.0.ldexp(2 * i - 1074))
+  expect_close(grid, powers + [F64.max_value()], 1e-15)
+}
+
+test "a ratio grid with more points than its range has doubles tries each once" {
+  x = each(5e-324, 0.3, 1.0.nextafter(0.0), 1.0, F64.max_value().nextafter(0.0))
+  next = x.nextafter(F64.infinity())
+  expect inputs(by_ratio(x, x, 11)) == [x]
+  expect inputs(by_ratio(x, next, 11)) == [x, next]
+}
+
+fn four_roots(x: F64) -> F64 {
+  power = x.log10()
+  (power + 7.0) * (power + 6.0) * (power + 4.0) * (power + 3.0)
+}
+
+test "a ratio grid finds the roots in the low decades, which an even one misses" {
+  report = checked_search(by_ratio(1e-9, 1.0, 50), four_roots)
+  expect kinds(report) == "crossing crossing crossing crossing" and report.samples.size <= 100
+  expect_close(report.roots.map(root => root.x), [1e-7, 1e-6, 1e-4, 1e-3], 1e-7)
+
+  unmentioned = Request {
+    low: 1e-9,
+    high: 1.0,
+    tolerance: 1e-9,
+    resolution: 1e-15,
+    grid_points: 50,
+    budget: 500,
+  }
+
+  even = checked_search(unmentioned, four_roots)
+  expect kinds(even) == "crossing crossing" and even.samples.size == 77
+  expect_close(even.roots.map(root => root.x), [1e-4, 1e-3], 1e-7)
+}
+
+test "a stop in a ratio grid gives samples to go on from" {
+  request = by_ratio(1e-6, 1.0, 7)
+  stopped = checked_search_from(request, [], _ => 1.0, stop_after: 3)
+  :grid_incomplete(known) = stopped.outcome else panic("there's a report")
+  expect known.size == 3
+
+  rest = checked_search_from(request, known, _ => 1.0)
+  expect rest.new_calls == 4 and report_of(rest) == checked_search(request, _ => 1.0)
+}
+
+test "a ratio grid has to begin above zero" {
+  (low, high) = each((0.0, 1.0), (-0.0, 1.0), (0.0, 0.0), (-1.0, 1.0), (-10.0, -1.0))
+  expect refusal(by_ratio(low, high, 7), []) == "low_not_positive"
+}
+
+test "that reason comes after the grid's, and before those for known samples and the budget" {
+  expect refusal(by_ratio(0.0, -1.0, 7), []) == "bad_range"
+  expect refusal(by_ratio(0.0, 1.0, 1), []) == "grid_too_small"
+  expect refusal(by_ratio(0.0, 1.0, 7, 3), []) == "low_not_positive"
+
+  bad = [Sample { x: 0.5, value: 1.0 }, Sample { x: each(0.5, F64.nan()), value: 2.0 }]
+  expect refusal(by_ratio(0.0, 1.0, 7), bad) == "low_not_positive"
+}
