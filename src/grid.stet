@@ -48,8 +48,11 @@ fn Request.ratio_point(self, index: Int) -> F64 {
 
 // How far a known input may be from an inner grid point and still stand in for it, since two grids
 // can round the same point differently.
-pub fn Request.grid_slack(self) -> F64 {
-  claim if @fault() is none { result >= 0.0 }
+pub fn Request.grid_slack(self, point: F64) -> F64 {
+  claim if @fault() is none and @low <= point { result >= 0.0 }
+
+  // Going by the range's size would let one input stand in for whole decades at its lower end.
+  if @spacing is :ratio { return 2e-15 * point }
 
   size = @low.abs() + @high.abs()
   if size.is_finite() { 1e-15 * size } else { 2e-15 * (@low.abs() / 2.0 + @high.abs() / 2.0) }

@@ -55,7 +55,7 @@ pub fn Known.has_grid_point(self, index: Int) -> Bool {
   if @samples.is_empty() { return false }
 
   x = @request.grid_point(index)
-  reach = if index == 0 or index == @request.grid_points - 1 { 0.0 } else { @request.grid_slack() }
+  reach = if index == 0 or index == @request.grid_points - 1 { 0.0 } else { @request.grid_slack(x) }
   above = @samples.partition_point(sample => sample.x < x)
   prove every i in above..@samples.size {
     @samples[above].x - x <= @samples[i].x - x or not x.is_finite()
@@ -129,7 +129,7 @@ pub spec fn is_known(request: Request, index: Int, given: [Sample]) -> Bool {
   any sample in given {
     distance = if sample.x < point { point - sample.x } else { sample.x - point }
     request.low <= sample.x <= request.high
-      and (sample.x == point or (is_inner and distance <= request.grid_slack()))
+      and (sample.x == point or (is_inner and distance <= request.grid_slack(point)))
   }
 }
 

@@ -38,6 +38,14 @@ test "an inner grid point is known if an input is within rounding of it" {
   expect known_points(request, [side * 4.001e-15]).is_empty()
 }
 
+test "on a ratio grid, that rounding goes by the point's own size" {
+  request = Request { ..over(1e-40, 1e40, 5), spacing: :ratio }
+  (index, point) = each((1, 1e-20), (2, 1.0), (3, 1e20))
+  side = each(-1.0, 1.0)
+  expect known_points(request, [point * (1.0 + side * 1.5e-15)]) == [index]
+  expect known_points(request, [point * (1.0 + side * 2.5e-15)]).is_empty()
+}
+
 test "an end is only known if an input equals it" {
   expect known_points(over(1.0, 2.0, 3), [1.0, 2.0]) == [0, 2]
   expect known_points(over(1.0, 2.0, 3), [1.0.nextafter(2.0), 2.0.nextafter(1.0)]).is_empty()

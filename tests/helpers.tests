@@ -166,7 +166,9 @@ fn unknown_grid_points(request: Request, known: [Sample]) -> List<F64> {
 pub fn is_known(request: Request, index: Int, known: [Sample]) -> Bool {
   x = request.grid_point(index)
   size = request.low.abs() + request.high.abs()
-  slack = if size.is_finite() {
+  slack = if request.spacing == :ratio {
+    2e-15 * x
+  } else if size.is_finite() {
     1e-15 * size
   } else {
     1e-15 * request.low.abs() + 1e-15 * request.high.abs()

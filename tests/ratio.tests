@@ -90,6 +90,36 @@ test "a stop in a ratio grid gives samples to go on from" {
   expect rest.new_calls == 4 and report_of(rest) == checked_search(request, _ => 1.0)
 }
 
+test "a finer ratio grid only pays for its new points" {
+  known = checked_search(by_ratio(1e-6, 1.0, 7), _ => 1.0).samples
+  expect refusal(by_ratio(1e-6, 1.0, 13, 5), known) == "budget_too_small"
+
+  finer = checked_search_from(by_ratio(1e-6, 1.0, 13, 6), known, _ => 1.0)
+  expect finer.new_calls == 6 and kinds(report_of(finer)) == ""
+  calls = report_of(finer).samples.filter(sample => not known.has(sample)).map(call => call.x)
+  expect_close(calls, List.filled_by(6, i => 3.16228 * ten_to(i - 6)), 1e-6)
+}
+
+test "no shared point is paid for again, even if the ranges differ" (seed: u64) {
+  var rng = random.new(seed)
+  first = rng.below(600) - 300
+  decades = 1 + rng.below(300 - first)
+  rough = by_ratio(ten_to(first), ten_to(first + decades), decades + 1, 601)
+  known = checked_search(rough, _ => 1.0).samples
+
+  (below, above, share) = (rng.below(8), rng.below(8), 1 + rng.below(3))
+  points = (below + decades + above) * share + 1
+  needed = points - known.size
+  finer = by_ratio(ten_to(first - below), ten_to(first + decades + above), points, needed)
+  expect checked_search_from(finer, known, _ => 1.0).new_calls == needed
+}
+
+test "a known sample doesn't cost the low decades their points" {
+  request = by_ratio(1e-30, 1.0, 31)
+  progress = checked_search_from(request, [Sample { x: 3e-25, value: 1.0 }], _ => 1.0)
+  expect progress.new_calls == 31
+}
+
 test "a ratio grid has to begin above zero" {
   (low, high) = each((0.0, 1.0), (-0.0, 1.0), (0.0, 0.0), (-1.0, 1.0), (-10.0, -1.0))
   expect refusal(by_ratio(low, high, 7), []) == "low_not_positive"
