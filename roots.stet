@@ -10,7 +10,7 @@ import ./src/known {
 }
 import ./src/ledger { Ledger }
 import ./src/pursuit { pursue }
-import ./src/report { Outcome, Progress, Report, grounds_ignore_resolution }
+import ./src/report { Outcome, Progress, Report }
 import ./src/request { BadRequest, Request }
 import ./src/sample { Sample, has_input, is_among, is_in_order }
 import ./src/survey { Survey, stays_open }
@@ -180,7 +180,6 @@ export fn search_from_while(
 
   // Each round follows all the leads that there are, and its samples may show new ones. The turns
   // get longer, since Brent's method starts afresh in each.
-  sharp = request.sharpened()
   var turn = first_turn
   loop {
     invariant is_up_to_date(ledger)
@@ -191,7 +190,7 @@ export fn search_from_while(
     invariant turn > 0
     decreases ledger.budget - ledger.new_calls
 
-    survey = Survey.new(sharp, ledger.samples)
+    survey = Survey.new(request, ledger.samples)
     leads = survey.leads()
     prove every lead in leads { lead.is_open_in(ledger.samples) } by {
       stays_open(lead, survey.samples, ledger.samples)
@@ -210,7 +209,7 @@ export fn search_from_while(
         ledger.samples.size > survey.samples.size or ledger.is_stopped
       }
 
-      pursue(lead, turn, sharp, edit ledger, x => ask_and_call(x, formula, go_on))
+      pursue(lead, turn, request, edit ledger, x => ask_and_call(x, formula, go_on))
     }
 
     if ledger.samples.size == survey.samples.size {
@@ -221,7 +220,6 @@ export fn search_from_while(
       prove covers_grid(report.samples, request, known, request.grid_points)
       prove every sample in report.samples { request.low <= sample.x <= request.high }
       prove keeps_all(report.samples, known, request)
-      proof grounds_ignore_resolution(report, request, sharp)
       return progress(ledger, :report(report))
     }
 

@@ -1,6 +1,6 @@
 // Tells a blowup from a jump, at a sign change that has been settled outside the tolerance.
 
-import ./sample { Sample }
+import ./sample { Gap, Sample }
 import ./survey { Survey }
 import ./trend { steps_to_judge, trend }
 
@@ -24,7 +24,7 @@ pub fn samples_showing_blowup(survey: Survey, index: Size) -> Size? {
 fn stairs_showing_blowup(survey: Survey, end: Size, far_end: Size) -> Size? {
   require end < survey.samples.size, far_end < survey.samples.size
 
-  origin = survey.samples[far_end].x
+  origin = survey.samples[far_end]
   var stairs = List<Sample>()
   for count in 0..survey.samples.size {
     sample = try survey.samples.get(if end < far_end { end - count } else { end + count })
@@ -38,9 +38,9 @@ fn stairs_showing_blowup(survey: Survey, end: Size, far_end: Size) -> Size? {
     stairs.push(sample)
     if stairs.size > steps_to_judge {
       // A top that's wide, or that may slope off gently between its samples, is a real jump's.
-      (top, drop) = ((stairs[0].x - origin).abs(), (stairs[1].x - origin).abs())
-      is_rounding = survey.request.is_fine(drop) and drop <= sudden_drop * top
-      return if is_rounding and trend(stairs, origin) is :blowing_up { count } else { none }
+      (top, drop) = (Gap.joining(stairs[0], origin), Gap.joining(stairs[1], origin))
+      is_rounding = survey.request.is_fine(drop) and drop.width() <= sudden_drop * top.width()
+      return if is_rounding and trend(stairs, origin.x) is :blowing_up { count } else { none }
     }
   }
 

@@ -16,6 +16,8 @@ pub const least_step = 1.0 / 16.0
 
 pub const golden_section = 0.381966011250105
 
+pub fn Dip.span(self) -> Gap { Gap { left: @left, right: @right } }
+
 pub fn Dip.width(self) -> F64 { @right.x - @left.x }
 
 pub fn Dip.has_room(self) -> Bool { @sides().any(side => side.has_room()) }

@@ -58,6 +58,25 @@ pub fn Request.grid_slack(self, point: F64) -> F64 {
   if size.is_finite() { 1e-15 * size } else { 2e-15 * (@low.abs() / 2.0 + @high.abs() / 2.0) }
 }
 
+// Returns the index of the grid point that begins the step around `x`.
+fn Request.step_around(self, x: F64) -> Int {
+  var first = 0, last = @grid_points - 1
+  while last - first > 1 {
+    middle = first + (last - first) / 2
+    if @has_reached(middle, x) { first = middle } else { last = middle }
+  }
+
+  first
+}
+
+// An input that could stand in for a grid point has reached it, whichever way it was rounded.
+fn Request.has_reached(self, index: Int, x: F64) -> Bool {
+  require 0 <= index < @grid_points
+
+  point = @grid_point(index)
+  point <= x or point - x <= @grid_slack(point)
+}
+
 // The grid has both ends of the range, and an even grid's other points are evenly spaced but for
 // rounding. The prover can't follow `pow`, so a ratio grid's spacing is left to the tests.
 pub spec fn Request.is_grid_point(self, index: Int, x: F64) -> Bool {
@@ -65,6 +84,16 @@ pub spec fn Request.is_grid_point(self, index: Int, x: F64) -> Bool {
   if index == @grid_points - 1 { return x == @high }
   if not (@spacing is :even and @is_moderate() and 0 < index < @grid_points) { return true }
   is_part_way(@low, @high, F64(index) / (F64(@grid_points) - 1.0), x)
+}
+
+// The input has got to this grid point, but for rounding, and not to the next. The last step has
+// both of its ends.
+pub spec fn Request.is_step_around(self, index: Int, x: F64) -> Bool {
+  if not 0 <= index < @grid_points - 1 { return false }
+
+  (start, end) = (@grid_point(index), @grid_point(index + 1))
+  (index == 0 or start <= x or start - x <= 2e-15 * start)
+    and (index == @grid_points - 2 or not end <= x)
 }
 
 // The prover can't follow rounding among numbers that are much larger than these.

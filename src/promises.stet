@@ -123,12 +123,6 @@ pub spec fn Report.has_grounds(self, request: Request) -> Bool {
     and (every stretch in @unexamined { stretch.has_grounds(@samples) })
 }
 
-pub proof fn grounds_ignore_resolution(report: Report, request: Request, sharp: Request) {
-  require identical(sharp, Request { ..request, resolution: sharp.resolution })
-  require report.has_grounds(sharp)
-  claim report.has_grounds(request)
-}
-
 // All that's inside a root is within tolerance. The signs at its ends tell a crossing from a touch,
 // and a flat one stays within tolerance for most of a grid step.
 pub spec fn Root.has_grounds(self, samples: [Sample], request: Request) -> Bool {
@@ -145,11 +139,22 @@ pub spec fn Root.has_grounds(self, samples: [Sample], request: Request) -> Bool 
 }
 
 pub spec fn Evidence.is_flat_between(self, first: Sample, last: Sample, request: Request) -> Bool {
-  steps = F64(request.grid_points) - 1.0
   @encloses(first, last)
     and first.value.abs() <= request.tolerance
     and last.value.abs() <= request.tolerance
-    and last.x - first.x > 0.7 * request.high / steps - 0.7 * request.low / steps
+    and is_most_of_step(first.x, last.x, request)
+}
+
+// On a ratio grid, that's the step in which the stretch begins.
+spec fn is_most_of_step(from: F64, to: F64, request: Request) -> Bool {
+  steps = F64(request.grid_points) - 1.0
+  match request.spacing {
+    :even => to - from > 0.7 * request.high / steps - 0.7 * request.low / steps
+    :ratio => any index in 0..request.grid_points - 1 {
+      request.is_step_around(index, from)
+        and to - from > 0.7 * (request.grid_point(index + 1) - request.grid_point(index))
+    }
+  }
 }
 
 // A suspect is one sign change with neither end within tolerance, or else it's a blowup that has

@@ -49,9 +49,9 @@ pub fn pursue(
 
 fn Pursuit.new(lead: Lead, request: Request) -> Pursuit {
   match lead {
-    :sign_change(gap) => :narrowing(Brent.new(gap), goal_for(gap.width(), request))
-    :dip(dip) => :descending(dip, F64.infinity(), goal_for(dip.width(), request))
-    :edge(gap) => :bisecting(gap, goal_for(gap.width(), request))
+    :sign_change(gap) => :narrowing(Brent.new(gap), goal_for(gap, request))
+    :dip(dip) => :descending(dip, F64.infinity(), goal_for(dip.span(), request))
+    :edge(gap) => :bisecting(gap, goal_for(gap, request))
     :probe(x) => :probing(x)
   }
 }
@@ -93,11 +93,11 @@ fn move_end(edit gap: Gap, sample: Sample) -> Bool {
   true
 }
 
-fn goal_for(width: F64, request: Request) -> F64 {
-  if width > request.resolution { request.resolution } else { width / zoom }
+fn goal_for(gap: Gap, request: Request) -> F64 {
+  if request.is_resolved(gap) { gap.width() / zoom } else { request.resolution_in(gap) }
 }
 
 fn is_done(gap: Gap, goal: F64, request: Request) -> Bool {
   if not gap.has_room() { return true }
-  gap.width() <= if request.is_near_zero(gap.best()) { request.resolution } else { goal }
+  if request.is_near_zero(gap.best()) { request.is_resolved(gap) } else { gap.width() <= goal }
 }

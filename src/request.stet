@@ -61,12 +61,12 @@ pub fn Request.fault(self) -> BadRequest? {
 // resolution is sharpened to this part of a grid step.
 const coarsest_resolution = 1.0 / 256.0
 
-pub fn Request.sharpened(self) -> Request {
-  claim identical(result, Request { ..self, resolution: result.resolution })
-  claim if @fault() is none { result.resolution <= @resolution }
-
-  Request { ..self, resolution: min(@resolution, @part_of_step(coarsest_resolution)) }
+pub fn Request.resolution_in(self, gap: Gap) -> F64 {
+  min(@resolution, @part_of_step(coarsest_resolution, gap))
 }
+
+// Returns true if the gap is no wider than its resolution. Most gaps fail the first, quicker test.
+pub fn Request.is_resolved(self, gap: Gap) -> Bool { gap.width() <= @resolution and @is_fine(gap) }
 
 pub fn Request.is_near_zero(self, sample: Sample) -> Bool { sample.height() <= @tolerance }
 
@@ -78,12 +78,24 @@ pub fn Request.is_flat(self, gap: Gap) -> Bool {
 // A part that's more than either golden section of the whole.
 pub const most = 0.7
 
-// Returns true if the width is most of a grid step, or more.
-pub fn Request.is_wide(self, width: F64) -> Bool { width > @part_of_step(most) }
+// Returns true if the gap is most of a grid step, or more.
+pub fn Request.is_wide(self, gap: Gap) -> Bool { gap.width() > @part_of_step(most, gap) }
 
-// Returns true if the width is too small for the coarsest resolution to see into.
-pub fn Request.is_fine(self, width: F64) -> Bool { width <= @part_of_step(coarsest_resolution) }
+// Returns true if the gap is too small for the coarsest resolution to see into.
+pub fn Request.is_fine(self, gap: Gap) -> Bool {
+  gap.width() <= @part_of_step(coarsest_resolution, gap)
+}
 
-fn Request.part_of_step(self, part: F64) -> F64 { part * @high / @gaps() - part * @low / @gaps() }
+// A gap that meets several steps goes by the lowest, so one that covers a whole step is always
+// wide.
+fn Request.part_of_step(self, part: F64, gap: Gap) -> F64 {
+  match @spacing {
+    :even => part * @high / @gaps() - part * @low / @gaps()
+    :ratio => {
+      index = @step_around(gap.left.x)
+      part * (@grid_point(index + 1) - @grid_point(index))
+    }
+  }
+}
 
 fn Request.gaps(self) -> F64 { F64(@grid_points) - 1.0 }

@@ -181,5 +181,5 @@ fn root_in(survey: Survey, core: Run, place: Run) -> Root {
 fn is_wide(survey: Survey, run: Run) -> Bool {
   require run.last < survey.samples.size
 
-  survey.request.is_wide(ends(survey, run).width())
+  survey.request.is_wide(ends(survey, run))
 }

@@ -119,7 +119,7 @@ fn Survey.sign_change_lead(self, index: Size, gap: Gap) -> Lead? {
   require index < @samples.size - 1
 
   narrowing: Lead? = if gap.has_room() { :sign_change(gap) } else { none }
-  if gap.has_room() and gap.width() > @request.resolution { return narrowing }
+  if gap.has_room() and not @request.is_resolved(gap) { return narrowing }
   if @request.is_near_zero(gap.best()) { return none }
 
   trends = @trends_past_twins(index, index + 1)
@@ -152,7 +152,7 @@ fn Survey.is_edge_settled(self, index: Size, gap: Gap) -> Bool {
   require index < @samples.size - 1
 
   if @request.is_flat(gap) { return true }
-  if gap.width() > @request.resolution { return false }
+  if not @request.is_resolved(gap) { return false }
   @request.is_near_zero(gap.best())
     or not @trends_past_twins(index, index + 1).any(side => side.nears_zero())
 }
@@ -162,8 +162,8 @@ fn Survey.is_edge_settled(self, index: Size, gap: Gap) -> Bool {
 fn Survey.may_hide_hump(self, index: Size, gap: Gap) -> Bool {
   require index < @samples.size - 1
 
-  if not @request.is_flat(gap) or gap.width() <= @request.resolution { return false }
-  if @request.is_wide(gap.width()) { return true }
+  if not @request.is_flat(gap) or @request.is_resolved(gap) { return false }
+  if @request.is_wide(gap) { return true }
 
   var run = gap
   for sample in reverse @samples[..index] {
@@ -189,7 +189,7 @@ fn Survey.is_zero(self, index: Int) -> Bool { @samples.get(index)?.value == 0.0 
 // zeros. One call right beside it shows which.
 fn Survey.beside(self, zero: Sample, neighbor: Sample) -> F64 {
   gap = Gap.joining(zero, neighbor)
-  x = zero.x + (@request.resolution / 2.0).copysign(neighbor.x - zero.x)
+  x = zero.x + (@request.resolution_in(gap) / 2.0).copysign(neighbor.x - zero.x)
   if gap.has(x) { x } else { gap.inside(zero.x.nextafter(neighbor.x)) }
 }
 
@@ -218,8 +218,8 @@ fn Survey.dip_between(self, first: Size, index: Size, last: Size) -> Dip? {
   bottom = @samples[index]
   dip = Dip { left: @samples[first], bottom, right: @samples[last] }
   if not dip.has_room() or not dip.is_suspicious(@request) { return none }
-  if @request.is_fine(dip.width()) and @is_ripple(index) { return none }
-  if dip.width() > @request.resolution { return dip }
+  if @request.is_fine(dip.span()) and @is_ripple(index) { return none }
+  if not @request.is_resolved(dip.span()) { return dip }
 
   // It's followed past the resolution while it heads for zero. That has to be steady, because in
   // noise each call makes new dips, and there would be no end to them.
@@ -269,7 +269,7 @@ fn Survey.may_hide_dip(self, index: Size, gap: Gap) -> Bool {
   last = @rim(index + 1, index + 2) else return false
   if gap.left.value != gap.right.value {
     is_at_end = first == index or last == index + 1
-    if not is_at_end or gap.width() <= @request.resolution { return false }
+    if not is_at_end or @request.is_resolved(gap) { return false }
     if @suspicious_dip(index) is not none or @suspicious_dip(index + 1) is not none { return false }
   }
 

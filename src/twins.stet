@@ -30,7 +30,7 @@ fn Survey.twins_hide_dip(self, index: Size, gap: Gap) -> Bool {
   walls = left_walls + right_walls
   may_tie = left_walls.any(wall => not @is_lower(right_top, wall.foot))
     and right_walls.any(wall => not @is_lower(left_top, wall.foot))
-  is_at_end = walls.any(wall => wall.rim == wall.foot) and gap.width() > @request.resolution
+  is_at_end = walls.any(wall => wall.rim == wall.foot) and not @request.is_resolved(gap)
   (may_tie or is_at_end)
     and walls.any(wall => @is_steep(Gap.joining(@samples[wall.foot], @samples[wall.rim]), gap))
 }
@@ -169,8 +169,9 @@ inline fn Survey.are_twins(self, index: Int, other: Int, origin: Int) -> Bool {
   if not is_close(sample, twin, @samples.get(origin) else return false) { return false }
 
   // The search checks each root with a call half a resolution from it, and has to believe that one.
+  pair = Gap.joining(sample, twin)
   twin.region() == sample.region()
-    or (twin.x - sample.x).abs() <= max(@request.resolution / 4.0, 1e-15 * sample.x.abs())
+    or pair.width() <= max(@request.resolution_in(pair) / 4.0, 1e-15 * sample.x.abs())
 }
 
 // Scaling before subtracting avoids an overflow in a huge range.
