@@ -1,12 +1,12 @@
 // Searches of generated formulas. `checked_search` tests the rules on each.
 
 import random
-import ../src/request { Request }
-import ../src/report { Report }
+import ../src/request { Request, Spacing }
+import ../src/report { Progress, Report }
 import ../src/sample { Sample }
 import ./helpers {
-  checked_search, checked_search_from, is_finished, is_known, is_same_report, over, refusal,
-  report_of,
+  by_ratio, checked_search, checked_search_from, is_finished, is_known, is_same_report, over,
+  refusal, report_of,
 }
 
 const awkward: List<F64> = [
@@ -16,8 +16,9 @@ const awkward: List<F64> = [
 
 fn pick(edit rng: random.Rng, choices: [F64]) -> F64 { choices[rng.below(choices.size)] }
 
-fn awkward_request(edit rng: random.Rng) -> Request {
-  (a, b) = (pick(edit rng, awkward), pick(edit rng, awkward))
+fn awkward_request(edit rng: random.Rng, spacing: Spacing) -> Request {
+  ends = awkward.filter(x => spacing == :even or x > 0.0)
+  (a, b) = (pick(edit rng, ends), pick(edit rng, ends))
   grid_points = 2 + rng.below(12)
   Request {
     low: min(a, b),
@@ -26,6 +27,7 @@ fn awkward_request(edit rng: random.Rng) -> Request {
     resolution: pick(edit rng, awkward).abs(),
     grid_points,
     budget: grid_points + rng.below(200),
+    spacing,
   }
 }
 
@@ -35,7 +37,7 @@ test "the rules hold when the formula answers at random" (seed: u64) {
 
   // A formula with just a few values has ties and long runs.
   few = List.filled_by(1 + rng.below(6), _ => pick(edit rng, values))
-  request = awkward_request(edit rng)
+  request = awkward_request(edit rng, each(Spacing.all))
   _ = checked_search(request, _ => pick(edit rng, few))
 }
 
@@ -43,7 +45,7 @@ test "the rules hold for smooth formulas in awkward ranges" (seed: u64) {
   var rng = random.new(seed)
   (at, shift) = (pick(edit rng, awkward), pick(edit rng, awkward))
   power = pick(edit rng, [-2.0, -1.0, 0.5, 1.0, 2.0, 3.0])
-  _ = checked_search(awkward_request(edit rng), x => (x - at).pow(power) + shift)
+  _ = checked_search(awkward_request(edit rng, each(Spacing.all)), x => (x - at).pow(power) + shift)
 }
 
 // Draws samples at awkward inputs, and at and around the grid's points. Some come twice.
@@ -64,7 +66,7 @@ test "the rules hold with any known samples, and wherever the search is stopped"
   var rng = random.new(seed)
   values = awkward + [F64.nan(), F64.infinity(), -F64.infinity()]
   few = List.filled_by(1 + rng.below(6), _ => pick(edit rng, values))
-  var request = awkward_request(edit rng)
+  var request = awkward_request(edit rng, each(Spacing.all))
   known = draw_known(edit rng, request, few)
 
   needed = List.filled_by(request.grid_points, i => i).count(i => not is_known(request, i, known))
@@ -86,7 +88,7 @@ test "the rules hold with any known samples, and wherever the search is stopped"
 test "with nothing known and no stop, both ways give the same report" (seed: u64) {
   var rng = random.new(seed)
   (at, power) = (pick(edit rng, awkward), pick(edit rng, [-1.0, 0.5, 1.0, 2.0, 3.0]))
-  request = awkward_request(edit rng)
+  request = awkward_request(edit rng, each(Spacing.all))
   progress = checked_search_from(request, [], x => (x - at).pow(power), request.budget)
   expect is_same_report(report_of(progress), checked_search(request, x => (x - at).pow(power)))
 }
@@ -123,11 +125,7 @@ test "so are those of a search that's stopped again and again" (features: Featur
     progress = checked_search_from(request, known, x => planted(x, features, places), stop_after)
     if not progress.is_stopped { return expect_planted(report_of(progress), features, places) }
 
-    known = match progress.outcome {
-      :report(report) => report.samples
-      :grid_incomplete(samples) => samples
-    }
-
+    known = samples_of(progress)
     expect known.size <= request.budget
   }
 }
@@ -144,6 +142,53 @@ test "so are those of a search that follows a rougher one" (features: Features, 
   expect_planted(report_of(progress), features, places)
 }
 
+test "so are those on a ratio grid, in any decades, with known samples and stops" (
+  features: Features,
+  seed: u64,
+) {
+  var rng = random.new(seed)
+  places = draw_places(edit rng, features)
+
+  // The features are planted along the logarithm of x, which is scaled to run from 0 to 10.
+  (low, decades) = (F64.from_decimal(1, rng.below(500) - 280), 1.0 + 29.0 * rng.float())
+  range = by_ratio(low, low * 10.0.pow(decades), 41 + rng.below(40), 2000)
+  request = Request { ..range, resolution: 1e-10 * low }
+  rough = Request { ..request, grid_points: 2 + rng.below(80) }
+  var known = samples_of(
+    checked_search_from(
+      rough,
+      [],
+      x => planted(place_of(x, request), features, places),
+      rng.below(100),
+    )
+  )
+  loop {
+    progress = checked_search_from(
+      request,
+      known,
+      x => planted(place_of(x, request), features, places),
+      1 + rng.below(300),
+    )
+    if not progress.is_stopped {
+      return expect_planted_along(report_of(progress), features, places, x => place_of(x, request))
+    }
+
+    known = samples_of(progress)
+    expect known.size <= request.budget
+  }
+}
+
+fn place_of(x: F64, request: Request) -> F64 {
+  10.0 * (x / request.low).ln() / (request.high / request.low).ln()
+}
+
+fn samples_of(progress: Progress) -> List<Sample> {
+  match progress.outcome {
+    :report(report) => report.samples
+    :grid_incomplete(samples) => samples
+  }
+}
+
 fn draw_places(edit rng: random.Rng, features: [Feature]) -> List<F64> {
   List.filled_by(features.size, i => 2.0 * F64(i) + 0.5 + 0.5 * rng.float())
 }
@@ -155,6 +200,10 @@ fn planted(x: F64, features: [Feature], places: [F64]) -> F64 {
 }
 
 fn expect_planted(report: Report, features: [Feature], places: [F64]) {
+  expect_planted_along(report, features, places, x => x)
+}
+
+fn expect_planted_along(report: Report, features: [Feature], places: [F64], place: fn(F64) -> F64) {
   var roots = List<(Text, F64)>(), others = List<(Text, F64)>()
   for i, feature in features {
     match feature {
@@ -167,9 +216,9 @@ fn expect_planted(report: Report, features: [Feature], places: [F64]) {
     }
   }
 
-  expect_same(report.roots.map(root => (copy root.kind.name, root.x)), roots)
-  found = report.suspects.map(each => (copy each.kind.name, each.evidence.low))
-    + report.unexamined.map(each => (copy each.kind.name, each.evidence.low))
+  expect_same(report.roots.map(root => (copy root.kind.name, place(root.x))), roots)
+  found = report.suspects.map(each => (copy each.kind.name, place(each.evidence.low)))
+    + report.unexamined.map(each => (copy each.kind.name, place(each.evidence.low)))
   expect_same(found.sorted_by(each => each.1), others)
 }
 
