@@ -60,8 +60,17 @@ pub fn Request.grid_slack(self, point: F64) -> F64 {
 
 // Returns the index of the grid point that begins the step around `x`.
 fn Request.step_around(self, x: F64) -> Int {
+  require @grid_points >= 2
+  claim 0 <= result < @grid_points - 1
+  claim if @spacing is :ratio { @is_step_around(result, x) }
+
   var first = 0, last = @grid_points - 1
   while last - first > 1 {
+    invariant 0 <= first < last < @grid_points
+    invariant first == 0 or @has_reached(first, x)
+    invariant last == @grid_points - 1 or not @has_reached(last, x)
+    decreases last - first
+
     middle = first + (last - first) / 2
     if @has_reached(middle, x) { first = middle } else { last = middle }
   }

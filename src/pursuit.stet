@@ -26,6 +26,8 @@ pub fn pursue(
   edit ledger: Ledger,
   formula: fn(F64) -> F64?,
 ) {
+  require request.grid_points >= 2
+
   // It makes a call if the budget and the caller allow one.
   claim if turn > 0 and not (old ledger).is_spent() and lead.is_open_in((old ledger).samples) {
     ledger.samples.size > (old ledger).samples.size or ledger.is_stopped
@@ -48,6 +50,8 @@ pub fn pursue(
 }
 
 fn Pursuit.new(lead: Lead, request: Request) -> Pursuit {
+  require request.grid_points >= 2
+
   match lead {
     :sign_change(gap) => :narrowing(Brent.new(gap), goal_for(gap, request))
     :dip(dip) => :descending(dip, F64.infinity(), goal_for(dip.span(), request))
@@ -67,6 +71,8 @@ fn Pursuit.next_input(edit self) -> F64 {
 
 // Takes in the answer for `next_input`, and returns whether to go on.
 fn Pursuit.advance(edit self, sample: Sample, request: Request) -> Bool {
+  require request.grid_points >= 2
+
   match edit self {
     :narrowing(brent, goal) => brent.advance(sample) and not is_done(brent.bracket(), goal, request)
     :descending(dip, last_width, goal) => {
@@ -94,10 +100,14 @@ fn move_end(edit gap: Gap, sample: Sample) -> Bool {
 }
 
 fn goal_for(gap: Gap, request: Request) -> F64 {
+  require request.grid_points >= 2
+
   if request.is_resolved(gap) { gap.width() / zoom } else { request.resolution_in(gap) }
 }
 
 fn is_done(gap: Gap, goal: F64, request: Request) -> Bool {
+  require request.grid_points >= 2
+
   if not gap.has_room() { return true }
   if request.is_near_zero(gap.best()) { request.is_resolved(gap) } else { gap.width() <= goal }
 }

@@ -62,11 +62,17 @@ pub fn Request.fault(self) -> BadRequest? {
 const coarsest_resolution = 1.0 / 256.0
 
 pub fn Request.resolution_in(self, gap: Gap) -> F64 {
+  require @grid_points >= 2
+
   min(@resolution, @part_of_step(coarsest_resolution, gap))
 }
 
 // Returns true if the gap is no wider than its resolution. Most gaps fail the first, quicker test.
-pub fn Request.is_resolved(self, gap: Gap) -> Bool { gap.width() <= @resolution and @is_fine(gap) }
+pub fn Request.is_resolved(self, gap: Gap) -> Bool {
+  require @grid_points >= 2
+
+  gap.width() <= @resolution and @is_fine(gap)
+}
 
 pub fn Request.is_near_zero(self, sample: Sample) -> Bool { sample.height() <= @tolerance }
 
@@ -79,16 +85,24 @@ pub fn Request.is_flat(self, gap: Gap) -> Bool {
 pub const most = 0.7
 
 // Returns true if the gap is most of a grid step, or more.
-pub fn Request.is_wide(self, gap: Gap) -> Bool { gap.width() > @part_of_step(most, gap) }
+pub fn Request.is_wide(self, gap: Gap) -> Bool {
+  require @grid_points >= 2
+
+  gap.width() > @part_of_step(most, gap)
+}
 
 // Returns true if the gap is too small for the coarsest resolution to see into.
 pub fn Request.is_fine(self, gap: Gap) -> Bool {
+  require @grid_points >= 2
+
   gap.width() <= @part_of_step(coarsest_resolution, gap)
 }
 
 // A gap that meets several steps goes by the lowest, so one that covers a whole step is always
 // wide.
 fn Request.part_of_step(self, part: F64, gap: Gap) -> F64 {
+  require @grid_points >= 2
+
   match @spacing {
     :even => part * @high / @gaps() - part * @low / @gaps()
     :ratio => {

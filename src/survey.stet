@@ -10,6 +10,7 @@ import ./sample { Gap, Sample, has_no_repeats, is_among, is_in_order, is_untried
 import ./trend { Trend, steps_to_judge, trend }
 
 pub type Survey { pub readonly request: Request, pub readonly samples: List<Sample> }
+  claim @request.grid_points >= 2
   claim is_in_order(@samples)
   claim every sample in @samples { not sample.x.is_nan() }
 
@@ -57,6 +58,7 @@ fn Lead.rank(self) -> Int {
 }
 
 pub fn Survey.new(request: Request, samples: [Sample]) -> Survey {
+  proved require request.grid_points >= 2
   proved require every sample in samples { not sample.x.is_nan() }
   proved require has_no_repeats(samples)
 
