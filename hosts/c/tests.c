@@ -271,6 +271,46 @@ static void test_many_twins(void) {
   free(twins);
 }
 
+static double four_roots(double x) {
+  double power = log10(x);
+  return (power + 7) * (power + 6) * (power + 4) * (power + 3);
+}
+
+static void test_spacing(void) {
+  roots_Request request = {
+    .low = 1e-9, .high = 1, .tolerance = 1e-9, .resolution = 1e-15, .grid_points = 50, .budget = 500,
+  };
+  roots_Report report = checked_search(request, four_roots);
+  EXPECT(report.roots.size == 2 && report.samples.size == 77);
+  roots_drop_Report(&report);
+
+  request.spacing = roots_Spacing_ratio;
+  report = checked_search(request, four_roots);
+  EXPECT(report.roots.size == 4 && report.samples.size <= 100);
+  double expected[] = {1e-7, 1e-6, 1e-4, 1e-3};
+  for (size_t i = 0; i < 4; i++) EXPECT(fabs(report.roots.data[i].x / expected[i] - 1) <= 1e-7);
+  roots_drop_Report(&report);
+
+  Watched never_called = {four_roots, NULL, 0, 0};
+  request.low = 0;
+  roots_ReportOrBadRequest result = roots_search(&request, call_watched, &never_called);
+  EXPECT(result.kind == roots_ReportOrBadRequest_failed && result.failed == roots_BadRequest_low_not_positive);
+}
+
+static double zero_in_each_decade(double x) { return sin(M_PI * (log10(x) + 0.5)); }
+
+static void test_large_ratio_grid(void) {
+  roots_Request request = over(1e-300, 1e300, 1000000, 1100000);
+  request.spacing = roots_Spacing_ratio;
+  roots_Report report = checked_search(request, zero_in_each_decade);
+  EXPECT(report.roots.size == 600 && report.suspects.size == 0 && report.unexamined.size == 0);
+  for (size_t i = 0; i < report.roots.size; i++) {
+    EXPECT(report.roots.data[i].kind == roots_RootKind_crossing);
+    EXPECT(fabs(log10(report.roots.data[i].x) - ((double)i - 299.5)) <= 1e-9);
+  }
+  roots_drop_Report(&report);
+}
+
 int main(void) {
   test_samples();
   test_roots();
@@ -282,5 +322,7 @@ int main(void) {
   test_stop();
   test_many_known_samples();
   test_many_twins();
+  test_spacing();
+  test_large_ratio_grid();
   puts("The C tests passed.");
 }
