@@ -1,7 +1,7 @@
 // Holds the search to the numbers of calls that README.md gives. Change the two together.
 
 import ../src/request { Request }
-import ./helpers { checked_search, kinds, over }
+import ./helpers { by_ratio, checked_search, kinds, over }
 
 // The calls beyond the grid that a feature takes on average, and at worst.
 table Feature     | usual: Int | worst: Int | findings: Str {
@@ -71,4 +71,17 @@ test "each feature costs no more calls than README.md says" {
 test "a resolution of 1e-4 steps saves over a third on a triple root, a jump, a pole or an edge" {
   feature = each(Feature.triple_root, :jump, :pole, :curved_edge)
   expect 3 * costs(feature, resolution: 1e-4).sum() < 2 * feature.usual * places
+}
+
+test "with a point or more to each decade, a ratio grid costs at most six calls more" {
+  (feature, ratio) = (each(Feature.all), each(10.0, 2.0, 1.1))
+  range = by_ratio(ratio.powi(-4), ratio.powi(6), 11)
+  request = Request { ..range, resolution: 1e-8 * (ratio - 1.0) }
+  for place in 0..places {
+    // The offset is in steps. Taking it from x / at would round some neighboring inputs together.
+    at = ratio.pow((F64(place) + 0.37) / F64(places))
+    report = checked_search(request, x => feature.value(((x - at) / at).log1p() / ratio.ln()))
+    expect kinds(report) == feature.findings
+    expect report.samples.size - request.grid_points <= feature.worst + 6
+  }
 }
