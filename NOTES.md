@@ -49,7 +49,7 @@ The known samples that I hand in count as my formula's answers in each of these,
 - Sign changes get calls first, then dips, then single probes, then edges. Each gets 12 calls in the first round and twice as many in each later one, as far as the budget goes, so poles don't starve roots.
 - If the budget runs out, a sample within tolerance is still a root, and what's unfinished around it is reported as well.
 - A known sample is trusted even if its input was rounded, so a root within that rounding, or a close neighbor, can be missed. README.md's warning is enough.
-- On a ratio grid, a grid step is the gap between the grid points around the place. A stretch that meets several steps goes by the lowest. One that begins at a grid point, or at an input that could stand in for it, goes by the step above that point.
+- On a ratio grid, a stretch that begins at a grid point, or at an input that could stand in for it, goes by the step above that point.
 - Of known samples that count once, the first is kept.
 - A request is refused for the first of these: its range, tolerance, resolution or grid, a ratio grid whose lower end isn't above zero, a known input that isn't finite, different values for one known input in the range, and its budget.
 - Only a known input can stand in for a grid point that it doesn't equal. A new call never does.

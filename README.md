@@ -53,6 +53,23 @@ out/roots.h documents each field. hosts/c/waveguide.c is a caller that prints al
 
 Each finding's `evidence` has the `low` and `high` inputs that enclose it, and its `samples`. The report's own `samples` are all of the calls, with any known samples in the range.
 
+## Spacing the grid by ratio
+The grid is even unless you ask otherwise. If the input runs over several decades, as a concentration or a frequency does, an even grid puts nearly all of its points in the top one. A ratio grid gives each decade the same share.
+```c
+roots_Request request = {
+  .low = 1e-9, .high = 1, .tolerance = 1e-9, .resolution = 1e-15, .grid_points = 50, .budget = 500,
+  .spacing = roots_Spacing_ratio,
+};
+```
+Of n points, number i, from 0, is then low × (high / low)^(i / (n − 1)), but for rounding. It works with known samples and with stopping. To make it finer, use 2n − 1 points, and only the n − 1 new ones cost calls.
+
+- **`low` has to be above zero,** or the request is refused as `low_not_positive`. To search negative inputs, negate them in your formula.
+- **The resolution, the samples and the findings stay in the input's own units.** There's one resolution for the whole range, so choose it for the lowest decade that you care about. A jump, a pole or an edge then takes three or four more calls for each decade above that.
+- **A grid step,** wherever this page speaks of one, is the gap between the grid points around that place. A stretch that meets several steps goes by the lowest. A resolution that's coarser than 1/256 of that step is sharpened to it.
+- **Give each decade a point or more.** Only the grid goes by ratio, and the narrowing doesn't. In wider steps a finding can take hundreds of calls, and with a coarse resolution a root near a step's lower end may be given up as a jump or a blowup.
+- **The tolerance is the same in every decade.** A formula that fades toward one end, as `x * x` does, has a root wherever it's within tolerance.
+- **Initialize the whole request.** Any initializer that leaves out `spacing`, even `= {0}`, gets the even grid. If you assign fields one by one to an uninitialized request, set `spacing` too, since a value that isn't a `roots_Spacing` aborts the process.
+
 ## Going on from known samples
 `roots_search_from` also takes samples that you already have, from reports or your own records, and never calls the formula at their inputs. Use it when the budget has run out, or for a finer grid, a tighter tolerance or another range. **Known samples are trusted, so they must come from the same formula,** with the same parameters.
 
@@ -105,7 +122,7 @@ int main(void) {
 - **The samples** may be in any order, and their values may be NaN or infinite. For an array of your own, pass `(roots_SampleList){.data = array, .size = count}`. The list is only read, and is still yours to free.
 - **Those outside the range** are ignored, and aren't in the report. The rest count as the formula's answers: they lead the search, support findings and are among the report's samples.
 - **An input that's given twice** with equal values, or two failures, counts once. With different values in the range, the request is refused as `conflicting_samples`. Any input that isn't finite is refused as `bad_known_input`.
-- **A grid point is known,** and gets no call, if a known input equals it. One that isn't an end is also known if a known input in the range is within 1e-15 × (|low| + |high|) of it.
+- **A grid point is known,** and gets no call, if a known input equals it. One that isn't an end is also known if a known input in the range is within 1e-15 × (|low| + |high|) of it, or on a ratio grid, within 2e-15 × the point.
 - **Inputs that differ only by rounding** don't hide a dip, whether they're known or new, and however their values tie or are ordered. Samples count as such *twins* if they're within 1/256 of the gap beside them, which on the grid is 1/256 of a step. All of them stay in the report and its evidence. If the search ends before it has followed the dip, the gaps beside them are unfinished.
 - **Save samples with all 17 digits,** as `%.17g` does. Rounded ones can cost the grid again, conflict, or show false jumps beside a root. If a root lies within the rounding of a saved input, it or a close neighbor can be missed.
 - **The budget** counts new calls only, and has to cover the grid points that aren't known. If they all are, a budget of zero just judges the samples under this request.
@@ -125,7 +142,7 @@ int main(void) {
 - **Grid.** Make it finer than the formula's features. Anything between two grid points that leaves no sign change or dip in the samples is missed, and three roots in one step may be found as one.
 - **Resolution.** Keep it under 1/50 of the width of the formula's sharpest bend. Otherwise a steep root may be reported as a jump or a blowup, and those may be taken for each other. A resolution that's finer than the formula's own rounding gains nothing, and can cost thousands of calls near a pole.
 - **Tolerance.** Keep it at least twice the formula's own noise, or one root becomes a cluster of roots and tiny jumps, which can take the whole budget. Even then, noise now and again adds a `touch` beside a root, where the values flicker in and out of tolerance.
-- **Budget.** Beyond the grid, allow these calls for each feature. They're for a resolution of 1e-8 grid steps and the formulas in tests/costs.tests. A resolution of 1e-4 steps saves over a third on a triple root, a jump, a pole or an edge. It saves nothing on a simple root, which still has to come within tolerance.
+- **Budget.** Beyond the grid, allow these calls for each feature. They're for a resolution of 1e-8 grid steps and the formulas in tests/costs.tests. A resolution of 1e-4 steps saves over a third on a triple root, a jump, a pole or an edge. It saves nothing on a simple root, which still has to come within tolerance. On a ratio grid with a point or more to each decade, allow six calls more than the worst.
 
 | Feature | Calls on average | At worst |
 |-|-|-|
@@ -139,12 +156,12 @@ int main(void) {
 | Edge of an undefined stretch | 27 to 30 | 35 |
 | Root at such an edge, as of a square root | 62 | 70 |
 
-The search itself usually takes about half a microsecond and 80 bytes for each call. It takes up to 10 microseconds if a tolerance of zero has it follow a root down to x = 0, and 10 nanoseconds for each grid point that repeats another in a tiny range. A million known samples take about a third of a second, or up to a second if they're all twins. If some are known and the budget is less than `grid_points`, checking it takes about 10 nanoseconds for each grid point that's known or that the budget covers. It keeps no state, so threads may search at once, and a formula may run a search of its own. The formula is called on the caller's thread, in the processor's default floating-point mode. Running out of memory aborts the process, unless the call is inside `roots_TRY` (see out/roots_rt.h).
+The search itself usually takes about half a microsecond and 80 bytes for each call. It takes up to 10 microseconds if a tolerance of zero has it follow a root down to x = 0, and 10 nanoseconds for each grid point that repeats another in a tiny range. A million known samples take about a third of a second, or up to a second if they're all twins. If some are known and the budget is less than `grid_points`, checking it takes about 10 nanoseconds for each grid point that's known or that the budget covers. A ratio grid adds about 0.15 microseconds for each point, in that check too. With a million points it also adds about a microsecond for each call, or up to 10 where the formula stays within tolerance. The library keeps no state, so threads may search at once, and a formula may run a search of its own. The formula is called on the caller's thread, in the processor's default floating-point mode. Running out of memory aborts the process, unless the call is inside `roots_TRY` (see out/roots_rt.h).
 
 ## What it doesn't find
 - **Two zeros that are close together** are one root if they're less than 0.7 of a grid step apart and the formula stays within tolerance between them, since rounding makes a double root look just like that. The evidence encloses both, and a smaller tolerance separates them.
 - **A jump or a pole where the sign stays the same,** as in `1 / (x - 4.3)^2`, isn't looked for. It's only reported if a sample there is infinite.
-- **A touch that no double brings within tolerance** leaves no finding, as with `sqrt(2 - x*x)` at its edge and a tolerance of 1e-9, or `sin(x)^2` and a tolerance of 0. A crossing like that is a jump.
+- **A touch that no double brings within tolerance** leaves no finding, as with `sqrt(2 - x*x)` at its edge and a tolerance of 1e-9, or `sin(x)^2` and a tolerance of 0. A crossing like that is a jump. A root at an edge can also be missed if just one double is within tolerance and the formula rounds its input, as `sqrt(log(x / a))` does.
 - **A stretch that's zero but for rounding** may come out as several roots, and not as one flat one. `sin(x)^2 + cos(x)^2 - 1` can have five.
 - **A root that's steeper than the resolution can show** may be given up as a jump or a blowup, since a suspect isn't narrowed past the resolution to be sure of it.
 
@@ -153,9 +170,9 @@ These hold whatever the formula returns. They're the claims in roots.stet, whose
 
 **The calls of `search`**
 - No input is evaluated twice or outside the range, and the calls never exceed the budget.
-- Both ends of the range are sampled, and so is each grid point, to within a rounding error of 1e-14 × (|low| + |high|) + 1e-30. That spacing is proved for a range within ±1e40 and up to 1e12 points.
+- Both ends of the range are sampled, and so is each point of an even grid, to within a rounding error of 1e-14 × (|low| + |high|) + 1e-30. That spacing is proved for a range within ±1e40 and up to 1e12 points. Where a ratio grid's inner points lie is only tested.
 - The report's samples are just the calls that were made.
-- A request is refused exactly when its range isn't finite and in order, its tolerance or resolution is negative or not finite, it has fewer than two grid points or its budget doesn't cover them. A refusal makes no call.
+- A request is refused exactly when its range isn't finite and in order, its tolerance or resolution is negative or not finite, it has fewer than two grid points, it asks for a ratio grid and `low` isn't above zero, or its budget doesn't cover the grid. A refusal makes no call.
 - The search ends if the formula does, and it doesn't panic.
 
 **The calls of `search_from_while`,** and so of `search_from`, which is that with a `go_on` that never stops
@@ -163,11 +180,11 @@ These hold whatever the formula returns. They're the claims in roots.stet, whose
 - However it ends, its samples have every call and every known sample in the range, once each and in order, and nothing else.
 - `go_on` is asked once before each call, and once more only if it says stop. After that there's no call and no asking. `is_stopped` says whether it did.
 - There's a report exactly when each grid point is known or sampled, and only a stop leaves it without one. That report keeps all the promises below, over known and new samples together.
-- A request is refused exactly when its range, tolerance, resolution or grid would be refused by `search`, a known input isn't finite, two known values in the range conflict, or the budget is less than the number of grid points that aren't known. A refusal neither calls nor asks.
+- A request is refused exactly when its range, tolerance, resolution, grid or spacing would be refused by `search`, a known input isn't finite, two known values in the range conflict, or the budget is less than the number of grid points that aren't known. A refusal neither calls nor asks.
 - It ends if the callbacks do, and it doesn't panic.
 
 **Each finding has grounds.** Its `low` and `high` were both tried, and it shows every sample from one to the other, in order, and none that's made up.
-- A root's `x` lies from `low` to `high`, and its value is what the formula gave there. That value is within tolerance, and so is every one strictly between the ends. The ends have opposite signs in a crossing, and don't in a touch. A flat root has samples within tolerance that are over 0.7 of a grid step apart.
+- A root's `x` lies from `low` to `high`, and its value is what the formula gave there. That value is within tolerance, and so is every one strictly between the ends. The ends have opposite signs in a crossing, and don't in a touch. A flat root has samples within tolerance that are over 0.7 of a grid step apart. On a ratio grid, that's the step in which the first of them lies.
 - A jump is a sign change between two finite neighbors, neither of them within tolerance. A blowup is the same, or else has an infinity, and nothing but infinities between its ends.
 - An undefined stretch has a failure, and nothing but failures between its ends.
 - An unfinished sign change is one between two finite neighbors, and an unfinished gap is some other pair of neighbors. An unfinished dip is one sample and at most its two neighbors, of which any that's finite has the same sign and is further from zero.
@@ -193,6 +210,8 @@ The claims count the calls of `call_formula` and `ask` in roots.stet. The search
 - That the samples of a report with nothing unfinished, handed back with the same request, make no call and give the same findings.
 - That a stopped search's report is the one that its samples give with a budget of zero.
 - How close a known input has to be to stand in for a grid point, and that a known grid point gets no call for the grid.
-- The grid's spacing in a huge or a tiny range, that a midpoint only rounds to an end between neighboring doubles, and which reason a refusal gives.
+- That a ratio grid's points follow the formula above, that each decade gets its share, and that two such grids share the points that they should. The proofs take those points as the library works them out.
+- That a coarse resolution is sharpened to 1/256 of the step around each place.
+- An even grid's spacing in a huge or a tiny range, that a midpoint only rounds to an end between neighboring doubles, and which reason a refusal gives.
 
-The tests use known formulas, generated ones with planted features, and ones that answer at random. hosts/c/tests.c covers the C interface, threads, a grid of a million points, a million known samples and a million twins. The time and memory for each call were measured by hand.
+The tests use known formulas, generated ones with planted features, and ones that answer at random. hosts/c/tests.c covers the C interface, threads, a million grid points with each spacing, a million known samples and a million twins. The time and memory for each call were measured by hand.
