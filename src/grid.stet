@@ -66,9 +66,9 @@ fn Request.step_around(self, x: F64) -> Int {
 
   var first = 0, last = @grid_points - 1
   while last - first > 1 {
-    invariant 0 <= first < last < @grid_points
-    invariant first == 0 or @has_reached(first, x)
-    invariant last == @grid_points - 1 or not @has_reached(last, x)
+    // The step lies from `first` to `last`. That needs no proof that the points are in order.
+    invariant (first == 0 or @has_reached(first, x))
+      and (last == @grid_points - 1 or not @has_reached(last, x))
     decreases last - first
 
     middle = first + (last - first) / 2

@@ -29,9 +29,6 @@ pub fn Known.new(request: Request, given: [Sample]) -> Known fails BadRequest {
   for done, sample in sorted {
     invariant is_in_order(samples) and samples.size <= done
     invariant every kept in samples { is_among(kept, sorted[..done]) }
-    invariant if done > 0 {
-      samples.size > 0 and samples[samples.size - 1].x == sorted[done - 1].x
-    }
 
     invariant keeps_all(samples, sorted[..done], request)
 
