@@ -170,12 +170,12 @@ These hold whatever the formula returns. They're the claims in roots.stet, whose
 
 **The calls of `search`**
 - No input is evaluated twice or outside the range, and the calls never exceed the budget.
-- Both ends of the range are sampled, and so is each point of an even grid, to within a rounding error of 1e-14 × (|low| + |high|) + 1e-30. That spacing is proved for a range within ±1e40 and up to 1e12 points. Where a ratio grid's inner points lie is only tested.
+- Both ends of the range are sampled. So is each point of an even grid, to within 1e-14 × (|low| + |high|) + 1e-30, for a range within ±1e40 and up to 1e12 points. Where a ratio grid's inner points lie is only tested.
 - The report's samples are just the calls that were made.
 - A request is refused exactly when its range isn't finite and in order, its tolerance or resolution is negative or not finite, it has fewer than two grid points, it asks for a ratio grid and `low` isn't above zero, or its budget doesn't cover the grid. A refusal makes no call.
 - The search ends if the formula does, and it doesn't panic.
 
-**The calls of `search_from_while`,** and so of `search_from`, which is that with a `go_on` that never stops
+**The calls of `search_from_while` and `search_from`,** which is the same search with no stop
 - No input is evaluated twice, outside the range or where a sample was handed in. `new_calls` is the number of calls, which never exceeds the budget.
 - However it ends, its samples have every call and every known sample in the range, once each and in order, and nothing else.
 - `go_on` is asked once before each call, and once more only if it says stop. After that there's no call and no asking. `is_stopped` says whether it did.
@@ -189,20 +189,23 @@ These hold whatever the formula returns. They're the claims in roots.stet, whose
 - An undefined stretch has a failure, and nothing but failures between its ends.
 - An unfinished sign change is one between two finite neighbors, and an unfinished gap is some other pair of neighbors. An unfinished dip is one sample and at most its two neighbors, of which any that's finite has the same sign and is further from zero.
 
-**Nothing is hushed up,** even if the budget ran out or the search was stopped.
+**No zero, sign change, infinity or failure in the samples is hushed up,** even if the budget ran out or the search was stopped.
 - Each exact zero lies in a root, each infinity in a blowup and each NaN in an undefined stretch.
-- Each value within tolerance is joined to a root's `x` by samples that are all within tolerance. It may lie outside that root's evidence.
+- Each run of samples within tolerance has a root in it. The root's evidence may cover only part of the run.
 - Each sign change between neighboring samples lies in a finding. That's a blowup if either value is infinite, or else a root if either is within tolerance, or else a suspect or an unfinished stretch.
 
 **The work gets done.**
-- Each sign change, and each edge of a run of failures or infinities, is narrowed until it's within the resolution or its midpoint rounds to an end, or else it's reported as unfinished.
-- Nothing is reported as unfinished unless the whole budget was spent or the search was stopped.
+- Each sign change between neighboring samples is narrowed to the resolution, or until it can't be halved, or else it's reported as unfinished. So is each edge of a run of failures or infinities.
+- That doesn't bound a root's evidence. A crossing's `low` and `high` can be much further apart than the resolution, as when `x` is an exact zero and the samples beside it are within tolerance.
+- Nothing is reported as unfinished unless the whole budget was spent or the search was stopped. It isn't proved that the search needed those calls, or how long it takes over them.
 - The samples and the roots are in strict order of `x`. The suspects and the stretches are in order of `low`.
 
 The claims count the calls of `call_formula` and `ask` in roots.stet. The searches hand the callbacks to nothing else, which you can see by reading it, and which the tests' own logs of the calls check. The proofs stop at the C interface.
 
 ## What's only tested
 - That the search finds what's between its grid points: which dips it follows and which it takes for noise, how closely it locates a touch, and that it follows a steep root past the resolution.
+- That a dip which the search had no calls left for is reported as unfinished. So the proofs don't say that a report with nothing unfinished has followed every dip.
+- That a long stretch of zeros is called flat, and when zeros with only values within tolerance between them count as separate roots.
 - That twins don't hide a dip, and how close samples have to be to count as twins.
 - That a root isn't given up as a jump or a blowup, which of those two a suspect is called, and that a suspect shows three more samples on each side, or as many as it takes to show a blowup.
 - That a run of failures or infinities is one finding, and that no call is spent inside an undefined stretch.
@@ -212,6 +215,6 @@ The claims count the calls of `call_formula` and `ask` in roots.stet. The search
 - How close a known input has to be to stand in for a grid point, and that a known grid point gets no call for the grid.
 - That a ratio grid's points follow the formula above, that each decade gets its share, and that two such grids share the points that they should. The proofs take those points as the library works them out.
 - That a coarse resolution is sharpened to 1/256 of the step around each place.
-- An even grid's spacing in a huge or a tiny range, that a midpoint only rounds to an end between neighboring doubles, and which reason a refusal gives.
+- An even grid's spacing in a huge or a tiny range, that a gap can be halved unless its ends are neighboring doubles, and which reason a refusal gives.
 
 The tests use known formulas, generated ones with planted features, and ones that answer at random. hosts/c/tests.c covers the C interface, threads, a million grid points with each spacing, a million known samples and a million twins. The time and memory for each call were measured by hand.
