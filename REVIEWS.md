@@ -25,3 +25,29 @@ README.md or NOTES.md names each of these. The grid has 11 points on [0, 10] and
 - **A flat root's evidence can be much narrower than the stretch that's within tolerance.** For `exp(-x*x)` with 41 points on [0, 40], it runs from 27 to 40, though the stretch begins at 4.6.
 - **A stretch that's zero but for rounding splits further on a finer grid.** README.md says that `sin(x)^2 + cos(x)^2 - 1` "can have five" roots. With 1,000 grid points it has 360.
 - **A `spacing` that was never set can abort the process,** as 77 did. That's the open question in NOTES.md.
+
+## 2027-01-07, second review, at 40e8297
+I looked where the review above didn't, again through the C build. I tried two features within one grid step, with and without one on a grid point, and 26 shapes at drawn places, scales and resolutions, also right beside the range's ends. I tried formulas that cancel, round their output or use `float`, and 14 awkward ones on 200,000 grid points. I went on with a tighter tolerance, a finer resolution, a dozen calls at a time, and a finer ratio grid over part of the range. In the C interface I tried traps, rounding modes, flush to zero, a small stack, `longjmp`, `roots_TRY` under memory limits, and leaks, and found nothing wrong.
+
+I found two bugs, and each loses a root with no warning. The range is [0, 10] with 11 even grid points, the tolerance 1e-9 and the budget ample, unless given. The formulas were compiled without fused multiply-add. The two bugs above are still open.
+
+### Bugs
+**1. A root on a grid point can hide a plain crossing in the step beside it.**
+- **Input:** `x*x - 9.7*x + 23.5`, with a resolution of 1e-14.
+- **Right answer:** crossings at 4.7 and 5. The formula falls to -0.0225 between them, and its noise is under 1e-14, far below the tolerance. Both are found with a resolution of 1e-13 or 1e-15, or with 12 grid points. README.md says that too fine a resolution gains nothing and can cost calls, but not that it loses roots.
+- **What it did:** after 13 calls it reported one `touch` at 5, and nothing unfinished. So one root is lost, and the other has the wrong kind.
+- **With other resolutions:** `x*x - 17.8*x + 79.2` loses its root at 8.8 with a resolution of 0. In single precision, `y*y - 9.4f*y + 22` loses its root at 4.4 with a resolution of 1e-6 and a tolerance of 1e-4.
+- **How often:** with 101 grid points and a resolution of 1e-14, it's 106 of 1,782 such quadratics that have one root at a tenth and the other at a nearby hundredth. I also gave `(x - a) * (x - b)` random noise of up to 1e-7, as a solver might, with a tolerance of 1e-6 and a resolution of 1e-8. With a on the grid and b from 0.1 to 0.9 away, b was lost in 185 of 2,000.
+
+**2. A corner that touches zero can vanish if the formula rounds its input or its output.**
+- **Input:** `fabsf((float)x - 1.02f)`, with a resolution of 1e-6.
+- **Right answer:** a touch at 1.02, where the formula is exactly zero over a width of 1e-7. The grid shows the dip, and README.md only excuses a touch that no double brings within tolerance. With 1.03f it's found.
+- **What it did:** it followed the dip down to 1.2e-7, and stopped after 31 calls with an empty report. Handing the samples back makes no call.
+- **With rounded output,** as when it's read from another program's print: `round(1000 * fabs(x - 1.01)) / 1000` gives an empty report after 21 calls, though it's zero from 1.0095 to 1.0105.
+- **How often:** of the 799 places from 1.01 to 8.99, the first formula loses 74 and the second 63. It's about the same at each resolution that I tried, from 1e-8 to 1. A corner that's ten times steeper on one side loses 480.
+- **README.md's advice on the tolerance doesn't cure it.** `round(1000 * fmax(1.004 - x, 10 * (x - 1.004))) / 1000` gives an empty report with a tolerance of 0.002, which is four times its rounding error. About one place in seven does.
+
+### More gaps, for the owner to decide
+- **A stretch of zeros costs another call for each grid step in it,** which README.md's table for the budget leaves out. `fmax(0, x - 9)` with 1,000 grid points takes 1,919 calls.
+- **Two double roots can be found as one, even over a step apart.** `(x - 4)^2 * (x - 5.3)^2` gives only the touch at 4. README.md covers it, since the other leaves no dip in the samples.
+- **A root at an edge can be missed if the formula is only defined within a resolution of the range's end.** `sqrt(1e-7 - x)`, with a resolution of 1e-6, gives only an undefined stretch, though it's exactly zero at 1e-7.
