@@ -16,6 +16,11 @@ pub fn request_for(low: F64, high: F64, grid_points: Int, budget: Int) -> Reques
   Request { ..over(low, high, grid_points), resolution: 1e-8, budget }
 }
 
+// A request whose grid points are the whole numbers from 0 to 10.
+pub fn ten_steps(resolution: F64) -> Request {
+  Request { ..over(0.0, 10.0), resolution, budget: 500 }
+}
+
 // A request for a grid that's spaced by ratio.
 pub fn by_ratio(low: F64, high: F64, grid_points: Int, budget: Int = 500) -> Request {
   Request { low, high, tolerance: 1e-9, resolution: 1e-15, grid_points, budget, spacing: :ratio }
@@ -329,6 +334,12 @@ pub fn kinds(report: Report) -> Text {
 pub fn expect_roots(report: Report, expected: [F64], margin: F64 = 1e-9) {
   expect report.roots.size == expected.size
   for i, root in report.roots { expect root.x.is_near(expected[i], margin) }
+}
+
+// Expects the report to have these crossings, and no other finding.
+pub fn expect_crossings(report: Report, expected: [F64], margin: F64) {
+  expect kinds(report) == expected.map(_ => "crossing").join(" ")
+  expect_roots(report, expected, margin)
 }
 
 // Expects the report to have just these suspects, each enclosed to within `width`.
