@@ -5,12 +5,8 @@ import ../src/report { Report }
 import ../src/request { Request }
 import ../src/sample { Sample }
 import ./helpers {
-  between, checked_search, checked_search_from, expect_roots, is_same_report, kinds, over,
-  report_of,
-}
-
-fn either_sign(edit rng: random.Rng) -> F64 {
-  if rng.below(2) == 0 { -1.0 } else { 1.0 }
+  between, checked_search, checked_search_from, either_sign, expect_roots, is_same_report, kinds,
+  over, report_of,
 }
 
 // Gives each sample up to three twins, from a neighboring double to `furthest` away. A twin has the

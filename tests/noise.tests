@@ -2,13 +2,7 @@
 
 import random
 import ../src/request { Request }
-import ./helpers { between, checked_search, expect_roots, over }
-
-// Returns a number from -1 to 1 that depends on every bit of x.
-fn noise(x: F64) -> F64 {
-  var rng = random.new(x.bits())
-  2.0 * rng.float() - 1.0
-}
+import ./helpers { between, checked_search, expect_roots, noise, over }
 
 test "noise above the tolerance gives a cluster of findings, and doesn't use up the budget" {
   at = 0.02 + F64(each(0..20)) * 0.0481
