@@ -1,7 +1,7 @@
 # Notes
 
 ## Open questions
-- **Does any caller fill in a `roots_Request` that it never initialized?** The spacing is a new last field, and zero means even, so any initializer that leaves it out gets the even grid. But after a bare `roots_Request request;` or a `malloc`, assigning the six old fields leaves it as garbage, which can abort the call or choose the ratio grid. Such a caller needs `= {0}`. Only a second set of search functions would spare it that.
+None.
 
 ## Rules that must always hold
 The known samples that I hand in count as my formula's answers in each of these, if they're in my range.
@@ -22,7 +22,8 @@ The known samples that I hand in count as my formula's answers in each of these,
 14. With no known samples and no stop, the calls and findings are those of `search`.
 15. Samples whose inputs differ only by rounding don't hide a dip that would be followed with just one of them there, however their values tie or are ordered. If the budget runs out or I stop, it's reported as unfinished.
 16. A ratio grid gives each decade of my range the same share of its points, but for rounding.
-17. A request that doesn't ask for a ratio grid makes the same calls and gives the same findings as before there was one.
+17. The grid is even unless I ask otherwise.
+18. A root on a grid point doesn't hide a plain crossing in the step beside it, at any resolution, if my formula's noise is under half of my tolerance. README.md says what's too slight to be plain.
 
 ## Other rules
 - A formula fails by returning NaN, as C's own functions do. An infinite value is a blowup, and not a failure.
@@ -56,4 +57,6 @@ The known samples that I hand in count as my formula's answers in each of these,
 - A stop gives the report of the samples that it has, though a smaller budget might have picked others.
 - Twins whose values differ in sign, or of which just one is zero, infinite or a failure, also have to be within a quarter of the resolution or 1e-15 × |x|. Further apart they're believed, since the search makes such pairs to check a root.
 - Until a dip comes within tolerance, the gaps beside twins at its bottom get one call in each round, as single probes do. A gap whose ends are both within tolerance gets none on the twins' account.
+- The sign of a value within half the tolerance isn't trusted. A gap from such a value to one outside the tolerance is probed, unless it's within the resolution or the formula would rise by no more than 16 tolerances across it. A crossing between two grid points is spared this, since only a third root in its step could hide there.
+- A caller initializes the whole request. A `spacing` that was never set can abort the call, and README.md's warning is enough.
 - Twins count as one sample in judging whether to narrow a dip, a sign change or an edge past the resolution.

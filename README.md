@@ -147,7 +147,7 @@ int main(void) {
 | Feature | Calls on average | At worst |
 |-|-|-|
 | Simple root | 5 to 6 | 7 |
-| Double root | 4 to 14 | 17 |
+| Double root | 10 to 16 | 19 |
 | Two roots, from 0.1 to 0.0001 of a step apart | 23 to 54 | 60 |
 | Sharp, lopsided corner that touches zero | 63 | 70 |
 | Triple root | 77 | 80 |
@@ -160,6 +160,7 @@ The search itself usually takes about half a microsecond and 80 bytes for each c
 
 ## What it doesn't find
 - **Two zeros that are close together** are one root if they're less than 0.7 of a grid step apart and the formula stays within tolerance between them, since rounding makes a double root look just like that. The evidence encloses both, and a smaller tolerance separates them.
+- **A crossing right beside another root** can be missed if it's within the resolution of that root, or if the formula gets no more than 16 tolerances from zero between them. Otherwise a root on a grid point doesn't hide it, so long as the noise is under half the tolerance.
 - **A jump or a pole where the sign stays the same,** as in `1 / (x - 4.3)^2`, isn't looked for. It's only reported if a sample there is infinite.
 - **A touch that no double brings within tolerance** leaves no finding, as with `sqrt(2 - x*x)` at its edge and a tolerance of 1e-9, or `sin(x)^2` and a tolerance of 0. A crossing like that is a jump. A root at an edge can also be missed if just one double is within tolerance and the formula rounds its input, as `sqrt(log(x / a))` does.
 - **A stretch that's zero but for rounding** may come out as several roots, and not as one flat one. `sin(x)^2 + cos(x)^2 - 1` can have five.
@@ -206,6 +207,7 @@ The claims count the calls of `call_formula` and `ask` in roots.stet. The search
 - That the search finds what's between its grid points: which dips it follows and which it takes for noise, how closely it locates a touch, and that it follows a steep root past the resolution.
 - That a dip which the search had no calls left for is reported as unfinished. So the proofs don't say that a report with nothing unfinished has followed every dip.
 - That a long stretch of zeros is called flat, and when zeros with only values within tolerance between them count as separate roots.
+- That noise at a root doesn't hide a crossing beside it.
 - That twins don't hide a dip, and how close samples have to be to count as twins.
 - That a root isn't given up as a jump or a blowup, which of those two a suspect is called, and that a suspect shows three more samples on each side, or as many as it takes to show a blowup.
 - That a run of failures or infinities is one finding, and that no call is spent inside an undefined stretch.

@@ -58,6 +58,15 @@ pub fn Request.grid_slack(self, point: F64) -> F64 {
   if size.is_finite() { 1e-15 * size } else { 2e-15 * (@low.abs() / 2.0 + @high.abs() / 2.0) }
 }
 
+// Returns true if a grid point that begins a step lies in the gap or at an end of it, but for
+// rounding.
+pub fn Request.meets_grid(self, gap: Gap) -> Bool {
+  require @grid_points >= 2
+
+  point = @grid_point(@step_around(gap.right.x))
+  gap.left.x - point <= @grid_slack(point)
+}
+
 // Returns the index of the grid point that begins the step around `x`.
 fn Request.step_around(self, x: F64) -> Int {
   require @grid_points >= 2

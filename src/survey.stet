@@ -1,7 +1,7 @@
 // Reads the samples so far, and says where to look next. It goes by the samples alone, and not by
 // how they came to be taken.
 
-part twins
+part noise, twins
 
 import ./dip { Dip, could_reach_zero, golden_section, least_step }
 import ./report { needs_narrowing }
@@ -109,6 +109,7 @@ pub fn Survey.gap_lead(self, index: Size) -> Lead? {
     return :probe(gap.inside(@input_past_twins(index)))
   }
 
+  if @may_hide_crossing(index, gap) { return :probe(gap.inside(@input_past_noise(index, gap))) }
   if gap.left.region() == gap.right.region() or @is_edge_settled(index, gap) { return none }
   if @is_lone_zero(index) { return :probe(@beside(gap.left, gap.right)) }
   if @is_lone_zero(index + 1) { return :probe(@beside(gap.right, gap.left)) }

@@ -123,7 +123,7 @@ fn Survey.input_past_twins(self, index: Size) -> F64 {
     return input
   }
 
-  (end, far_end) = if @is_lower(index + 1, index) { (index + 1, index) } else { (index, index + 1) }
+  (end, far_end) = @ends_by_height(index)
   x = @samples[end].x
   spread = x - @samples[end + away_from(far_end, end) * @count_twins(end, far_end)].x
   step = least_step * (@samples[far_end].x - x)
@@ -185,6 +185,13 @@ fn Survey.is_lower(self, index: Int, other: Int) -> Bool {
   higher = @samples.get(other) else return false
   0.0 < sample.value < higher.value < F64.infinity()
     or -F64.infinity() < higher.value < sample.value < 0.0
+}
+
+// Returns the indexes of a gap's ends, with the one that's nearer to zero first.
+fn Survey.ends_by_height(self, index: Size) -> (Size, Size) {
+  require index < @samples.size - 1
+
+  if @is_lower(index + 1, index) { (index + 1, index) } else { (index, index + 1) }
 }
 
 // Returns the step that leads on from an index.

@@ -98,7 +98,7 @@ test "a stretch that's within tolerance throughout is one flat root" {
     checked_search(over(0.0, 100.0), x => (-x).exp()),
   ] {
     expect report.roots.map(root => root.kind) == [:flat]
-    expect report.samples.size <= 21
+    expect report.samples.size <= 23
   }
 }
 

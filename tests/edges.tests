@@ -69,8 +69,9 @@ test "a zero on the grid doesn't hide a root next to it" {
   expect_roots(report, [min(0.0, other), max(0.0, other)])
 }
 
-test "a zero on the grid costs one call on each side" {
-  expect checked_search(over(-1.0, 1.0), x => x).samples.size == 11 + 2
+test "a zero on the grid costs one call on each side, or two if the first could be noise" {
+  expect checked_search(over(-1.0, 1.0), x => 2.0 * x).samples.size == 11 + 2
+  expect checked_search(over(-1.0, 1.0), x => x).samples.size == 11 + 4
 }
 
 test "a stretch of zeros is one root, whose edges are located" {

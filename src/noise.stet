@@ -1,0 +1,68 @@
+// Looks past the noise around a root. The formula's noise may be up to half the tolerance, so the
+// samples that are nearest to a root can have either sign.
+
+part of survey
+
+// A gap beside a root needs no look if the formula would rise by no more than this many tolerances
+// across it. The calls that make it so aim for a height that's well inside that.
+const clear_rise = 16.0
+const aimed_rise = 4.0
+
+// Returns true if the gap leads away from a root, and its ends may only agree in sign through
+// noise.
+fn Survey.may_hide_crossing(self, index: Size, gap: Gap) -> Bool {
+  require index < @samples.size - 1
+
+  if gap.best().height() > @request.tolerance / 2.0 or not gap.keeps_sign() { return false }
+  if @request.is_flat(gap) or @request.is_resolved(gap) { return false }
+
+  (inner, outer) = @ends_by_height(index)
+  if @suspicious_dip(inner) is not none or @is_crossing_in_step(inner, outer) { return false }
+
+  // The outer end may be low just because the crossing is near it, so the slope beyond it counts.
+  next = @samples.get(outer + away_from(inner, outer)) else return true
+  beyond = Gap.joining(@samples[outer], next)
+  rise = (beyond.right.value - beyond.left.value).abs() * (gap.width() / beyond.width())
+  limit = clear_rise * @request.tolerance
+  not (@samples[outer].height() <= limit and rise <= limit)
+}
+
+// Returns true if the formula plainly changes sign across this root, between two grid points. It
+// would take three roots in that step to hide one, so the commonest kind of root costs no look.
+fn Survey.is_crossing_in_step(self, inner: Size, outer: Size) -> Bool {
+  require inner < @samples.size, outer < @samples.size
+
+  end = @band_end(inner, outer)
+  across = @samples.get(end + away_from(outer, inner)) else return false
+  Gap.joining(across, @samples[outer]).changes_sign()
+    and not @request.meets_grid(Gap.joining(@samples[inner], @samples[end]))
+}
+
+// Looks for the place where the formula has just left the tolerance. A straight line finds it
+// beside a simple root. Where that would add little to the stretch that's been seen to be within
+// tolerance, it takes the geometric mean of that stretch and the gap, so that it can't creep.
+fn Survey.input_past_noise(self, index: Size, gap: Gap) -> F64 {
+  require index < @samples.size - 1
+
+  (inner, outer) = @ends_by_height(index)
+  x = @samples[inner].x
+  seen = (x - @samples[@band_end(inner, outer)].x).abs()
+  least = max(@request.resolution_in(gap) / 2.0, x.abs() * F64.epsilon())
+  straight = max(aimed_rise * @request.tolerance / @samples[outer].height() * gap.width(), least)
+  step = if straight > 2.0 * seen { straight } else { seen.sqrt() * gap.width().sqrt() }
+  x + min(step, golden_section * gap.width()).copysign(@samples[outer].x - x)
+}
+
+// Goes on from a sample that's within tolerance, and returns the index of the last one that is.
+fn Survey.band_end(self, index: Size, origin: Size) -> Size {
+  require index < @samples.size
+
+  var end = index
+  for count in 1..@samples.size {
+    at = index + away_from(origin, index) * count
+    if not @request.is_near_zero(@samples.get(at) else break) { break }
+    end = at
+  }
+
+  end
+}
