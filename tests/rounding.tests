@@ -1,0 +1,45 @@
+// Roots of formulas that round their input or their output, and so move by stairs.
+
+import ../src/report { Report }
+import ../src/request { Request }
+import ./helpers { checked_search, kinds, ten_steps }
+
+fn single_corner(x: F64, at: F64) -> F64 { F64((F32(x) - F32(at)).abs()) }
+
+fn three_decimals(value: F64) -> F64 { (1000.0 * value).round() / 1000.0 }
+
+fn expect_touch(report: Report, low: F64, high: F64) {
+  expect kinds(report) == "touch"
+  expect low <= report.roots[0].x <= high
+}
+
+test "a corner in single precision is a touch" {
+  report = checked_search(ten_steps(1e-6), x => single_corner(x, 1.02))
+  expect_touch(report, 1.02 - 2e-7, 1.02 + 2e-7)
+}
+
+test "a corner that's rounded to three decimals is a touch" {
+  report = checked_search(ten_steps(1e-6), x => three_decimals((x - 1.01).abs()))
+  expect_touch(report, 1.0095, 1.0105)
+}
+
+test "so are both at any hundredth" {
+  for hundredths in 101..=899 {
+    at = F64(hundredths) / 100.0
+    expect_touch(checked_search(ten_steps(1e-6), x => single_corner(x, at)), at - 1e-6, at + 1e-6)
+
+    printed = checked_search(ten_steps(1e-6), x => three_decimals((x - at).abs()))
+    expect_touch(printed, at - 5e-4, at + 5e-4)
+  }
+}
+
+test "a rounded corner that stays clear of zero has no finding" {
+  expect kinds(checked_search(ten_steps(1e-6), x => three_decimals((x - 1.01).abs() + 0.01))) == ""
+}
+
+test "a rounded corner that's steeper on one side is a touch" {
+  (tolerance, low, high) = each((1e-9, 1.0035, 1.00405), (0.002, 1.0015, 1.00425))
+  request = Request { ..ten_steps(1e-6), tolerance }
+  report = checked_search(request, x => three_decimals(max(1.004 - x, 10.0 * (x - 1.004))))
+  expect_touch(report, low, high)
+}
