@@ -1,8 +1,9 @@
 // Roots of formulas that round their input or their output, and so move by stairs.
 
+import random
 import ../src/report { Report }
-import ../src/request { Request }
-import ./helpers { checked_search, kinds, ten_steps }
+import ../src/request { Request, Spacing }
+import ./helpers { any_resolution, between, by_ratio, checked_search, kinds, ten_steps }
 
 fn single_corner(x: F64, at: F64) -> F64 { F64((F32(x) - F32(at)).abs()) }
 
@@ -42,4 +43,39 @@ test "a rounded corner that's steeper on one side is a touch" {
   request = Request { ..ten_steps(1e-6), tolerance }
   report = checked_search(request, x => three_decimals(max(1.004 - x, 10.0 * (x - 1.004))))
   expect_touch(report, low, high)
+}
+
+type Rounding = output | output_down | input | single | single_times_a_slope
+
+// A corner's sides have these slopes, and the formula rounds to a multiple of `unit`.
+data Corner { at: F64, fall: F64, rise: F64, unit: F64 }
+
+fn Corner.height(self, offset: F64) -> F64 { max(-@fall * offset, @rise * offset) }
+
+fn Corner.value(self, x: F64, rounding: Rounding) -> F64 {
+  match rounding {
+    :output => @unit * (@height(x - @at) / @unit).round()
+    :output_down => @unit * (@height(x - @at) / @unit).floor()
+    :input => @height(@unit * ((x / @unit).round() - (@at / @unit).round()))
+    :single => F64(F32(@height(F64(F32(x) - F32(@at)))))
+    :single_times_a_slope => @height(F64(F32(x) - F32(@at))) * (1.0 + x / 10.0)
+  }
+}
+
+test "any rounded corner is one touch, and doesn't take the budget" (seed: u64) {
+  var rng = random.new(seed)
+  (steep, unit) = (between(edit rng, 1.0, 100.0), between(edit rng, 1e-9, 0.1))
+  (fall, rise) = [(1.0, 1.0), (1.0, steep), (steep, 1.0)][rng.below(3)]
+  corner = Corner { at: 5.0 + 8.0 * rng.float(), fall, rise, unit }
+  request = Request {
+    ..by_ratio(4.0, 14.0, 11),
+    spacing: each(Spacing.all),
+    tolerance: if rng.below(2) == 0 { 1e-12 } else { unit * between(edit rng, 0.1, 2.0) },
+    resolution: any_resolution(edit rng),
+  }
+
+  rounding = each(Rounding.all)
+  report = checked_search(request, x => corner.value(x, rounding))
+  reach = request.tolerance + unit + 2e-6
+  expect_touch(report, corner.at - reach, corner.at + reach)
 }
