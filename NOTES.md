@@ -24,6 +24,7 @@ The known samples that I hand in count as my formula's answers in each of these,
 16. A ratio grid gives each decade of my range the same share of its points, but for rounding.
 17. The grid is even unless I ask otherwise.
 18. A root on a grid point doesn't hide a plain crossing in the step beside it, at any resolution, if my formula's noise is under half of my tolerance. README.md says what's too slight to be plain.
+19. Rounding in my formula doesn't lose the root of a corner whose dip the grid shows, within the limits that README.md gives.
 
 ## Other rules
 - A formula fails by returning NaN, as C's own functions do. An infinite value is a blowup, and not a failure.
@@ -44,6 +45,8 @@ The known samples that I hand in count as my formula's answers in each of these,
 - An infinity has a sign, so a zero between a negative value and a positive infinity is a `crossing`.
 - A `touch` is only located to somewhere in the band where the formula is within tolerance, which may be wider than the resolution. So is the edge of a stretch of zeros.
 - A dip is followed if it could reach zero at 100 times the slope that its samples show. One that stays clear of zero isn't reported.
+- Where a dip's lowest samples are on one stair, each gap among or beside them that could reach zero is probed until it's a quarter of their span. So a plateau that's under four steps wide costs a few calls.
+- A dip at one end of a tilted stair isn't followed if the stair is narrower than 1/256 of a grid step, and leads down to another.
 - A dip that's narrower than 1/256 of a grid step is taken for noise, and isn't followed, if no more than the tolerance parts it from a lower sample and three other dips.
 - Where the samples stay within tolerance and have an exact zero or a sign change, only those are reported as roots.
 - No calls are spent inside an undefined stretch, except for the grid's. A sign change across one isn't a root, and a pole at which the formula gave NaN is reported as undefined.
@@ -59,4 +62,4 @@ The known samples that I hand in count as my formula's answers in each of these,
 - Until a dip comes within tolerance, the gaps beside twins at its bottom get one call in each round, as single probes do. A gap whose ends are both within tolerance gets none on the twins' account.
 - The sign of a value within half the tolerance isn't trusted. A gap from such a value to one outside the tolerance is probed, unless it's within the resolution or the formula would rise by no more than 16 tolerances across it. A crossing between two grid points is spared this, since only a third root in its step could hide there.
 - A caller initializes the whole request. A `spacing` that was never set can abort the call, and README.md's warning is enough.
-- Twins count as one sample in judging whether to narrow a dip, a sign change or an edge past the resolution.
+- Twins count as one sample in judging whether to narrow a dip, a sign change or an edge past the resolution. For a dip, so do the samples on one stair.

@@ -163,6 +163,7 @@ The search itself usually takes about half a microsecond and 80 bytes for each c
 - **A crossing right beside another root** can be missed if it's within the resolution of that root, or if the formula gets no more than 16 tolerances from zero between them. Otherwise a root on a grid point doesn't hide it, so long as the noise is under half the tolerance.
 - **A jump or a pole where the sign stays the same,** as in `1 / (x - 4.3)^2`, isn't looked for. It's only reported if a sample there is infinite.
 - **A touch that no double brings within tolerance** leaves no finding, as with `sqrt(2 - x*x)` at its edge and a tolerance of 1e-9, or `sin(x)^2` and a tolerance of 0. A crossing like that is a jump. A root at an edge can also be missed if just one double is within tolerance and the formula rounds its input, as `sqrt(log(x / a))` does.
+- **A touch between stairs that are tilted or uneven.** A formula that rounds its input or output moves by stairs, and a corner is followed down them to zero. Samples count as one stair if their values agree to one part in 10,000. If other terms tilt a stair by more than that, the touch can be missed, and the stairs can take the whole budget. It can also be missed if the stair at zero is under a quarter as wide as the tied samples beside it or around it span, as at the cusp of a rounded `sqrt(fabs(x))`.
 - **A stretch that's zero but for rounding** may come out as several roots, and not as one flat one. `sin(x)^2 + cos(x)^2 - 1` can have five.
 - **A root that's steeper than the resolution can show** may be given up as a jump or a blowup, since a suspect isn't narrowed past the resolution to be sure of it.
 
@@ -207,7 +208,7 @@ The claims count the calls of `call_formula` and `ask` in roots.stet. The search
 - That the search finds what's between its grid points: which dips it follows and which it takes for noise, how closely it locates a touch, and that it follows a steep root past the resolution.
 - That a dip which the search had no calls left for is reported as unfinished. So the proofs don't say that a report with nothing unfinished has followed every dip.
 - That a long stretch of zeros is called flat, and when zeros with only values within tolerance between them count as separate roots.
-- That noise at a root doesn't hide a crossing beside it.
+- That noise at a root doesn't hide a crossing beside it, and that rounding doesn't hide a corner.
 - That twins don't hide a dip, and how close samples have to be to count as twins.
 - That a root isn't given up as a jump or a blowup, which of those two a suspect is called, and that a suspect shows three more samples on each side, or as many as it takes to show a blowup.
 - That a run of failures or infinities is one finding, and that no call is spent inside an undefined stretch.

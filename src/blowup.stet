@@ -1,11 +1,8 @@
 // Tells a blowup from a jump, at a sign change that has been settled outside the tolerance.
 
-import ./sample { Gap, Sample }
+import ./sample { Gap, Sample, is_one_stair }
 import ./survey { Survey }
 import ./trend { steps_to_judge, trend }
-
-// Values that differ by no more than this part are one stair, since other terms may tilt it.
-const stair_tilt = 1e-4
 
 // The drop from a top stair is sudden if it's seen within this many times that stair's width.
 const sudden_drop = 64.0
@@ -45,8 +42,4 @@ fn stairs_showing_blowup(survey: Survey, end: Size, far_end: Size) -> Size? {
   }
 
   none
-}
-
-fn is_one_stair(a: Sample, b: Sample) -> Bool {
-  (a.value - b.value).abs() <= stair_tilt * a.height()
 }

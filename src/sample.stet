@@ -22,6 +22,13 @@ pub fn Sample.is_ordinary(self) -> Bool { @region() is :negative | :positive }
 // Returns the value's distance from zero.
 pub fn Sample.height(self) -> F64 { @value.abs() }
 
+// Values that differ by no more than this part are one stair, since other terms may tilt it.
+const stair_tilt = 1e-4
+
+pub fn is_one_stair(a: Sample, b: Sample) -> Bool {
+  (a.value - b.value).abs() <= stair_tilt * a.height()
+}
+
 // Unlike `has`, this takes a NaN to be the same as itself.
 pub spec fn is_among(sample: Sample, samples: [Sample]) -> Bool {
   any other in samples { identical(other, sample) }

@@ -1,12 +1,12 @@
 // Reads the samples so far, and says where to look next. It goes by the samples alone, and not by
 // how they came to be taken.
 
-part noise, twins
+part noise, stairs, twins
 
 import ./dip { Dip, could_reach_zero, golden_section, least_step }
 import ./report { needs_narrowing }
 import ./request { Request, most }
-import ./sample { Gap, Sample, has_no_repeats, is_among, is_in_order, is_untried }
+import ./sample { Gap, Sample, has_no_repeats, is_among, is_in_order, is_one_stair, is_untried }
 import ./trend { Trend, steps_to_judge, trend }
 
 pub type Survey { pub readonly request: Request, pub readonly samples: List<Sample> }
@@ -109,6 +109,7 @@ pub fn Survey.gap_lead(self, index: Size) -> Lead? {
     return :probe(gap.inside(@input_past_twins(index)))
   }
 
+  if @may_hide_stair(index, gap) { return :probe(gap.inside(@input_beside_stair(index))) }
   if @may_hide_crossing(index, gap) { return :probe(gap.inside(@input_past_noise(index, gap))) }
   if gap.left.region() == gap.right.region() or @is_edge_settled(index, gap) { return none }
   if @is_lone_zero(index) { return :probe(@beside(gap.left, gap.right)) }
@@ -218,19 +219,25 @@ pub fn Survey.suspicious_dip(self, index: Size) -> Dip? {
 fn Survey.dip_between(self, first: Size, index: Size, last: Size) -> Dip? {
   require first < @samples.size, index < @samples.size, last < @samples.size
 
-  bottom = @samples[index]
-  dip = Dip { left: @samples[first], bottom, right: @samples[last] }
+  dip = Dip { left: @samples[first], bottom: @samples[index], right: @samples[last] }
   if not dip.has_room() or not dip.is_suspicious(@request) { return none }
-  if @request.is_fine(dip.span()) and @is_ripple(index) { return none }
-  if not @request.is_resolved(dip.span()) { return dip }
+  if @is_worth_following(first, index, last) { dip } else { none }
+}
+
+// Returns false if a dip that could reach zero is noise, or has been narrowed as far as it should
+// be.
+fn Survey.is_worth_following(self, first: Size, index: Size, last: Size) -> Bool {
+  require first < @samples.size, index < @samples.size, last < @samples.size
+
+  span = Gap { left: @samples[first], right: @samples[last] }
+  if @request.is_fine(span) and @is_ripple(index) { return false }
+  if @leads_down(index, first) or @leads_down(index, last) { return false }
+  if not @request.is_resolved(span) { return true }
 
   // It's followed past the resolution while it heads for zero. That has to be steady, because in
   // noise each call makes new dips, and there would be no end to them.
-  if not @request.is_near_zero(bottom) and @trends_past_twins(first, last).has(:vanishing) {
-    dip
-  } else {
-    none
-  }
+  not @request.is_near_zero(@samples[index])
+    and [@trend_past_stairs(first, last), @trend_past_stairs(last, first)].has(:vanishing)
 }
 
 // Noise makes dips wherever samples are close, and following one makes more. So where several dips

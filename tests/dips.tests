@@ -108,9 +108,10 @@ test "an exact zero is a crossing only if the signs around it differ" {
   expect checked_search(over(0.0, 1.0), x => x).roots.map(root => root.kind) == [:touch]
 }
 
-test "a staircase has no dips" {
-  expect checked_search(over(0.0, 10.0), x => 1.0 + ((x - 5.0).abs() / 2.0).floor()).samples.size
-    == 11
+test "a staircase costs a few calls in its floor, or none if the grid has quartered that" {
+  (stair, calls) = each((2.0, 4), (3.0, 0))
+  report = checked_search(over(0.0, 10.0), x => 1.0 + ((x - 5.0).abs() / stair).floor())
+  expect report.samples.size == 11 + calls
 }
 
 test "a resolution that's coarser than the grid loses no root, and splits none" {

@@ -33,6 +33,14 @@ fn is_unfinished_at(report: Report, x: F64) -> Bool {
 }
 
 test "a gap that's unfinished without twins is unfinished with them" (seed: u64) {
+  check_unfinished_gaps(seed)
+}
+
+test "so is one where the twins are on a stair" {
+  check_unfinished_gaps(each(1023, 263144, 12444956607964860340, 15691775046394849699))
+}
+
+fn check_unfinished_gaps(seed: u64) {
   var rng = random.new(seed)
 
   // These make ties, walls too gentle to follow, and ends of an undefined stretch.

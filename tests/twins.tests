@@ -109,7 +109,7 @@ test "twins that tie on each side of a narrow sign change don't make a jump of i
 
 test "samples are twins if they're within 1/256 of the gap beside them" {
   (apart, expected) = each((1.0 / 257.0, "unfinished_gap"), (1.0 / 255.0, ""))
-  known = [(-apart, 1.0), (0.0, 1.0), (1.0, 1.1)].map(((x, value)) => Sample { x, value })
+  known = [(-apart, 0.999), (0.0, 1.0), (1.0, 1.1)].map(((x, value)) => Sample { x, value })
   report = report_of(checked_search_from(request_for(-apart, 1.0, 2, 0), known, _ => 1.0))
   expect kinds(report) == expected
 }

@@ -1,0 +1,98 @@
+// Follows a dip down the stairs that a formula makes if it rounds its input or its output.
+
+part of survey
+
+// At a corner, the stair that's zero is at least a third as wide as a floor of ties around it or
+// beside it. So it can't hide in a gap that's no more than this part of the floor.
+const narrowest_stair = 0.25
+
+// Returns true if the gap is in or beside the floor of a suspicious dip whose lowest samples tie,
+// and has room for a lower stair.
+fn Survey.may_hide_stair(self, index: Size, gap: Gap) -> Bool {
+  require index < @samples.size - 1
+
+  if not gap.keeps_sign() or @request.is_near_zero(gap.best()) { return false }
+
+  (bottom, _) = @ends_by_height(index)
+  widest = gap.width() / narrowest_stair
+  first = @stair_end(bottom, -1, widest) else return false
+  last = @stair_end(bottom, 1, widest) else return false
+  if first == last or not @samples[last].x - @samples[first].x < widest { return false }
+
+  left = @rim(first, first - 1) else return false
+  right = @rim(last, last + 1) else return false
+  walls = [
+    Gap { left: @samples[left], right: @samples[first] },
+    Gap { left: @samples[last], right: @samples[right] },
+  ]
+
+  if not walls.any(wall => @is_steep(wall, gap)) or @suspicious_dip(bottom) is not none {
+    return false
+  }
+
+  var lowest = first
+  for at in first..=last {
+    if @is_lower(at, lowest) { lowest = at }
+  }
+
+  @is_worth_following(left, lowest, right)
+}
+
+// A golden section from the lower end closes in on the floor soonest.
+fn Survey.input_beside_stair(self, index: Size) -> F64 {
+  require index < @samples.size - 1
+
+  (low, high) = @ends_by_height(index)
+  @samples[low].x + golden_section * (@samples[high].x - @samples[low].x)
+}
+
+// Returns the index of the last sample on this one's stair, or none if it's further than `reach`.
+fn Survey.stair_end(self, index: Size, step: Int, reach: F64) -> Size? {
+  require index < @samples.size, -1 <= step <= 1
+  claim if result is some(end) { end < @samples.size }
+
+  var end = index
+  for count in 1..@samples.size {
+    at = index + step * count
+    sample = @samples.get(at) else break
+    if not is_one_stair(@samples[index], sample) { break }
+    if (sample.x - @samples[index].x).abs() > reach { return none }
+    end = at
+  }
+
+  end
+}
+
+// A tilted stair has a dip at one end, and following that would show the next stair's, and so on.
+// Returns true if a dip's bottom and this rim are on one narrow stair, which leads on downward.
+fn Survey.leads_down(self, bottom: Size, rim: Size) -> Bool {
+  require bottom < @samples.size, rim < @samples.size
+
+  if rim == bottom { return false }
+
+  start = @samples[bottom]
+  for count in 0..ripple_reach {
+    at = rim + away_from(bottom, rim) * count
+    sample = @samples.get(at) else break
+    if not is_one_stair(start, sample) { return @is_lower(at, bottom) or @is_zero(at) }
+    if not @request.is_fine(Gap.joining(start, sample)) { break }
+  }
+
+  false
+}
+
+// Like `trend_past_twins`, but goes by one sample from each stair, since a tie would look level.
+fn Survey.trend_past_stairs(self, end: Size, far_end: Size) -> Trend {
+  require far_end < @samples.size
+
+  var side = List<Sample>(), at: Int = end
+  side.reserve(steps_to_judge + 1)
+  for _ in 0..ripple_reach {
+    sample = @samples.get(at) else break
+    if not (side.last() is some(inner) and is_one_stair(inner, sample)) { side.push(sample) }
+    if side.size > steps_to_judge { break }
+    at += away_from(far_end, end) * (1 + @count_twins(at, far_end))
+  }
+
+  trend(side, @samples[far_end].x)
+}
