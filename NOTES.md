@@ -45,7 +45,7 @@ The known samples that I hand in count as my formula's answers in each of these,
 - An infinity has a sign, so a zero between a negative value and a positive infinity is a `crossing`.
 - A `touch` is only located to somewhere in the band where the formula is within tolerance, which may be wider than the resolution. So is the edge of a stretch of zeros.
 - A dip is followed if it could reach zero at 100 times the slope that its samples show. One that stays clear of zero isn't reported.
-- Where a dip's lowest samples are on one stair, each gap among or beside them that could reach zero is probed until it's a quarter of their span. So a plateau that's under four steps wide costs a few calls.
+- Where a dip's lowest samples are on one stair, each gap among or beside them that could reach zero is probed until it's a quarter of their span. So a plateau that's under four steps wide costs a few calls. It's taken for noise if the samples within 1/256 of a step of it turn back down twice.
 - A dip at one end of a tilted stair isn't followed if the stair is narrower than 1/256 of a grid step, and leads down to another.
 - A dip that's narrower than 1/256 of a grid step is taken for noise, and isn't followed, if no more than the tolerance parts it from a lower sample and three other dips.
 - Where the samples stay within tolerance and have an exact zero or a sign change, only those are reported as roots.

@@ -26,16 +26,30 @@ fn Survey.may_hide_stair(self, index: Size, gap: Gap) -> Bool {
     Gap { left: @samples[last], right: @samples[right] },
   ]
 
-  if not walls.any(wall => @is_steep(wall, gap)) or @suspicious_dip(bottom) is not none {
-    return false
+  // One crest may just part this corner from another.
+  walls.any(wall => @is_steep(wall, gap))
+    and @suspicious_dip(bottom) is none
+    and @count_crests(first, -1) + @count_crests(last, 1) <= 1
+    and @is_worth_narrowing(left, bottom, right)
+}
+
+// A corner's stairs only climb, but rounded noise has floors everywhere. This counts how often the
+// samples close beside a floor turn back down.
+fn Survey.count_crests(self, end: Size, step: Int) -> Size {
+  require end < @samples.size, -1 <= step <= 1
+  claim result <= ripple_reach
+
+  var crests = 0, stair = @samples[end], is_climbing = true
+  for count in 1..=ripple_reach {
+    sample = @samples.get(end + step * count) else break
+    if not @request.is_fine(Gap.joining(@samples[end], sample)) { break }
+    if is_one_stair(stair, sample) { continue }
+
+    if is_climbing and sample.height() < stair.height() { crests += 1 }
+    (stair, is_climbing) = (sample, sample.height() > stair.height())
   }
 
-  var lowest = first
-  for at in first..=last {
-    if @is_lower(at, lowest) { lowest = at }
-  }
-
-  @is_worth_following(left, lowest, right)
+  crests
 }
 
 // A golden section from the lower end closes in on the floor soonest.

@@ -221,18 +221,15 @@ fn Survey.dip_between(self, first: Size, index: Size, last: Size) -> Dip? {
 
   dip = Dip { left: @samples[first], bottom: @samples[index], right: @samples[last] }
   if not dip.has_room() or not dip.is_suspicious(@request) { return none }
-  if @is_worth_following(first, index, last) { dip } else { none }
+  if @request.is_fine(dip.span()) and @is_ripple(index) { return none }
+  if @leads_down(index, first) or @leads_down(index, last) { return none }
+  if @is_worth_narrowing(first, index, last) { dip } else { none }
 }
 
-// Returns false if a dip that could reach zero is noise, or has been narrowed as far as it should
-// be.
-fn Survey.is_worth_following(self, first: Size, index: Size, last: Size) -> Bool {
+fn Survey.is_worth_narrowing(self, first: Size, index: Size, last: Size) -> Bool {
   require first < @samples.size, index < @samples.size, last < @samples.size
 
-  span = Gap { left: @samples[first], right: @samples[last] }
-  if @request.is_fine(span) and @is_ripple(index) { return false }
-  if @leads_down(index, first) or @leads_down(index, last) { return false }
-  if not @request.is_resolved(span) { return true }
+  if not @request.is_resolved(Gap { left: @samples[first], right: @samples[last] }) { return true }
 
   // It's followed past the resolution while it heads for zero. That has to be steady, because in
   // noise each call makes new dips, and there would be no end to them.

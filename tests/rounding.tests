@@ -45,6 +45,16 @@ test "a rounded corner that's steeper on one side is a touch" {
   expect_touch(report, low, high)
 }
 
+test "a near miss whose rounding makes many floors doesn't take the budget" {
+  at = 4.0 + F64(each(0..100)) * 0.00961
+  report = checked_search(ten_steps(1e-10), x => {
+    (y, a) = (F32(x), F32(at))
+    F64(y * y - 2.0 * a * y + a * a + 5e-5)
+  })
+
+  expect kinds(report) == ""
+}
+
 type Rounding = output | output_down | input | single | single_times_a_slope
 
 // A corner's sides have these slopes, and the formula rounds to a multiple of `unit`.
