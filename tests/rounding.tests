@@ -3,7 +3,7 @@
 import random
 import ../src/report { Report }
 import ../src/request { Request, Spacing }
-import ./helpers { any_resolution, between, by_ratio, checked_search, kinds, ten_steps }
+import ./helpers { any_resolution, between, by_ratio, checked_search, kinds, over, ten_steps }
 
 fn single_corner(x: F64, at: F64) -> F64 { F64((F32(x) - F32(at)).abs()) }
 
@@ -88,4 +88,17 @@ test "any rounded corner is one touch, and doesn't take the budget" (seed: u64) 
   report = checked_search(request, x => corner.value(x, rounding))
   reach = request.tolerance + unit + 2e-6
   expect_touch(report, corner.at - reach, corner.at + reach)
+}
+
+test "a double root that's expanded costs at most 100 calls" {
+  (at, request) = each(
+    (3.4, ten_steps(1e-10)),
+    (3.392, Request { ..over(1.0, 7.0, 100), resolution: 1e-15, budget: 500 }),
+    (3.392, Request { ..over(1.0, 7.0, 100), resolution: 0.0, budget: 500 }),
+    (4.4, Request { ..by_ratio(0.01, 10.0, 31), resolution: 1e-10 }),
+  )
+
+  report = checked_search(request, x => x * x - 2.0 * at * x + at * at)
+  expect_touch(report, at - 4e-5, at + 4e-5)
+  expect report.samples.size <= request.grid_points + 100
 }
