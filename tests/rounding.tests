@@ -102,3 +102,37 @@ test "a double root that's expanded costs at most 100 calls" {
   expect_touch(report, at - 4e-5, at + 4e-5)
   expect report.samples.size <= request.grid_points + 100
 }
+
+// Formulas whose terms cancel at a root, so that the values there are a few multiples of one unit.
+table Cancelling | findings: Str {
+  square         | "touch"
+  pair           | "crossing crossing"
+  cosh           | "touch"
+  exp            | "touch"
+}
+
+fn Cancelling.value(self, x: F64, at: F64) -> F64 {
+  match self {
+    :square => x * x - 2.0 * at * x + at * at
+    :pair => x * x - (2.0 * at + 0.01) * x + at * (at + 0.01)
+    :cosh => x.exp() / at.exp() + at.exp() / x.exp() - 2.0
+    :exp => x.exp() / at.exp() - 1.0 - x + at
+  }
+}
+
+test "no root whose noise is far under the tolerance costs over 100 calls" (seed: u64) {
+  var rng = random.new(seed)
+  formula = each(Cancelling.all)
+  for _ in 0..20 {
+    range = Request {
+      ..by_ratio(1.0, 10.0, 11 + rng.below(30)),
+      spacing: Spacing.all[rng.below(2)],
+    }
+
+    request = Request { ..range, resolution: any_resolution(edit rng) }
+    at = 2.0 + 7.0 * rng.float()
+    report = checked_search(request, x => formula.value(x, at))
+    expect report.samples.size <= request.grid_points + 100
+    expect kinds(report) == formula.findings
+  }
+}
