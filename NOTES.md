@@ -24,7 +24,7 @@ The known samples that I hand in count as my formula's answers in each of these,
 16. A ratio grid gives each decade of my range the same share of its points, but for rounding.
 17. The grid is even unless I ask otherwise.
 18. A root on a grid point doesn't hide a plain crossing in the step beside it, at any resolution, if my formula's noise is under half of my tolerance. README.md says what's too slight to be plain.
-19. Rounding in my formula doesn't lose the root of a corner whose dip the grid shows, within the limits that README.md gives.
+19. Rounding in my formula doesn't lose the root of a corner whose dip the grid shows, or spend my budget on a root that's already found, within the limits that README.md gives.
 
 ## Other rules
 - A formula fails by returning NaN, as C's own functions do. An infinite value is a blowup, and not a failure.
@@ -61,5 +61,6 @@ The known samples that I hand in count as my formula's answers in each of these,
 - Twins whose values differ in sign, or of which just one is zero, infinite or a failure, also have to be within a quarter of the resolution or 1e-15 × |x|. Further apart they're believed, since the search makes such pairs to check a root.
 - Until a dip comes within tolerance, the gaps beside twins at its bottom get one call in each round, as single probes do. A gap whose ends are both within tolerance gets none on the twins' account.
 - The sign of a value within half the tolerance isn't trusted. A gap from such a value to one outside the tolerance is probed, unless it's within the resolution or the formula would rise by no more than 16 tolerances across it. A crossing between two grid points is spared this, since only a third root in its step could hide there.
+- An exact zero gets a call right beside it, unless two other zeros are closer behind it than the gap in front is wide. Then that gap is halved, as at the edge of a stretch of zeros.
 - A caller initializes the whole request. A `spacing` that was never set can abort the call, and README.md's warning is enough.
 - Twins count as one sample in judging whether to narrow a dip, a sign change or an edge past the resolution. For a dip, so do the samples on one stair.

@@ -21,6 +21,9 @@ const judging_distance = 4.0
 const dips_in_noise = 3
 const ripple_reach = 32
 
+// So may a zero, if this many others are close behind it. One may just be the other root of a pair.
+const zeros_in_noise = 2
+
 // A place that needs more calls.
 pub type Lead =
   | sign_change(Gap)
@@ -112,8 +115,8 @@ pub fn Survey.gap_lead(self, index: Size) -> Lead? {
   if @may_hide_stair(index, gap) { return :probe(gap.inside(@input_beside_stair(index))) }
   if @may_hide_crossing(index, gap) { return :probe(gap.inside(@input_past_noise(index, gap))) }
   if gap.left.region() == gap.right.region() or @is_edge_settled(index, gap) { return none }
-  if @is_lone_zero(index) { return :probe(@beside(gap.left, gap.right)) }
-  if @is_lone_zero(index + 1) { return :probe(@beside(gap.right, gap.left)) }
+  if @is_lone_zero(index, index + 1) { return :probe(@beside(gap.left, gap.right)) }
+  if @is_lone_zero(index + 1, index) { return :probe(@beside(gap.right, gap.left)) }
   :edge(gap)
 }
 
@@ -183,8 +186,24 @@ fn Survey.may_hide_hump(self, index: Size, gap: Gap) -> Bool {
   gap.width() > most * run.width()
 }
 
-fn Survey.is_lone_zero(self, index: Int) -> Bool {
-  @is_zero(index) and not @is_zero(index - 1) and not @is_zero(index + 1)
+// Rounding can make a formula zero again and again near a root, and a call beside each such zero
+// would creep through them all. So a zero isn't lone if others are closer behind it than the far
+// end of its gap, and that gap is halved instead.
+fn Survey.is_lone_zero(self, index: Size, far_end: Size) -> Bool {
+  require index < @samples.size, far_end < @samples.size
+
+  step = away_from(far_end, index)
+  if not @is_zero(index) or @is_zero(index + step) { return false }
+
+  x = @samples[index].x
+  var others = 0
+  for count in 1..=ripple_reach {
+    sample = @samples.get(index + step * count) else break
+    if (sample.x - x).abs() >= (@samples[far_end].x - x).abs() { break }
+    if sample.value == 0.0 { others += 1 }
+  }
+
+  others < zeros_in_noise
 }
 
 fn Survey.is_zero(self, index: Int) -> Bool { @samples.get(index)?.value == 0.0 }
