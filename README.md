@@ -147,7 +147,7 @@ int main(void) {
 | Feature | Calls on average | At worst |
 |-|-|-|
 | Simple root | 5 to 6 | 7 |
-| Double root | 10 to 16 | 19 |
+| Double root | 8 to 16 | 19 |
 | Two roots, from 0.1 to 0.0001 of a step apart | 23 to 54 | 60 |
 | Sharp, lopsided corner that touches zero | 63 | 70 |
 | Triple root | 77 | 80 |

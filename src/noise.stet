@@ -38,19 +38,34 @@ fn Survey.is_crossing_in_step(self, inner: Size, outer: Size) -> Bool {
     and not @request.meets_grid(Gap.joining(@samples[inner], @samples[end]))
 }
 
-// Looks for the place where the formula has just left the tolerance. A straight line finds it
-// beside a simple root. Where that would add little to the stretch that's been seen to be within
-// tolerance, it takes the geometric mean of that stretch and the gap, so that it can't creep.
+// Looks for the place where the formula has just left the tolerance, going by the root's order.
+// Where that would add little to the stretch that's been seen to be within tolerance, it takes the
+// geometric mean of that stretch and the gap, so that it can't creep.
 fn Survey.input_past_noise(self, index: Size, gap: Gap) -> F64 {
   require index < @samples.size - 1
 
   (inner, outer) = @ends_by_height(index)
   x = @samples[inner].x
-  seen = (x - @samples[@band_end(inner, outer)].x).abs()
+  fall = aimed_rise * @request.tolerance / @samples[outer].height()
   least = max(@request.resolution_in(gap) / 2.0, x.abs() * F64.epsilon())
-  straight = max(aimed_rise * @request.tolerance / @samples[outer].height() * gap.width(), least)
-  step = if straight > 2.0 * seen { straight } else { seen.sqrt() * gap.width().sqrt() }
+  guess = max(fall.pow(1.0 / @order_of_root(inner, outer)) * gap.width(), least)
+
+  seen = (x - @samples[@band_end(inner, outer)].x).abs()
+  step = if guess > 2.0 * seen { guess } else { seen.sqrt() * gap.width().sqrt() }
   x + min(step, golden_section * gap.width()).copysign(@samples[outer].x - x)
+}
+
+// Returns 1 if the next two samples suggest a simple root, 2 for a double one, and so on. Too low
+// an order would put a call in the noise, whose sign changes all have to be narrowed.
+fn Survey.order_of_root(self, inner: Size, outer: Size) -> F64 {
+  require inner < @samples.size, outer < @samples.size
+
+  beyond = outer + away_from(inner, outer)
+  if not @is_lower(outer, beyond) { return 1.0 }
+
+  (root, near, far) = (@samples[inner], @samples[outer], @samples[beyond])
+  exponent = (far.value / near.value).ln() / ((far.x - root.x) / (near.x - root.x)).ln()
+  max(exponent.round(), 1.0)
 }
 
 // Goes on from a sample that's within tolerance, and returns the index of the last one that is.

@@ -7,7 +7,7 @@ import ./helpers { by_ratio, checked_search, kinds, over }
 table Feature     | usual: Int | worst: Int | findings: Str {
   simple_root     | 5          | 7          | "crossing"
   curved_root     | 6          | 7          | "crossing"
-  parabola        | 10         | 17         | "touch"
+  parabola        | 8          | 17         | "touch"
   double_root     | 16         | 19         | "touch"
   lopsided_corner | 63         | 70         | "touch"
   pair            | 23         | 27         | "crossing crossing"
