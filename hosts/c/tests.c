@@ -271,6 +271,34 @@ static void test_many_twins(void) {
   free(twins);
 }
 
+static double call_plain(void *context, double x) { return (*(double (**)(double))context)(x); }
+
+// Takes a close look at a tiny range, and goes on from its samples to a wide one.
+static void check_going_on_from(double low, double high, double resolution, double (*formula)(double)) {
+  roots_Request request = over(low, high, 100000, 100000);
+  request.resolution = resolution;
+  roots_Report close_look = checked_search(request, formula);
+
+  request = over(0, 10, 11, 1000);
+  request.resolution = resolution;
+  clock_t start = clock();
+  roots_ProgressOrBadRequest result = roots_search_from(&request, close_look.samples, call_plain, &formula);
+  EXPECT(clock() - start < CLOCKS_PER_SEC);
+
+  roots_Report report = report_of(result);
+  EXPECT(report.roots.size == 0 && report.suspects.size == 0 && report.unexamined.size == 0);
+  roots_drop_Progress(&result.ok);
+  roots_drop_Report(&close_look);
+}
+
+static double cliff(double x) { return (x > 4.321 ? 0.001 : 1) + fabs(x - 4.321); }
+static double near_miss(double x) { return (x - 4.321) * (x - 4.321) + 1e-6; }
+
+static void test_close_looks(void) {
+  check_going_on_from(4.3209, 4.3209001, 1e-3, near_miss);
+  check_going_on_from(4.3209998, 4.3209999, 1, cliff);
+}
+
 static double four_roots(double x) {
   double power = log10(x);
   return (power + 7) * (power + 6) * (power + 4) * (power + 3);
@@ -322,6 +350,7 @@ int main(void) {
   test_stop();
   test_many_known_samples();
   test_many_twins();
+  test_close_looks();
   test_spacing();
   test_large_ratio_grid();
   puts("The C tests passed.");
