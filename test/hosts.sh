@@ -11,6 +11,9 @@ compile() {
 compile tests
 dist/tests
 
+compile growth
+dist/growth
+
 compile waveguide
 dist/waveguide | diff hosts/c/waveguide.expected -
 
