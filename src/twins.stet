@@ -7,6 +7,9 @@ part of survey
 // behind it. It's well under a dip's least step, so following a dip seldom makes twins.
 const twin_distance = 1.0 / 256.0
 
+// About how many walls to judge on each side of a gap, however many twins there are.
+const most_walls = 8
+
 // The indexes of a sample that may be a dip's bottom, and of its rim on one side.
 data Wall { foot: Size, rim: Size }
 
@@ -66,7 +69,33 @@ fn Survey.walls(self, end: Size, far_end: Size) -> List<Wall> {
     if count <= twins and @is_lower(at, foot) { foot = at }
   }
 
-  walls
+  if walls.size <= most_walls { walls } else { @thin_out(walls) }
+}
+
+// Judging a wall may take a look at every twin, so judging them all would take quadratic time. This
+// keeps the tallest of each share, and the last, which has the lowest foot and the furthest rim.
+fn Survey.thin_out(self, walls: [Wall]) -> List<Wall> {
+  require walls.size > most_walls
+  proved require every wall in walls { wall.foot < @samples.size and wall.rim < @samples.size }
+  claim every wall in result { wall.foot < @samples.size and wall.rim < @samples.size }
+
+  share = walls.size / most_walls + 1
+  var kept = List<Wall>()
+  for index, wall in walls {
+    if index % share == 0 or index == walls.size - 1 {
+      kept.push(wall)
+    } else if edit kept.last() is some(tallest) and @rise(wall) > @rise(tallest) {
+      tallest = wall
+    }
+  }
+
+  kept
+}
+
+fn Survey.rise(self, wall: Wall) -> F64 {
+  require wall.foot < @samples.size, wall.rim < @samples.size
+
+  @samples[wall.rim].height() - @samples[wall.foot].height()
 }
 
 // Returns the index of whichever is furthest from zero, of a gap's end and its twins.
