@@ -25,6 +25,7 @@ The known samples that I hand in count as my formula's answers in each of these,
 17. The grid is even unless I ask otherwise.
 18. A root on a grid point doesn't hide a plain crossing in the step beside it, at any resolution, if my formula's noise is under half of my tolerance. README.md says what's too slight to be plain.
 19. Rounding in my formula doesn't lose the root of a corner whose dip the grid shows, or spend my budget on a root that's already found, within the limits that README.md gives.
+20. The search's own time grows about in step with its samples, known and new, and never as their square.
 
 ## Other rules
 - A formula fails by returning NaN, as C's own functions do. An infinite value is a blowup, and not a failure.
@@ -62,5 +63,6 @@ The known samples that I hand in count as my formula's answers in each of these,
 - Until a dip comes within tolerance, the gaps beside twins at its bottom get one call in each round, as single probes do. A gap whose ends are both within tolerance gets none on the twins' account.
 - The sign of a value within half the tolerance isn't trusted. A gap from such a value to one outside the tolerance is probed, unless it's within the resolution or the formula would rise by no more than 16 tolerances across it. A crossing between two grid points is spared this, since only a third root in its step could hide there.
 - An exact zero gets a call right beside it, unless two other zeros are closer behind it than the gap in front is wide. Then that gap is halved, as at the edge of a stretch of zeros.
+- After a round with under one call for each 256 samples, the next only looks for leads near those calls, if there are any. That can cost a few more calls beside a cluster of over 48 twins. The report always goes by all the samples.
 - A caller initializes the whole request. A `spacing` that was never set can abort the call, and README.md's warning is enough.
 - Twins count as one sample in judging whether to narrow a dip, a sign change or an edge past the resolution. For a dip, so do the samples on one stair.

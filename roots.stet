@@ -10,6 +10,7 @@ import ./src/known {
 }
 import ./src/ledger { Ledger }
 import ./src/pursuit { pursue }
+import ./src/recent { Recent }
 import ./src/report { Outcome, Progress, Report }
 import ./src/request { BadRequest, Request }
 import ./src/sample { Sample, has_input, is_among, is_in_order }
@@ -223,7 +224,33 @@ export fn search_from_while(
       return progress(ledger, :report(report))
     }
 
-    if turn <= request.budget / 2 { turn *= 2 }
+    // While the rounds make few calls among many samples, they only look near the last one's calls.
+    var recent = Recent.new(), seen = survey.samples.size
+    loop {
+      invariant is_up_to_date(ledger)
+      invariant has_counted(ledger)
+      invariant has_tried_all(ledger, known)
+      invariant ledger.low == request.low and ledger.high == request.high
+      invariant covers_grid(ledger.samples, request, known, request.grid_points)
+      invariant turn > 0
+      invariant survey.samples.size <= seen < ledger.samples.size
+      decreases ledger.budget - ledger.new_calls
+
+      nearby = recent.leads_after(ledger.samples[seen..], survey)
+      seen = ledger.samples.size
+      if turn <= request.budget / 2 { turn *= 2 }
+
+      for lead in nearby {
+        invariant is_up_to_date(ledger)
+        invariant has_counted(ledger)
+        invariant has_tried_all(ledger, known)
+        invariant ledger.samples.size >= seen
+
+        pursue(lead, turn, request, edit ledger, x => ask_and_call(x, formula, go_on))
+      }
+
+      if ledger.samples.size == seen { break }
+    }
   }
 }
 

@@ -51,7 +51,7 @@ pub proof fn stays_open(lead: Lead, samples: [Sample], reordered: [Sample]) {
   claim lead.is_open_in(reordered)
 }
 
-fn Lead.rank(self) -> Int {
+pub fn Lead.rank(self) -> Int {
   match self {
     :sign_change(_) => 0
     :dip(_) => 1
@@ -66,6 +66,21 @@ pub fn Survey.new(request: Request, samples: [Sample]) -> Survey {
   proved require has_no_repeats(samples)
 
   Survey { request, samples: samples.sorted_by(sample => sample.x) }
+}
+
+// Surveys some neighboring samples as if there were no others. Returns none if they aren't in
+// order.
+pub fn Survey.of_part(request: Request, take samples: List<Sample>) -> Survey? {
+  proved require request.grid_points >= 2
+
+  if samples.any(sample => sample.x.is_nan()) { return none }
+  for index in 1..samples.size {
+    invariant is_in_order(samples[..min(index, samples.size)])
+
+    if not samples[index - 1].x < samples[index].x { return none }
+  }
+
+  Survey { request, samples }
 }
 
 // Returns the gap that begins at a sample, or none if there isn't one.
@@ -84,13 +99,16 @@ pub fn Survey.leads(self) -> List<Lead> {
   claim if result.is_empty() { @is_settled() }
 
   var leads = List<Lead>()
-  for index in 0..@samples.size {
-    if @gap_lead(index) is some(lead) { leads.push(lead) }
-    if @suspicious_dip(index) is some(dip) { leads.push(@dip_lead(index, dip)) }
-  }
+  for index in 0..@samples.size { @add_leads(index, edit leads) }
 
   leads.sort_by_int(lead => lead.rank())
   leads
+}
+
+// Adds the leads of the gap that begins at a sample, and of the dip whose bottom it is.
+pub inline fn Survey.add_leads(self, index: Size, edit leads: List<Lead>) {
+  if @gap_lead(index) is some(lead) { leads.push(lead) }
+  if @suspicious_dip(index) is some(dip) { leads.push(@dip_lead(index, dip)) }
 }
 
 pub fn Survey.gap_lead(self, index: Size) -> Lead? {

@@ -115,6 +115,16 @@ test "the findings are just what was planted" (features: Features, seed: u64) {
   expect_planted(report, features, places)
 }
 
+test "so are those on a fine grid, whose later rounds only look near the last calls" (
+  features: Features,
+  seed: u64,
+) {
+  var rng = random.new(seed)
+  places = draw_places(edit rng, features)
+  request = Request { ..over(0.0, 10.0, 3000 + rng.below(200)), budget: 5000 }
+  expect_planted(checked_search(request, x => planted(x, features, places)), features, places)
+}
+
 test "so are those of a search that's stopped again and again" (features: Features, seed: u64) {
   var rng = random.new(seed)
   places = draw_places(edit rng, features)
