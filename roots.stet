@@ -236,7 +236,7 @@ export fn search_from_while(
       invariant survey.samples.size <= seen < ledger.samples.size
       decreases ledger.budget - ledger.new_calls
 
-      nearby = recent.leads_after(ledger.samples[seen..], survey)
+      nearby = recent.leads_after(ledger.samples[seen..], ledger.samples.size, survey)
       seen = ledger.samples.size
       if turn <= request.budget / 2 { turn *= 2 }
 

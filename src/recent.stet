@@ -2,47 +2,58 @@
 // lead may show just one more, over and over, and a whole survey for each would take quadratic
 // time.
 
-import sorted { SortedMap }
 import ./sample { Sample }
 import ./survey { Lead, Survey }
 
-// The samples that have been taken since a survey, in order of x.
-pub type Recent { by_x: SortedMap<u64, Sample> }
+// The samples that have been taken since a survey. Each batch is in order of x, and is over four
+// times the size of the next, so there are few to look in and a sample is seldom moved. A SortedMap
+// would do, but it isn't proved not to panic.
+pub type Recent { batches: List<List<Sample>> }
 
-pub fn Recent.new() -> Recent { Recent { by_x: SortedMap.new() } }
+pub fn Recent.new() -> Recent { Recent { batches: [] } }
 
-// Leads are looked for within this many samples of a call, and then further and further off.
-const first_reach = 16
+// A window has this many samples on each side of a call at first, and is widened if it has no lead.
+const first_window = 64
 
-// They're judged among this many times as many samples, since a lead depends on those around it.
-const context = 4
+// Takes in a round's calls, which make `total` samples in all, and returns the nearest leads to
+// them. It gives up, and returns no leads, once a whole survey would be about as quick.
+pub fn Recent.leads_after(edit self, calls: [Sample], total: Size, survey: Survey) -> List<Lead> {
+  widest = total / max(calls.size, 1) / 4
+  if widest < first_window { return [] }
 
-// Takes in the calls of a round, and returns the nearest leads to them. It gives up, and returns
-// none, once a whole survey would be about as quick.
-pub fn Recent.leads_after(edit self, calls: [Sample], survey: Survey) -> List<Lead> {
-  most_reach = (survey.samples.size + @by_x.size) / max(calls.size, 1) / (4 * context)
-  if most_reach < first_reach { return [] }
-
-  for call in calls { _ = @by_x.put(call.x.ordered_bits(), call) }
-
+  @add(calls)
   inputs = calls.map(call => call.x).sorted_by(x => x)
-  var reach = first_reach
-  while reach <= most_reach {
-    invariant reach > 0
-    decreases most_reach - reach
+  var window = first_window
+  while window <= widest {
+    invariant window > 0
+    decreases widest - window
 
-    leads = @leads_near(inputs, reach, survey)
+    leads = @leads_near(inputs, window, survey)
     if not leads.is_empty() { return leads }
-    reach *= 4
+    window *= 4
   }
 
   []
 }
 
-fn Recent.leads_near(self, inputs: [F64], reach: Size, survey: Survey) -> List<Lead> {
+fn Recent.add(edit self, calls: [Sample]) {
+  var batch = copy calls
+  while @batches.last() is some(last) and last.size <= 4 * batch.size {
+    decreases @batches.size
+
+    batch.append(@batches.pop() else break)
+  }
+
+  batch.sort_by(sample => sample.x)
+  @batches.push(batch)
+}
+
+// A lead depends on the samples around it, so only the middle quarter of each window is judged.
+fn Recent.leads_near(self, inputs: [F64], window: Size, survey: Survey) -> List<Lead> {
+  reach = window / 4
   var leads = List<Lead>(), done = -F64.infinity()
   for x in inputs {
-    near = Survey.of_part(survey.request, @around(x, context * reach, survey)) else continue
+    near = Survey.of_part(survey.request, @around(x, window, survey)) else continue
     center = near.samples.partition_point(sample => sample.x < x)
     for index in max(center - reach, 0)..min(center + reach, near.samples.size) {
       if near.samples[index].x <= done { continue }
@@ -58,20 +69,13 @@ fn Recent.leads_near(self, inputs: [F64], reach: Size, survey: Survey) -> List<L
 
 // Returns up to `count` samples on each side of `x`, in order.
 fn Recent.around(self, x: F64, count: Size, survey: Survey) -> List<Sample> {
-  at = survey.samples.partition_point(sample => sample.x < x)
-  var before = copy survey.samples[..at].last_items(count)
-  for taken, entry in @by_x.iter().less_than(x.ordered_bits()).descending() {
-    if taken == count { break }
-    before.push(entry.value)
-  }
+  var near = copy slice_around(survey.samples, x, count)
+  for batch in @batches { near.extend(slice_around(batch, x, count)) }
+  near.sort_by(sample => sample.x)
+  slice_around(near, x, count)
+}
 
-  var after = copy survey.samples[at..].first_items(count)
-  for taken, entry in @by_x.iter().at_least(x.ordered_bits()) {
-    if taken == count { break }
-    after.push(entry.value)
-  }
-
-  before.sort_by(sample => sample.x)
-  after.sort_by(sample => sample.x)
-  before.last_items(count) + after.first_items(count)
+fn slice_around(samples: [Sample], x: F64, count: Size) -> [Sample] {
+  at = samples.partition_point(sample => sample.x < x)
+  samples[max(at - count, 0)..min(at + count, samples.size)]
 }

@@ -28,6 +28,7 @@ test "the leads near a round's calls are those that a whole survey finds" (seed:
     })
 
     samples.extend(calls)
-    expect "{recent.leads_after(calls, survey)}" == "{Survey.new(request, samples).leads()}"
+    expect "{recent.leads_after(calls, samples.size, survey)}"
+      == "{Survey.new(request, samples).leads()}"
   }
 }
