@@ -149,12 +149,19 @@ int main(void) {
 | Simple root | 5 to 6 | 7 |
 | Double root | 8 to 16 | 19 |
 | Two roots, from 0.1 to 0.0001 of a step apart | 23 to 54 | 60 |
-| Sharp, lopsided corner that touches zero | 63 | 70 |
+| Sharp, lopsided corner that touches zero, rounded or not | 57 to 63 | 70 |
 | Triple root | 77 | 80 |
 | Jump | 29 to 42 | 55 |
 | Pole | 34 to 44 | 55 |
 | Edge of an undefined stretch | 27 to 30 | 35 |
 | Root at such an edge, as of a square root | 62 | 70 |
+| Stretch of zeros, or of values of one sign within tolerance, **for each grid step** that it meets | 1 | 1 |
+| Edge of such a stretch | 27 | 35 |
+| Noisy near miss, **for each grid step** that it meets | 50 to 1,000 | 2,500 |
+
+Two of these grow with the grid, and can outweigh all the rest.
+- **A stretch of zeros.** `fmax(0, x - 9)` on [0, 10] with 1,000 grid points is zero over 900 steps and has one edge, so allow 1,000 + 900 + 35 calls. If noise flips the sign within a stretch, each flip that's seen is narrowed as a jump is.
+- **A noisy near miss** is wherever the formula is outside the tolerance by less than 200 times its own noise. Each ripple there is a dip that might reach zero, and a tolerance of twice the noise doesn't prevent that. `0.01 + (x - 1.3)^2 + 0.001 * sin(1e9 * x)` with a tolerance of 0.002 is such a miss from 0.86 to 1.74. With 50 grid points on [0, 3] that meets 15 steps, so allow 50 + 15 × 2,500 calls. It takes about 2,400, and a level stretch costs the most. A coarser grid costs less, and a tolerance that takes in the whole miss makes it a root.
 
 The search itself usually takes about half a microsecond and 80 bytes for each call. It takes up to 10 microseconds if a tolerance of zero has it follow a root down to x = 0, and 10 nanoseconds for each grid point that repeats another in a tiny range. A million known samples take about a third of a second, or up to a second if they're all twins. If some are known and the budget is less than `grid_points`, checking it takes about 10 nanoseconds for each grid point that's known or that the budget covers. A ratio grid adds about 0.15 microseconds for each point, in that check too. With a million points it also adds about a microsecond for each call, or up to 10 where the formula stays within tolerance. The library keeps no state, so threads may search at once, and a formula may run a search of its own. The formula is called on the caller's thread, in the processor's default floating-point mode. Running out of memory aborts the process, unless the call is inside `roots_TRY` (see out/roots_rt.h).
 
@@ -212,7 +219,7 @@ The claims count the calls of `call_formula` and `ask` in roots.stet. The search
 - That twins don't hide a dip, and how close samples have to be to count as twins.
 - That a root isn't given up as a jump or a blowup, which of those two a suspect is called, and that a suspect shows three more samples on each side, or as many as it takes to show a blowup.
 - That a run of failures or infinities is one finding, and that no call is spent inside an undefined stretch.
-- The numbers of calls in the table above, and the order in which the leads get them.
+- The numbers of calls in the table above, but for the last three rows' averages, which were measured by hand, and the order in which the leads get them.
 - That the samples of a report with nothing unfinished, handed back with the same request, make no call and give the same findings.
 - That a stopped search's report is the one that its samples give with a budget of zero.
 - How close a known input has to be to stand in for a grid point, and that a known grid point gets no call for the grid.

@@ -1,7 +1,9 @@
 // Holds the search to the numbers of calls that README.md gives. Change the two together.
 
+import random
+import ../roots { search }
 import ../src/request { Request }
-import ./helpers { by_ratio, checked_search, kinds, over }
+import ./helpers { between, by_ratio, checked_search, kinds, noise, over, request_for }
 
 // The calls beyond the grid that a feature takes on average, and at worst.
 table Feature     | usual: Int | worst: Int | findings: Str {
@@ -10,6 +12,7 @@ table Feature     | usual: Int | worst: Int | findings: Str {
   parabola        | 8          | 17         | "touch"
   double_root     | 16         | 19         | "touch"
   lopsided_corner | 63         | 70         | "touch"
+  rounded_corner  | 57         | 70         | "touch"
   pair            | 23         | 27         | "crossing crossing"
   closer_pair     | 38         | 42         | "crossing crossing"
   closest_pair    | 54         | 60         | "crossing crossing"
@@ -32,6 +35,7 @@ fn Feature.value(self, offset: F64) -> F64 {
     :parabola => offset.powi(2)
     :double_root => offset.powi(2) * (offset / 3.0).exp()
     :lopsided_corner => max(-offset, 100.0 * offset)
+    :rounded_corner => (1000.0 * max(-offset, 10.0 * offset)).round() / 1000.0
     :pair => offset * (offset - 0.1)
     :closer_pair => offset * (offset - 0.003)
     :closest_pair => offset * (offset - 1e-4)
@@ -84,4 +88,41 @@ test "with a point or more to each decade, a ratio grid costs at most six calls 
     expect kinds(report) == feature.findings
     expect report.samples.size - request.grid_points <= feature.worst + 6
   }
+}
+
+// What README.md says to allow for a stretch within tolerance, and for noise that stays outside it.
+const per_zero_step = 1
+const per_zero_edge = 35
+const per_noisy_step = 2500
+
+test "a stretch of zeros is finished within the budget that README.md advises" {
+  request = request_for(0.0, 10.0, 1000, 1000 + 900 * per_zero_step + per_zero_edge)
+  expect kinds(checked_search(request, x => max(0.0, x - 9.0))) == "flat"
+}
+
+test "so is any stretch within tolerance" (seed: u64) {
+  var rng = random.new(seed)
+  (from, to, level) = (2.0 + 30.0 * rng.float(), 36.0 + 30.0 * rng.float(), each(0.0, 1e-12))
+  steps = (to.ceil() - from.floor()).to_int_clamped()
+  request = request_for(0.0, 70.0, 71, 71 + steps * per_zero_step + 2 * per_zero_edge)
+  report = checked_search(request, x => level + max(0.0, from - x) + max(0.0, x - to))
+  expect kinds(report) == "flat"
+}
+
+test "a noisy near miss is finished within the budget that README.md advises" {
+  // It's within 200 times its noise of the tolerance from 0.86 to 1.74, which meets 15 steps.
+  request = Request { ..request_for(0.0, 3.0, 50, 50 + 15 * per_noisy_step), tolerance: 0.002 }
+  report = checked_search(request, x => 0.01 + (x - 1.3).powi(2) + 0.001 * (1e9 * x).sin())
+  expect kinds(report) == ""
+}
+
+test "so is noise at any height above the tolerance, on a level or in a dip" (seed: u64) {
+  var rng = random.new(seed)
+  size = between(edit rng, 1e-6, 1e-3)
+  (clearance, bend) = (between(edit rng, 1.01, 199.0), between(edit rng, 1e-3, 1e4))
+  (at, reach) = (3.0 + 4.0 * rng.float(), ((200.0 - clearance) / bend).sqrt())
+  steps = (min(at + reach, 10.0).ceil() - max(at - reach, 0.0).floor()).to_int_clamped()
+  request = Request { ..request_for(0.0, 10.0, 11, 11 + steps * per_noisy_step), tolerance: 0.002 }
+  report = search(request, x => 0.002 + size * (clearance + bend * (x - at).powi(2) + noise(x)))
+  expect kinds(report) == ""
 }
