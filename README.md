@@ -163,7 +163,7 @@ Two of these grow with the grid, and can outweigh all the rest.
 - **A stretch of zeros.** `fmax(0, x - 9)` on [0, 10] with 1,000 grid points is zero over 900 steps and has one edge, so allow 1,000 + 900 + 35 calls. If noise flips the sign within a stretch, each flip that's seen is narrowed as a jump is.
 - **A noisy near miss** is wherever the formula is outside the tolerance by less than 200 times its own noise. Each ripple there is a dip that might reach zero, and a tolerance of twice the noise doesn't prevent that. `0.01 + (x - 1.3)^2 + 0.001 * sin(1e9 * x)` with a tolerance of 0.002 is such a miss from 0.86 to 1.74. With 50 grid points on [0, 3] that meets 15 steps, so allow 50 + 15 × 2,500 calls. It takes about 2,400, and a level stretch costs the most. A coarser grid costs less, and a tolerance that takes in the whole miss makes it a root.
 
-The search itself usually takes about half a microsecond and 80 bytes for each call. It takes up to 10 microseconds if a tolerance of zero has it follow a root down to x = 0, and 10 nanoseconds for each grid point that repeats another in a tiny range. A million known samples take about a third of a second, or up to a second if they're all twins. If some are known and the budget is less than `grid_points`, checking it takes about 10 nanoseconds for each grid point that's known or that the budget covers. A ratio grid adds about 0.15 microseconds for each point, in that check too. With a million points it also adds about a microsecond for each call, or up to 10 where the formula stays within tolerance. The library keeps no state, so threads may search at once, and a formula may run a search of its own. The formula is called on the caller's thread, in the processor's default floating-point mode. Running out of memory aborts the process, unless the call is inside `roots_TRY` (see out/roots_rt.h).
+The search's own time grows about in step with its samples. It usually takes about half a microsecond and 80 bytes for each call. It takes up to about 10 microseconds in noise, where each lead only shows the next, or if a tolerance of zero has it follow a root down to x = 0, and 10 nanoseconds for each grid point that repeats another in a tiny range. A million known samples take about a third of a second, or up to about a second if they're all twins, as those of a close look are in a wide range. If some are known and the budget is less than `grid_points`, checking it takes about 10 nanoseconds for each grid point that's known or that the budget covers. A ratio grid adds about 0.15 microseconds for each point, in that check too. With a million points it also adds about a microsecond for each call, or up to 10 where the formula stays within tolerance. The library keeps no state, so threads may search at once, and a formula may run a search of its own. The formula is called on the caller's thread, in the processor's default floating-point mode. Running out of memory aborts the process, unless the call is inside `roots_TRY` (see out/roots_rt.h).
 
 ## What it doesn't find
 - **Two zeros that are close together** are one root if they're less than 0.7 of a grid step apart and the formula stays within tolerance between them, since rounding makes a double root look just like that. The evidence encloses both, and a smaller tolerance separates them.
@@ -225,6 +225,7 @@ The claims count the calls of `call_formula` and `ask` in roots.stet. The search
 - How close a known input has to be to stand in for a grid point, and that a known grid point gets no call for the grid.
 - That a ratio grid's points follow the formula above, that each decade gets its share, and that two such grids share the points that they should. The proofs take those points as the library works them out.
 - That a coarse resolution is sharpened to 1/256 of the step around each place.
+- That the search's own time grows in step with its samples, which hosts/c/growth.c times.
 - An even grid's spacing in a huge or a tiny range, that a gap can be halved unless its ends are neighboring doubles, and which reason a refusal gives.
 
 The tests use known formulas, generated ones with planted features, and ones that answer at random. hosts/c/tests.c covers the C interface, threads, a million grid points with each spacing, a million known samples and a million twins. The time and memory for each call were measured by hand.

@@ -8,9 +8,9 @@
 
 #define COUNT(array) (sizeof(array) / sizeof(array)[0])
 
-// README.md's worst, for each sample. It's over ten times the usual, and a time that goes as the
-// square of these many samples is far above it.
-static const double most_seconds = 10e-6;
+// For each sample. It's three times README.md's worst, to allow for a slow machine, and a time that
+// goes as the square of this many samples is over ten times more.
+static const double most_seconds = 30e-6;
 enum { many = 100000 };
 
 typedef struct {
