@@ -23,7 +23,7 @@ The known samples that I hand in count as my formula's answers in each of these,
 15. Samples whose inputs differ only by rounding don't hide a dip that would be followed with just one of them there, however their values tie or are ordered. If the budget runs out or I stop, it's reported as unfinished.
 16. A ratio grid gives each decade of my range the same share of its points, but for rounding.
 17. The grid is even unless I ask otherwise.
-18. A root on a grid point doesn't hide a plain crossing in the step beside it, at any resolution, if my formula's noise is under half of my tolerance. README.md says what's too slight to be plain.
+18. A root on a grid point doesn't hide a plain crossing in the step beside it, at any resolution, if my formula's noise is under half of my tolerance. README.md says which crossings aren't plain.
 19. Rounding in my formula doesn't lose the root of a corner whose dip the grid shows, or spend my budget on a root that's already found, within the limits that README.md gives.
 20. The search's own time grows about in step with its samples, known and new, and never as their square.
 

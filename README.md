@@ -167,10 +167,10 @@ The search's own time grows about in step with its samples. It usually takes abo
 
 ## What it doesn't find
 - **Two zeros that are close together** are one root if they're less than 0.7 of a grid step apart and the formula stays within tolerance between them, since rounding makes a double root look just like that. The evidence encloses both, and a smaller tolerance separates them.
-- **A crossing right beside another root** can be missed if it's within the resolution of that root, or if the formula gets no more than 16 tolerances from zero between them. Otherwise a root on a grid point doesn't hide it, so long as the noise is under half the tolerance.
+- **A crossing right beside another root** can be missed if it's within the resolution of that root, or if the formula gets no more than 16 tolerances from zero between them. Otherwise a root on a grid point doesn't hide it, so long as the noise is under half the tolerance. But a `flat` root can take in a crossing beside it, if a sample lands on that crossing before any falls between them.
 - **A jump or a pole where the sign stays the same,** as in `1 / (x - 4.3)^2`, isn't looked for. It's only reported if a sample there is infinite.
 - **A touch that no double brings within tolerance** leaves no finding, as with `sqrt(2 - x*x)` at its edge and a tolerance of 1e-9, or `sin(x)^2` and a tolerance of 0. A crossing like that is a jump. A root at an edge can also be missed if just one double is within tolerance and the formula rounds its input, as `sqrt(log(x / a))` does.
-- **A touch between stairs that are tilted or uneven.** A formula that rounds its input or output moves by stairs, and a corner is followed down them to zero. Samples count as one stair if their values agree to one part in 10,000. If other terms tilt a stair by more than that, the touch can be missed, and the stairs can take the whole budget. It can also be missed if the stair at zero is under a quarter as wide as the tied samples beside it or around it span, as at the cusp of a rounded `sqrt(fabs(x))`.
+- **A touch between stairs that are tilted or uneven.** A formula that rounds its input or output moves by stairs, and a corner is followed down them to zero. Samples count as one stair if their values agree to one part in 10,000. If other terms tilt a stair by more than that, the touch can be missed, and the stairs can take the whole budget. It can also be missed if the stair at zero is narrower than a quarter of the span of the tied samples beside or around it. That can't happen at a corner, but can at the cusp of a rounded `sqrt(fabs(x))`.
 - **A stretch that's zero but for rounding** may come out as several roots, and not as one flat one. `sin(x)^2 + cos(x)^2 - 1` can have five.
 - **A root that's steeper than the resolution can show** may be given up as a jump or a blowup, since a suspect isn't narrowed past the resolution to be sure of it.
 
