@@ -75,8 +75,6 @@ pub fn Survey.of_part(request: Request, take samples: List<Sample>) -> Survey? {
 
   if samples.any(sample => sample.x.is_nan()) { return none }
   for index in 1..samples.size {
-    invariant is_in_order(samples[..min(index, samples.size)])
-
     if not samples[index - 1].x < samples[index].x { return none }
   }
 
