@@ -71,7 +71,7 @@ Of n points, number i, from 0, is then low × (high / low)^(i / (n − 1)), but 
 - **Initialize the whole request.** Any initializer that leaves out `spacing`, even `= {0}`, gets the even grid. If you assign fields one by one to an uninitialized request, set `spacing` too, since a value that isn't a `roots_Spacing` aborts the process.
 
 ## Going on from known samples
-`roots_search_from` also takes samples that you already have, from reports or your own records, and never calls the formula at their inputs. Use it when the budget has run out, or for a finer grid, a tighter tolerance or another range. **Known samples are trusted, so they must come from the same formula,** with the same parameters.
+`roots_search_from` also takes samples that you already have, from reports or your own records, and never calls the formula at their inputs. Use it when the budget has run out, or for a finer grid, a tighter tolerance or another range. With no known samples, it makes the same calls and findings as `roots_search`. **Known samples are trusted, so they must come from the same formula,** with the same parameters.
 
 This is hosts/c/go_on.c, which is built like the first example.
 ```c
@@ -140,7 +140,7 @@ int main(void) {
 
 ## Choosing the request
 - **Grid.** Make it finer than the formula's features. Anything between two grid points that leaves no sign change or dip in the samples is missed, and three roots in one step may be found as one.
-- **Resolution.** Keep it under 1/50 of the width of the formula's sharpest bend. Otherwise a steep root may be reported as a jump or a blowup, and those may be taken for each other. A resolution that's finer than the formula's own rounding gains nothing, and can cost thousands of calls near a pole.
+- **Resolution.** Keep it under 1/50 of the width of the formula's sharpest bend. Otherwise a steep root, a jump and a blowup may be taken for each other. One that's coarser than 1/256 of a grid step is sharpened to that. A resolution that's finer than the formula's own rounding gains nothing, and can cost thousands of calls near a pole.
 - **Tolerance.** Keep it at least twice the formula's own noise, or one root becomes a cluster of roots and tiny jumps, which can take the whole budget. Even then, noise now and again adds a `touch` beside a root, where the values flicker in and out of tolerance.
 - **Budget.** Beyond the grid, allow these calls for each feature. They're for a resolution of 1e-8 grid steps and the formulas in tests/costs.tests. A resolution of 1e-4 steps saves over a third on a triple root, a jump, a pole or an edge. It saves nothing on a simple root, which still has to come within tolerance. On a ratio grid with a point or more to each decade, allow six calls more than the worst.
 
@@ -170,8 +170,9 @@ The search's own time grows about in step with its samples. It usually takes abo
 - **A crossing right beside another root** can be missed if it's within the resolution of that root, or if the formula gets no more than 16 tolerances from zero between them. Otherwise a root on a grid point doesn't hide it, so long as the noise is under half the tolerance. But a `flat` root can take in a crossing beside it, if a sample lands on that crossing before any falls between them.
 - **A jump or a pole where the sign stays the same,** as in `1 / (x - 4.3)^2`, isn't looked for. It's only reported if a sample there is infinite.
 - **A touch that no double brings within tolerance** leaves no finding, as with `sqrt(2 - x*x)` at its edge and a tolerance of 1e-9, or `sin(x)^2` and a tolerance of 0. A crossing like that is a jump. A root at an edge can also be missed if just one double is within tolerance and the formula rounds its input, as `sqrt(log(x / a))` does.
+- **A root inside an undefined stretch** is missed, since only the grid's calls are made there. So is one at an edge if the formula is only defined within a resolution of the range's end, as `sqrt(1e-7 - x)` is on [0, 10] with a resolution of 1e-6.
 - **A touch between stairs that are tilted or uneven.** A formula that rounds its input or output moves by stairs, and a corner is followed down them to zero. Samples count as one stair if their values agree to one part in 10,000. If other terms tilt a stair by more than that, the touch can be missed, and the stairs can take the whole budget. It can also be missed if the stair at zero is narrower than a quarter of the span of the tied samples beside or around it. That can't happen at a corner, but can at the cusp of a rounded `sqrt(fabs(x))`.
-- **A stretch that's zero but for rounding** may come out as several roots, and not as one flat one. `sin(x)^2 + cos(x)^2 - 1` can have five.
+- **A stretch that's zero but for rounding** may come out as many roots, one for each chance zero or sign change, and not as one flat one. A finer grid gives more of them. With 1,000 grid points on [0, 10], `sin(x)^2 + cos(x)^2 - 1` has 360.
 - **A root that's steeper than the resolution can show** may be given up as a jump or a blowup, since a suspect isn't narrowed past the resolution to be sure of it.
 
 ## What's proved
