@@ -172,7 +172,7 @@ The search's own time grows about in step with its samples. It usually takes abo
 - **A touch that no double brings within tolerance** leaves no finding, as with `sqrt(2 - x*x)` at its edge and a tolerance of 1e-9, or `sin(x)^2` and a tolerance of 0. A crossing like that is a jump. A root at an edge can also be missed if just one double is within tolerance and the formula rounds its input, as `sqrt(log(x / a))` does.
 - **A root inside an undefined stretch** is missed, since only the grid's calls are made there. So is one at an edge if the formula is only defined within a resolution of the range's end, as `sqrt(1e-7 - x)` is on [0, 10] with a resolution of 1e-6.
 - **A touch between stairs that are tilted or uneven.** A formula that rounds its input or output moves by stairs, and a corner is followed down them to zero. Samples count as one stair if their values agree to one part in 10,000. If other terms tilt a stair by more than that, the touch can be missed, and the stairs can take the whole budget. It can also be missed if the stair at zero is narrower than a quarter of the span of the tied samples beside or around it. That can't happen at a corner, but can at the cusp of a rounded `sqrt(fabs(x))`.
-- **A stretch that's zero but for rounding** may come out as many roots, one for each chance zero or sign change, and not as one flat one. A finer grid gives more of them. With 1,000 grid points on [0, 10], `sin(x)^2 + cos(x)^2 - 1` has 360.
+- **A stretch that's zero but for rounding** may come out as many roots, one for each chance zero or sign change, and not as one flat one. A finer grid gives more of them. With 1,000 grid points on [0, 10], `sin(x)^2 + cos(x)^2 - 1` has about 360.
 - **A root that's steeper than the resolution can show** may be given up as a jump or a blowup, since a suspect isn't narrowed past the resolution to be sure of it.
 
 ## What's proved

@@ -1,6 +1,6 @@
 import math { pi }
 import ../src/request { Request }
-import ./helpers { checked_search, expect_roots, expect_suspects, over }
+import ./helpers { checked_search, expect_roots, expect_suspects, kinds, over, ten_steps }
 
 test "poles are told apart from the roots between them" {
   report = checked_search(over(1.0, 7.0), x => x.tan())
@@ -85,4 +85,18 @@ test "a crossing that no double brings within tolerance is a jump" {
   report = checked_search(Request { ..over(1.0, 2.0), tolerance: 0.0 }, x => x * x - 2.0)
   expect_roots(report, [])
   expect_suspects(report, [(:jump, 2.0.sqrt())], width: F64.epsilon())
+}
+
+test "a pole that keeps its sign, and is never infinite at a sample, has no finding" {
+  expect kinds(checked_search(ten_steps(1e-8), x => 1.0 / ((x - 4.3) * (x - 4.3)))) == ""
+}
+
+test "a sign change that only grows as a logarithm is a jump" {
+  report = checked_search(ten_steps(1e-8), x => {
+    height = 10.0 - (x - 4.321).abs().ln()
+    if x < 4.321 { -height } else { height }
+  })
+
+  expect kinds(report) == "jump"
+  expect_suspects(report, [(:jump, 4.321)], width: 1e-8)
 }

@@ -102,6 +102,13 @@ test "a stretch that's within tolerance throughout is one flat root" {
   }
 }
 
+test "a stretch that's zero but for rounding has about as many roots as README.md says" {
+  // The count depends on the last bits of sin and cos, which differ from one library to another.
+  request = Request { ..over(0.0, 10.0, 1000), resolution: 1e-8, budget: 100_000 }
+  report = checked_search(request, x => x.sin().powi(2) + x.cos().powi(2) - 1.0)
+  expect 350 <= report.roots.size <= 370
+}
+
 test "an exact zero is a crossing only if the signs around it differ" {
   expect checked_search(over(-1.0, 1.0), x => x).roots.map(root => root.kind) == [:crossing]
   expect checked_search(over(-1.0, 1.0), x => x * x).roots.map(root => root.kind) == [:touch]

@@ -1,5 +1,8 @@
 import ../src/request { Request }
-import ./helpers { checked_search, expect_roots, expect_suspects, expect_undefined, over }
+import ./helpers {
+  checked_search, checked_search_from, expect_roots, expect_suspects, expect_undefined, kinds, over,
+  report_of, ten_steps,
+}
 
 test "a formula that always fails is one stretch, and costs only the grid" {
   report = checked_search(over(0.0, 1.0), _ => F64.nan())
@@ -79,4 +82,22 @@ test "a stretch of zeros is one root, whose edges are located" {
   expect report.roots.size == 1
   expect report.roots[0].evidence.low.is_near(0.47, 1e-9)
   expect report.roots[0].evidence.high.is_near(0.52, 1e-9)
+}
+
+test "a pole at which the formula fails is one undefined stretch" {
+  report = checked_search(ten_steps(1e-8), x => if x == 5.0 { F64.nan() } else { 1.0 / (x - 5.0) })
+  expect kinds(report) == "undefined"
+  expect_undefined(report, [(5.0, 5.0)], margin: 1e-8)
+}
+
+test "a root at an edge that no double brings within tolerance is found by a looser one" {
+  request = Request { ..ten_steps(1e-8), high: 2.0 }
+  strict = checked_search(request, x => (2.0 - x * x).sqrt())
+  expect kinds(strict) == "undefined"
+  expect_undefined(strict, [(2.0.sqrt(), 2.0)], margin: 1e-8)
+
+  looser = Request { ..request, tolerance: 1e-7, budget: 0 }
+  loose = report_of(checked_search_from(looser, strict.samples, x => (2.0 - x * x).sqrt()))
+  expect kinds(loose) == "touch undefined" and "{loose.unexamined}" == "{strict.unexamined}"
+  expect_roots(loose, [2.0.sqrt()], margin: 1e-8)
 }

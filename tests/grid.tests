@@ -1,6 +1,6 @@
 import ../roots { search }
 import ../src/request { Request }
-import ./helpers { checked_search, over }
+import ./helpers { checked_search, expect_roots, expect_undefined, kinds, over, ten_steps }
 
 fn inputs(request: Request) -> List<F64> {
   checked_search(request, _ => 1.0).samples.map(sample => sample.x)
@@ -16,6 +16,20 @@ test "a range with fewer doubles than grid points has each tried once" {
   expect inputs(over(2.0, 2.0)) == [2.0]
   expect inputs(over(-0.0, 0.0)) == [0.0]
   expect inputs(over(1.0, 1.0 + F64.epsilon())) == [1.0, 1.0 + F64.epsilon()]
+}
+
+test "a range that's a single point takes one call, and has what that call shows" {
+  request = Request { ..ten_steps(1e-8), low: 2.0, high: 2.0 }
+  root = checked_search(request, x => x - 2.0)
+  expect kinds(root) == "touch" and root.samples.size == 1
+  expect_roots(root, [2.0], margin: 0.0)
+
+  miss = checked_search(request, x => x - 3.0)
+  expect kinds(miss) == "" and miss.samples.size == 1
+
+  failure = checked_search(request, _ => F64.nan())
+  expect kinds(failure) == "undefined" and failure.samples.size == 1
+  expect_undefined(failure, [(2.0, 2.0)], margin: 0.0)
 }
 
 test "a range may be wider than the largest double" {

@@ -366,14 +366,14 @@ pub fn expect_suspects(report: Report, expected: [(SuspectKind, F64)], width: F6
   }
 }
 
-// Expects the report to have just these stretches, each enclosed to within the usual resolution.
-pub fn expect_undefined(report: Report, expected: [(F64, F64)]) {
+// Expects the report to have just these stretches, each enclosed to within `margin`.
+pub fn expect_undefined(report: Report, expected: [(F64, F64)], margin: F64 = 1e-9) {
   expect report.unexamined.size == expected.size
   for i, stretch in report.unexamined {
     (low, high) = expected[i]
     expect stretch.kind == :undefined
-    expect low - 1e-9 <= stretch.evidence.low <= low
-      and high <= stretch.evidence.high <= high + 1e-9
+    expect low - margin <= stretch.evidence.low <= low
+      and high <= stretch.evidence.high <= high + margin
   }
 }
 

@@ -3,8 +3,8 @@
 import ../src/request { Request }
 import ../src/sample { Sample }
 import ./helpers {
-  checked_search, checked_search_from, expect_roots, is_finished, is_same_report, kinds, refusal,
-  report_of, request_for,
+  checked_search, checked_search_from, expect_crossings, expect_roots, expect_undefined,
+  is_finished, is_same_report, kinds, refusal, report_of, request_for, ten_steps,
 }
 
 fn samples(pairs: [(F64, F64)]) -> List<Sample> { pairs.map(((x, value)) => Sample { x, value }) }
@@ -128,4 +128,30 @@ test "a tighter tolerance goes on from a looser one" {
   progress = checked_search_from(request, rough.samples, x => x.sin())
   expect kinds(report_of(progress)) == "crossing crossing crossing"
   expect progress.new_calls < checked_search(request, x => x.sin()).samples.size - 10
+}
+
+fn island(x: F64) -> F64 {
+  if 4.2 <= x <= 4.8 { x - 4.5 } else { F64.nan() }
+}
+
+test "a known sample leads the search to a root between two failures of the grid" {
+  missed = checked_search(ten_steps(1e-8), island)
+  expect kinds(missed) == "undefined" and missed.samples.size == 11
+  expect_undefined(missed, [(0.0, 10.0)], margin: 0.0)
+
+  found = report_of(checked_search_from(ten_steps(1e-8), samples([(4.25, -0.25)]), island))
+  expect kinds(found) == "crossing undefined undefined"
+  expect_roots(found, [4.5], margin: 1e-8)
+  expect_undefined(found, [(0.0, 4.2), (4.8, 10.0)], margin: 1e-8)
+}
+
+fn three_close_roots(x: F64) -> F64 { (x - 4.2) * (x - 4.5) * (x - 4.9) }
+
+test "going on with a finer grid parts three roots that were found as one" {
+  rough = checked_search(ten_steps(1e-8), three_close_roots)
+  expect_crossings(rough, [4.9], margin: 1e-8)
+
+  finer = Request { ..ten_steps(1e-8), grid_points: 41 }
+  report = report_of(checked_search_from(finer, rough.samples, three_close_roots))
+  expect_crossings(report, [4.2, 4.5, 4.9], margin: 1e-8)
 }
