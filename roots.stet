@@ -4,21 +4,16 @@
 must not panic
 must terminate
 
+import ./src/calls { ask, ask_and_call, call_formula, has_recorded_calls, may_ask, may_call }
 import ./src/findings { report_on }
 import ./src/known {
   Known, are_consistent, covers_same_points, is_known, keeps_all, unknown_points,
 }
 import ./src/ledger { Ledger }
-import ./src/pursuit { pursue }
-import ./src/recent { Recent }
 import ./src/report { Outcome, Progress, Report }
 import ./src/request { BadRequest, Request }
+import ./src/rounds { run_rounds }
 import ./src/sample { Sample, has_input, is_among, is_in_order }
-import ./src/survey { Survey, stays_open }
-
-// The most calls that a lead gets in the first round. That's enough for a smooth root, so a jump or
-// a pole, which takes dozens, can't use up the budget ahead of one.
-const first_turn = 12
 
 // Searches the request's range. The formula returns NaN for an input at which it fails.
 export fn search(request: Request, formula: fn(F64) -> F64) -> Report fails BadRequest {
@@ -107,6 +102,9 @@ export fn search_from_while(
   claim if succeeds { ask.calls.size == result.new_calls + Int(result.is_stopped) }
   claim if succeeds { ask.calls.size <= request.budget }
 
+  // This is only about a `go_on` that has no state, such as the one that `search_from` passes.
+  claim if succeeds and go_on() { not result.is_stopped }
+
   // However it ends, no sample in the range is lost or made up.
   claim if succeeds { keeps_all(result.samples(), known, request) }
   claim if succeeds {
@@ -147,109 +145,83 @@ export fn search_from_while(
       and unknown_points(request, 0, known) <= request.budget)
   claim if fails { call_formula never called and ask never called }
 
+  start = accept(request, known)
+  var ledger = Ledger.new(request.low, request.high, request.budget, start.samples)
+  sample_grid(start, edit ledger, formula, go_on)
+  if ledger.is_stopped {
+    samples = ledger.samples.sorted_by(sample => sample.x)
+    prove not covers_grid(samples, request, known, request.grid_points)
+    prove every sample in samples { request.low <= sample.x <= request.high }
+    prove keeps_all(samples, known, request)
+    return progress(ledger, :grid_incomplete(samples))
+  }
+
+  survey = run_rounds(request, edit ledger, formula, go_on)
+  report = report_on(survey)
+  prove report.is_finished() or ledger.is_stopped or ledger.new_calls == request.budget
+  prove every sample in ledger.samples { is_among(sample, report.samples) }
+  prove covers_grid(report.samples, request, known, request.grid_points)
+  prove every sample in report.samples { request.low <= sample.x <= request.high }
+  prove keeps_all(report.samples, known, request)
+  progress(ledger, :report(report))
+}
+
+// Returns the known samples to start from, or fails with the reason to refuse the request.
+fn accept(request: Request, known: [Sample]) -> Known fails BadRequest {
+  claim succeeds
+    == (makes_sense(request)
+      and are_consistent(known, request)
+      and unknown_points(request, 0, known) <= request.budget)
+  claim if succeeds {
+    identical(result.request, request)
+      and request.fault() is none
+      and result.samples.size <= known.size
+      and keeps_all(result.samples, known, request)
+      and (every sample in result.samples { is_among(sample, known) })
+      and unknown_points(request, 0, result.samples) == unknown_points(request, 0, known)
+      and every index in 0..request.grid_points {
+        is_known(request, index, result.samples) == is_known(request, index, known)
+      }
+  }
+
   if request.fault() is some(fault) { fail fault }
 
   start = Known.new(request, known)
   proof covers_same_points(start, known, 0)
   if not start.leaves_affordable_grid() { fail :budget_too_small }
+  start
+}
 
-  var ledger = Ledger.new(request.low, request.high, request.budget, start.samples)
-  for index in 0..request.grid_points {
-    invariant is_up_to_date(ledger)
-    invariant has_counted(ledger)
-    invariant has_tried_all(ledger, known)
+// Calls the formula at each grid point that isn't known, unless the caller stops it.
+fn sample_grid(start: Known, edit ledger: Ledger, formula: fn(F64) -> F64, go_on: fn() -> Bool) {
+  spec request = start.request
+  proved require request.fault() is none and not ledger.is_stopped
+  proved require ledger.low == request.low and ledger.high == request.high
+  proved require ledger.new_calls + unknown_points(request, 0, start.samples) <= ledger.budget
+
+  // Only a stop leaves the grid incomplete.
+  claim ledger.is_stopped
+    != covers_grid(ledger.samples, request, start.samples, request.grid_points)
+
+  claim before ask(_) { may_ask(old ledger) }
+  claim before call_formula(x, _) { may_call(x, old ledger) }
+  claim has_recorded_calls(old ledger, ledger)
+  claim if go_on() { ledger.is_stopped == (old ledger).is_stopped }
+
+  for index in 0..start.request.grid_points {
+    invariant has_recorded_calls(old ledger, ledger)
     invariant not ledger.is_stopped
-    invariant ledger.low == request.low and ledger.high == request.high
-    invariant covers_grid(ledger.samples, request, known, index)
-    invariant ledger.new_calls + unknown_points(request, index, known) <= request.budget
+    invariant covers_grid(ledger.samples, request, start.samples, index)
+    invariant ledger.new_calls + unknown_points(request, index, start.samples) <= ledger.budget
 
     if start.has_grid_point(index) { continue }
 
     // In a range that holds few doubles, some of the grid's points are the same.
-    _ = ledger.evaluate(request.grid_point(index), x => ask_and_call(x, formula, go_on))
+    _ = ledger.evaluate(start.request.grid_point(index), x => ask_and_call(x, formula, go_on))
     if ledger.is_stopped {
-      samples = ledger.samples.sorted_by(sample => sample.x)
-      prove not is_known(request, index, known)
+      prove not is_known(request, index, start.samples)
       prove not has_input(ledger.samples, request.grid_point(index))
-      prove not has_input(samples, request.grid_point(index))
-      prove not covers_grid(samples, request, known, request.grid_points)
-      prove every sample in samples { request.low <= sample.x <= request.high }
-      prove keeps_all(samples, known, request)
-      return progress(ledger, :grid_incomplete(samples))
-    }
-  }
-
-  // Each round follows all the leads that there are, and its samples may show new ones. The turns
-  // get longer, since Brent's method starts afresh in each.
-  var turn = first_turn
-  loop {
-    invariant is_up_to_date(ledger)
-    invariant has_counted(ledger)
-    invariant has_tried_all(ledger, known)
-    invariant ledger.low == request.low and ledger.high == request.high
-    invariant covers_grid(ledger.samples, request, known, request.grid_points)
-    invariant turn > 0
-    decreases ledger.budget - ledger.new_calls
-
-    survey = Survey.new(request, ledger.samples)
-    leads = survey.leads()
-    prove every lead in leads { lead.is_open_in(ledger.samples) } by {
-      stays_open(lead, survey.samples, ledger.samples)
-    }
-
-    // The first lead gets a call if the budget allows, so a round only makes none if it's the last.
-    spec surveyed = ledger
-    for done, lead in leads {
-      invariant is_up_to_date(ledger)
-      invariant has_counted(ledger)
-      invariant has_tried_all(ledger, known)
-      invariant if done == 0 { identical(ledger, surveyed) }
-      invariant ledger.samples.size >= survey.samples.size
-      invariant if surveyed.is_spent() { ledger.is_spent() }
-      invariant if done > 0 and not surveyed.is_spent() {
-        ledger.samples.size > survey.samples.size or ledger.is_stopped
-      }
-
-      pursue(lead, turn, request, edit ledger, x => ask_and_call(x, formula, go_on))
-    }
-
-    if ledger.samples.size == survey.samples.size {
-      prove leads.is_empty() or ledger.is_spent()
-      report = report_on(survey)
-      prove report.is_finished() or ledger.is_stopped or ledger.new_calls == request.budget
-      prove every sample in ledger.samples { is_among(sample, report.samples) }
-      prove covers_grid(report.samples, request, known, request.grid_points)
-      prove every sample in report.samples { request.low <= sample.x <= request.high }
-      prove keeps_all(report.samples, known, request)
-      return progress(ledger, :report(report))
-    }
-
-    // While the rounds make few calls among many samples, they only look near the last one's calls.
-    var recent = Recent.new(), seen = survey.samples.size
-    loop {
-      invariant is_up_to_date(ledger)
-      invariant has_counted(ledger)
-      invariant has_tried_all(ledger, known)
-      invariant ledger.low == request.low and ledger.high == request.high
-      invariant covers_grid(ledger.samples, request, known, request.grid_points)
-      invariant turn > 0
-      invariant survey.samples.size <= seen < ledger.samples.size
-      decreases ledger.budget - ledger.new_calls
-
-      nearby = recent.leads_after(ledger.samples[seen..], ledger.samples.size, survey)
-      seen = ledger.samples.size
-      if turn <= request.budget / 2 { turn *= 2 }
-
-      for lead in nearby {
-        invariant is_up_to_date(ledger)
-        invariant has_counted(ledger)
-        invariant has_tried_all(ledger, known)
-        invariant ledger.samples.size >= seen
-
-        pursue(lead, turn, request, edit ledger, x => ask_and_call(x, formula, go_on))
-      }
-
-      if ledger.samples.size == seen { break }
+      return
     }
   }
 }
@@ -257,16 +229,6 @@ export fn search_from_while(
 fn progress(ledger: Ledger, take outcome: Outcome) -> Progress {
   Progress { new_calls: ledger.new_calls, is_stopped: ledger.is_stopped, outcome }
 }
-
-fn ask_and_call(x: F64, formula: fn(F64) -> F64, go_on: fn() -> Bool) -> F64? {
-  if ask(go_on) { call_formula(x, formula) } else { none }
-}
-
-// A claim can't name a callback's calls, so claims name those of these two functions instead. The
-// callbacks are only passed on inside `ask_and_call`, so no other code has a way to call them that
-// the claims wouldn't count.
-fn call_formula(x: F64, formula: fn(F64) -> F64) -> F64 { formula(x) }
-fn ask(go_on: fn() -> Bool) -> Bool { go_on() }
 
 spec fn makes_sense(request: Request) -> Bool {
   -F64.infinity() < request.low <= request.high < F64.infinity()
@@ -310,26 +272,4 @@ spec fn are_the_answers(samples: [Sample], known: [Sample]) -> Bool {
         identical(sample.x, x) and identical(sample.value, value)
       }
     }
-}
-
-spec fn is_up_to_date(ledger: Ledger) -> Bool {
-  (every call_formula(x, _) returned value { is_among(Sample { x, value }, ledger.samples) })
-    and (every call_formula(x, _) returned _ { ledger.has_tried(x) })
-    and every sample in ledger.samples {
-      is_among(sample, ledger.known) or any call_formula(x, _) returned value {
-        identical(sample.x, x) and identical(sample.value, value)
-      }
-    }
-}
-
-spec fn has_counted(ledger: Ledger) -> Bool {
-  ledger.new_calls == call_formula.calls.size
-    and ledger.is_stopped == (ask returned false)
-    and ask.calls.size == ledger.new_calls + Int(ledger.is_stopped)
-}
-
-spec fn has_tried_all(ledger: Ledger, known: [Sample]) -> Bool {
-  every sample in known {
-    if ledger.low <= sample.x <= ledger.high { ledger.has_tried(sample.x) }
-  }
 }

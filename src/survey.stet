@@ -68,6 +68,24 @@ pub fn Survey.new(request: Request, samples: [Sample]) -> Survey {
   Survey { request, samples: samples.sorted_by(sample => sample.x) }
 }
 
+pub fn Survey.renew(edit self, samples: [Sample]) {
+  proved require every sample in samples { not sample.x.is_nan() }
+  proved require has_no_repeats(samples)
+  claim @is_of((old self).request, samples)
+
+  // Freeing the old list first keeps a large search from holding both.
+  @samples = []
+  @samples = samples.sorted_by(sample => sample.x)
+}
+
+// It has just these samples, in whatever order they're given.
+pub spec fn Survey.is_of(self, request: Request, samples: [Sample]) -> Bool {
+  identical(@request, request)
+    and @samples.size == samples.size
+    and (every sample in @samples { is_among(sample, samples) })
+    and every sample in samples { is_among(sample, @samples) }
+}
+
 // Surveys some neighboring samples as if there were no others. Returns none if they aren't in
 // order.
 pub fn Survey.of_part(request: Request, take samples: List<Sample>) -> Survey? {
