@@ -1,7 +1,7 @@
 // Looks for the bottom of a dip, where the formula may touch zero or cross it twice between
 // samples.
 
-import ./request { Request, most }
+import ./request { Request }
 import ./sample { Gap, Sample }
 
 // Three consecutive samples with the same sign, of which `bottom` is the nearest to zero. At an end
@@ -16,6 +16,10 @@ pub const least_step = 1.0 / 16.0
 
 pub const golden_section = 0.381966011250105
 
+// A step has done little if it leaves over this part of a dip's width. That's more than either
+// golden section.
+const slow_progress = 0.7
+
 pub fn Dip.span(self) -> Gap { Gap { left: @left, right: @right } }
 
 pub fn Dip.width(self) -> F64 { @right.x - @left.x }
@@ -29,7 +33,7 @@ pub spec fn Dip.is_open_in(self, samples: [Sample]) -> Bool {
 
 // Returns true if the dip could reach zero, and hasn't been seen to lie within tolerance
 // throughout.
-pub fn Dip.is_suspicious(self, request: Request) -> Bool {
+pub fn Dip.may_hide_root(self, request: Request) -> Bool {
   if request.is_near_zero(@left) and request.is_near_zero(@right) { return false }
 
   @sides().any(side => could_reach_zero(@bottom, side, @wider_side().width(), request))
@@ -52,7 +56,7 @@ pub fn Dip.next_input(self, last_width: F64) -> F64 {
   }
 
   wider = @wider_side()
-  if @width() > most * last_width { return @step_into(wider, golden_section) }
+  if @width() > slow_progress * last_width { return @step_into(wider, golden_section) }
 
   x = @vertex()
   is_useful =

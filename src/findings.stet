@@ -130,7 +130,7 @@ fn unfinished_dip(survey: Survey, index: Size) -> Stretch? {
     stretch.evidence.is_drawn_from(survey.samples) and stretch.has_grounds(survey.samples)
   }
 
-  if survey.suspicious_dip(index) is none { return none }
+  if survey.dip_to_follow(index) is none { return none }
 
   around = evidence(survey, widen(survey, Run { first: index, last: index }, 1))
   prove around.is_dip_at(survey.samples[index], survey.samples)

@@ -1,12 +1,86 @@
-// Looks past the noise around a root. The formula's noise may be up to half the tolerance, so the
-// samples that are nearest to a root can have either sign.
+// Tells the formula's features from its noise, which may be up to half the tolerance. Noise makes
+// ripples that look like dips, floors and zeros that come by chance, and wrong signs beside a root.
 
 part of survey
+
+// A dip may be a ripple if there are this many others nearby.
+const dips_in_noise = 3
+
+// A zero may have come by chance if this many others are close behind it. One may just be the other
+// root of a pair.
+const zeros_in_noise = 2
 
 // A gap beside a root needs no look if the formula would rise by no more than this many tolerances
 // across it. The calls that make it so aim for a height that's well inside that.
 const clear_rise = 16.0
 const aimed_rise = 4.0
+
+// Noise makes dips wherever samples are close, and following one makes more. So where several dips
+// are parted by no more than the tolerance, all but the lowest are taken for ripples of noise.
+fn Survey.is_ripple(self, index: Size) -> Bool {
+  require index < @samples.size
+
+  height = @samples[index].height()
+  var has_lower = false, other_dips = 0
+  for direction in [-1, 1] {
+    for count in 1..=nearby_samples {
+      at = index + direction * count
+      sample = @samples.get(at) else break
+      if not sample.height() <= height + @request.tolerance { break }
+      if sample.height() < height { has_lower = true }
+      if @is_below_neighbors(at) { other_dips += 1 }
+    }
+  }
+
+  has_lower and other_dips >= dips_in_noise
+}
+
+fn Survey.is_below_neighbors(self, index: Size) -> Bool {
+  require index < @samples.size
+
+  [index - 1, index + 1].all(beside => {
+    @samples.get(beside) is some(neighbor) and neighbor.height() > @samples[index].height()
+  })
+}
+
+// A corner's stairs only climb, but rounded noise has floors everywhere. This counts how often the
+// samples close beside a floor turn back down.
+fn Survey.count_crests(self, end: Size, step: Int) -> Size {
+  require end < @samples.size, -1 <= step <= 1
+  claim result <= nearby_samples
+
+  var crests = 0, stair = @samples[end], is_climbing = true
+  for count in 1..=nearby_samples {
+    sample = @samples.get(end + step * count) else break
+    if not @request.is_fine(Gap.joining(@samples[end], sample)) { break }
+    if is_one_stair(stair, sample) { continue }
+
+    if is_climbing and sample.height() < stair.height() { crests += 1 }
+    (stair, is_climbing) = (sample, sample.height() > stair.height())
+  }
+
+  crests
+}
+
+// Rounding can make a formula zero again and again near a root, and a call beside each such zero
+// would creep through them all. So a zero isn't lone if others are closer behind it than the far
+// end of its gap, and that gap is halved instead.
+fn Survey.is_lone_zero(self, index: Size, far_end: Size) -> Bool {
+  require index < @samples.size, far_end < @samples.size
+
+  step = away_from(far_end, index)
+  if not @is_zero(index) or @is_zero(index + step) { return false }
+
+  x = @samples[index].x
+  var others = 0
+  for count in 1..=nearby_samples {
+    sample = @samples.get(index + step * count) else break
+    if (sample.x - x).abs() >= (@samples[far_end].x - x).abs() { break }
+    if sample.value == 0.0 { others += 1 }
+  }
+
+  others < zeros_in_noise
+}
 
 // Returns true if the gap leads away from a root, and its ends may only agree in sign through
 // noise.
@@ -14,10 +88,10 @@ fn Survey.may_hide_crossing(self, index: Size, gap: Gap) -> Bool {
   require index < @samples.size - 1
 
   if gap.best().height() > @request.tolerance / 2.0 or not gap.keeps_sign() { return false }
-  if @request.is_flat(gap) or @request.is_resolved(gap) { return false }
+  if @request.are_ends_near_zero(gap) or @request.is_resolved(gap) { return false }
 
   (inner, outer) = @ends_by_height(index)
-  if @suspicious_dip(inner) is not none or @is_crossing_in_step(inner, outer) { return false }
+  if @dip_to_follow(inner) is not none or @is_crossing_in_step(inner, outer) { return false }
 
   // The outer end may be low just because the crossing is near it, so the slope beyond it counts.
   next = @samples.get(outer + away_from(inner, outer)) else return true

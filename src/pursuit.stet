@@ -77,10 +77,12 @@ fn Pursuit.advance(edit self, sample: Sample, request: Request) -> Bool {
     :narrowing(brent, goal) => brent.advance(sample) and not is_done(brent.bracket(), goal, request)
     :descending(dip, last_width, goal) => {
       last_width = dip.width()
-      dip.advance(sample) and dip.has_room() and dip.width() > goal and dip.is_suspicious(request)
+      dip.advance(sample) and dip.has_room() and dip.width() > goal and dip.may_hide_root(request)
     }
     :bisecting(gap, goal) => {
-      move_end(edit gap, sample) and not is_done(gap, goal, request) and not request.is_flat(gap)
+      move_end(edit gap, sample)
+        and not is_done(gap, goal, request)
+        and not request.are_ends_near_zero(gap)
     }
     :probing(_) => false
   }

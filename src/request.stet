@@ -76,19 +76,18 @@ pub fn Request.is_resolved(self, gap: Gap) -> Bool {
 
 pub fn Request.is_near_zero(self, sample: Sample) -> Bool { sample.height() <= @tolerance }
 
-// Returns true if both ends of the gap are near zero.
-pub fn Request.is_flat(self, gap: Gap) -> Bool {
+pub fn Request.are_ends_near_zero(self, gap: Gap) -> Bool {
   @is_near_zero(gap.left) and @is_near_zero(gap.right)
 }
 
-// A part that's more than either golden section of the whole.
-pub const most = 0.7
+// Zeros that are further apart than this part of a grid step are separate roots, or a flat one.
+const wide_part = 0.7
 
-// Returns true if the gap is most of a grid step, or more.
+// Returns true if the gap is most of a grid step, or more. A root that's this wide is `flat`.
 pub fn Request.is_wide(self, gap: Gap) -> Bool {
   require @grid_points >= 2
 
-  gap.width() > @part_of_step(most, gap)
+  gap.width() > @part_of_step(wide_part, gap)
 }
 
 // Returns true if the gap is too small for the coarsest resolution to see into.

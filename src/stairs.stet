@@ -28,28 +28,9 @@ fn Survey.may_hide_stair(self, index: Size, gap: Gap) -> Bool {
 
   // One crest may just part this corner from another.
   walls.any(wall => @is_steep(wall, gap))
-    and @suspicious_dip(bottom) is none
+    and @dip_to_follow(bottom) is none
     and @count_crests(first, -1) + @count_crests(last, 1) <= 1
     and @is_worth_narrowing(left, bottom, right)
-}
-
-// A corner's stairs only climb, but rounded noise has floors everywhere. This counts how often the
-// samples close beside a floor turn back down.
-fn Survey.count_crests(self, end: Size, step: Int) -> Size {
-  require end < @samples.size, -1 <= step <= 1
-  claim result <= ripple_reach
-
-  var crests = 0, stair = @samples[end], is_climbing = true
-  for count in 1..=ripple_reach {
-    sample = @samples.get(end + step * count) else break
-    if not @request.is_fine(Gap.joining(@samples[end], sample)) { break }
-    if is_one_stair(stair, sample) { continue }
-
-    if is_climbing and sample.height() < stair.height() { crests += 1 }
-    (stair, is_climbing) = (sample, sample.height() > stair.height())
-  }
-
-  crests
 }
 
 // A golden section from the lower end closes in on the floor soonest.
@@ -85,7 +66,7 @@ fn Survey.leads_down(self, bottom: Size, rim: Size) -> Bool {
   if rim == bottom { return false }
 
   start = @samples[bottom]
-  for count in 0..ripple_reach {
+  for count in 0..nearby_samples {
     at = rim + away_from(bottom, rim) * count
     sample = @samples.get(at) else break
     if not is_one_stair(start, sample) { return @is_lower(at, bottom) or @is_zero(at) }
@@ -101,7 +82,7 @@ fn Survey.trend_past_stairs(self, end: Size, far_end: Size) -> Trend {
 
   var side = List<Sample>(), at: Int = end
   side.reserve(steps_to_judge + 1)
-  for _ in 0..ripple_reach {
+  for _ in 0..nearby_samples {
     sample = @samples.get(at) else break
     if not (side.last() is some(inner) and is_one_stair(inner, sample)) { side.push(sample) }
     if side.size > steps_to_judge { break }

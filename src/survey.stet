@@ -5,7 +5,7 @@ part noise, stairs, twins
 
 import ./dip { Dip, could_reach_zero, golden_section, least_step }
 import ./report { needs_narrowing }
-import ./request { Request, most }
+import ./request { Request }
 import ./sample { Gap, Sample, has_no_repeats, is_among, is_in_order, is_one_stair, is_untried }
 import ./trend { Trend, steps_to_judge, trend }
 
@@ -17,12 +17,13 @@ pub type Survey { pub readonly request: Request, pub readonly samples: List<Samp
 // A sign change is only judged once each side has a sample within this many widths of it.
 const judging_distance = 4.0
 
-// A dip may be noise if there are this many others within so many samples on either side of it.
-const dips_in_noise = 3
-const ripple_reach = 32
+// No gap between samples near zero is left wider than this part of the run that it's in. That's
+// more than either golden section, so one probe is enough.
+const widest_hump = 0.7
 
-// So may a zero, if this many others are close behind it. One may just be the other root of a pair.
-const zeros_in_noise = 2
+// A rule that looks for ripples, zeros, crests or stairs around a sample goes this many samples
+// each way at most, so that judging every sample doesn't take quadratic time.
+const nearby_samples = 32
 
 // A place that needs more calls.
 pub type Lead =
@@ -106,7 +107,7 @@ pub fn Survey.gap(self, index: Int) -> Gap? {
 }
 
 pub spec fn Survey.is_settled(self) -> Bool {
-  every index in 0..@samples.size { @gap_lead(index) is none and @suspicious_dip(index) is none }
+  every index in 0..@samples.size { @gap_lead(index) is none and @dip_to_follow(index) is none }
 }
 
 // Returns all the leads, with those that are likeliest to hold a root first.
@@ -124,7 +125,7 @@ pub fn Survey.leads(self) -> List<Lead> {
 // Adds the leads of the gap that begins at a sample, and of the dip whose bottom it is.
 pub inline fn Survey.add_leads(self, index: Size, edit leads: List<Lead>) {
   if @gap_lead(index) is some(lead) { leads.push(lead) }
-  if @suspicious_dip(index) is some(dip) { leads.push(@dip_lead(index, dip)) }
+  if @dip_to_follow(index) is some(dip) { leads.push(@dip_lead(index, dip)) }
 }
 
 pub fn Survey.gap_lead(self, index: Size) -> Lead? {
@@ -192,7 +193,7 @@ fn needs_probe(side: Gap, sign_change: Gap) -> Bool {
 fn Survey.is_edge_settled(self, index: Size, gap: Gap) -> Bool {
   require index < @samples.size - 1
 
-  if @request.is_flat(gap) { return true }
+  if @request.are_ends_near_zero(gap) { return true }
   if not @request.is_resolved(gap) { return false }
   @request.is_near_zero(gap.best())
     or not @trends_past_twins(index, index + 1).any(side => side.nears_zero())
@@ -203,41 +204,21 @@ fn Survey.is_edge_settled(self, index: Size, gap: Gap) -> Bool {
 fn Survey.may_hide_hump(self, index: Size, gap: Gap) -> Bool {
   require index < @samples.size - 1
 
-  if not @request.is_flat(gap) or @request.is_resolved(gap) { return false }
+  if not @request.are_ends_near_zero(gap) or @request.is_resolved(gap) { return false }
   if @request.is_wide(gap) { return true }
 
   var run = gap
   for sample in reverse @samples[..index] {
-    if not @request.is_near_zero(sample) or gap.width() <= most * run.width() { break }
+    if not @request.is_near_zero(sample) or gap.width() <= widest_hump * run.width() { break }
     run.left = sample
   }
 
   for sample in @samples[index + 1..] {
-    if not @request.is_near_zero(sample) or gap.width() <= most * run.width() { break }
+    if not @request.is_near_zero(sample) or gap.width() <= widest_hump * run.width() { break }
     run.right = sample
   }
 
-  gap.width() > most * run.width()
-}
-
-// Rounding can make a formula zero again and again near a root, and a call beside each such zero
-// would creep through them all. So a zero isn't lone if others are closer behind it than the far
-// end of its gap, and that gap is halved instead.
-fn Survey.is_lone_zero(self, index: Size, far_end: Size) -> Bool {
-  require index < @samples.size, far_end < @samples.size
-
-  step = away_from(far_end, index)
-  if not @is_zero(index) or @is_zero(index + step) { return false }
-
-  x = @samples[index].x
-  var others = 0
-  for count in 1..=ripple_reach {
-    sample = @samples.get(index + step * count) else break
-    if (sample.x - x).abs() >= (@samples[far_end].x - x).abs() { break }
-    if sample.value == 0.0 { others += 1 }
-  }
-
-  others < zeros_in_noise
+  gap.width() > widest_hump * run.width()
 }
 
 fn Survey.is_zero(self, index: Int) -> Bool { @samples.get(index)?.value == 0.0 }
@@ -251,7 +232,7 @@ fn Survey.beside(self, zero: Sample, neighbor: Sample) -> F64 {
 }
 
 // Returns the dip whose bottom is this sample, if it needs a closer look.
-pub fn Survey.suspicious_dip(self, index: Size) -> Dip? {
+pub fn Survey.dip_to_follow(self, index: Size) -> Dip? {
   claim if result is some(dip) { dip.is_open_in(@samples) }
   claim if result is not none {
     index < @samples.size
@@ -273,7 +254,7 @@ fn Survey.dip_between(self, first: Size, index: Size, last: Size) -> Dip? {
   require first < @samples.size, index < @samples.size, last < @samples.size
 
   dip = Dip { left: @samples[first], bottom: @samples[index], right: @samples[last] }
-  if not dip.has_room() or not dip.is_suspicious(@request) { return none }
+  if not dip.has_room() or not dip.may_hide_root(@request) { return none }
   if @request.is_fine(dip.span()) and @is_ripple(index) { return none }
   if @leads_down(index, first) or @leads_down(index, last) { return none }
   if @is_worth_narrowing(first, index, last) { dip } else { none }
@@ -290,34 +271,6 @@ fn Survey.is_worth_narrowing(self, first: Size, index: Size, last: Size) -> Bool
     and [@trend_past_stairs(first, last), @trend_past_stairs(last, first)].has(:vanishing)
 }
 
-// Noise makes dips wherever samples are close, and following one makes more. So where several dips
-// are parted by no more than the tolerance, all but the lowest are taken for ripples of noise.
-fn Survey.is_ripple(self, index: Size) -> Bool {
-  require index < @samples.size
-
-  height = @samples[index].height()
-  var has_lower = false, other_dips = 0
-  for direction in [-1, 1] {
-    for count in 1..=ripple_reach {
-      at = index + direction * count
-      sample = @samples.get(at) else break
-      if not sample.height() <= height + @request.tolerance { break }
-      if sample.height() < height { has_lower = true }
-      if @is_below_neighbors(at) { other_dips += 1 }
-    }
-  }
-
-  has_lower and other_dips >= dips_in_noise
-}
-
-fn Survey.is_below_neighbors(self, index: Size) -> Bool {
-  require index < @samples.size
-
-  [index - 1, index + 1].all(beside => {
-    @samples.get(beside) is some(neighbor) and neighbor.height() > @samples[index].height()
-  })
-}
-
 // Returns true if the gap is the floor of a suspicious dip that three samples don't show. Either
 // its ends tie, or it's the last gap before an end and the steep side is beyond it.
 fn Survey.may_hide_dip(self, index: Size, gap: Gap) -> Bool {
@@ -330,7 +283,7 @@ fn Survey.may_hide_dip(self, index: Size, gap: Gap) -> Bool {
   if gap.left.value != gap.right.value {
     is_at_end = first == index or last == index + 1
     if not is_at_end or @request.is_resolved(gap) { return false }
-    if @suspicious_dip(index) is not none or @suspicious_dip(index + 1) is not none { return false }
+    if @dip_to_follow(index) is not none or @dip_to_follow(index + 1) is not none { return false }
   }
 
   walls = [
@@ -342,7 +295,8 @@ fn Survey.may_hide_dip(self, index: Size, gap: Gap) -> Bool {
 
 // Returns true if the formula could reach zero in a dip's floor, going by this wall of the dip.
 fn Survey.is_steep(self, wall: Gap, floor: Gap) -> Bool {
-  not @request.is_flat(wall) and could_reach_zero(floor.best(), wall, floor.width(), @request)
+  not @request.are_ends_near_zero(wall)
+    and could_reach_zero(floor.best(), wall, floor.width(), @request)
 }
 
 // Returns the index of a dip's rim on one side. That's the bottom's neighbor if it's further from

@@ -19,13 +19,13 @@ fn Survey.twins_hide_dip(self, index: Size, gap: Gap) -> Bool {
   require index < @samples.size - 1
 
   (left, right) = (index, index + 1)
-  if not gap.keeps_sign() or @request.is_flat(gap) { return false }
-  if @suspicious_dip(left) is not none or @suspicious_dip(right) is not none { return false }
+  if not gap.keeps_sign() or @request.are_ends_near_zero(gap) { return false }
+  if @dip_to_follow(left) is not none or @dip_to_follow(right) is not none { return false }
 
   (left_walls, right_walls) = (@walls(left, right), @walls(right, left))
   (left_top, right_top) = (@highest_twin(left, right), @highest_twin(right, left))
-  if left_walls.any(wall => @is_suspicious_dip(wall.rim, wall.foot, right_top)) { return true }
-  if right_walls.any(wall => @is_suspicious_dip(left_top, wall.foot, wall.rim)) { return true }
+  if left_walls.any(wall => @makes_dip_to_follow(wall.rim, wall.foot, right_top)) { return true }
+  if right_walls.any(wall => @makes_dip_to_follow(left_top, wall.foot, wall.rim)) { return true }
 
   // The gap may still be a dip's floor, as in `may_hide_dip`.
   if left_walls.is_empty() or right_walls.is_empty() { return false }
@@ -111,7 +111,8 @@ fn Survey.highest_twin(self, end: Size, far_end: Size) -> Size {
   highest
 }
 
-fn Survey.is_suspicious_dip(self, first: Size, bottom: Size, last: Size) -> Bool {
+// Returns true if these samples would make a dip to follow, with those between them left out.
+fn Survey.makes_dip_to_follow(self, first: Size, bottom: Size, last: Size) -> Bool {
   require bottom < @samples.size
 
   (first == bottom or @is_lower(bottom, first))
