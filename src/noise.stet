@@ -21,18 +21,17 @@ fn Survey.is_ripple(self, index: Size) -> Bool {
   require index < @samples.size
 
   height = @samples[index].height()
-  var has_lower = false, other_dips = 0
-  for direction in [-1, 1] {
-    for count in 1..=nearby_samples {
-      at = index + direction * count
-      sample = @samples.get(at) else break
-      if not sample.height() <= height + @request.tolerance { break }
-      if sample.height() < height { has_lower = true }
-      if @is_below_neighbors(at) { other_dips += 1 }
-    }
+  top = height + @request.tolerance
+  first = @walk(index, :left, sample => sample.height() <= top, nearby_samples)
+  last = @walk(index, :right, sample => sample.height() <= top, nearby_samples)
+  if not @between(first, last).any(sample => sample.height() < height) { return false }
+
+  var other_dips = 0
+  for at in first..last + 1 {
+    if at != index and @is_below_neighbors(at) { other_dips += 1 }
   }
 
-  has_lower and other_dips >= dips_in_noise
+  other_dips >= dips_in_noise
 }
 
 fn Survey.is_below_neighbors(self, index: Size) -> Bool {
@@ -45,14 +44,16 @@ fn Survey.is_below_neighbors(self, index: Size) -> Bool {
 
 // A corner's stairs only climb, but rounded noise has floors everywhere. This counts how often the
 // samples close beside a floor turn back down.
-fn Survey.count_crests(self, end: Size, step: Int) -> Size {
-  require end < @samples.size, -1 <= step <= 1
-  claim result <= nearby_samples
+fn Survey.count_crests(self, end: Size, outward: Direction) -> Size {
+  require end < @samples.size
 
-  var crests = 0, stair = @samples[end], is_climbing = true
-  for count in 1..=nearby_samples {
-    sample = @samples.get(end + step * count) else break
-    if not @request.is_fine(Gap.joining(@samples[end], sample)) { break }
+  start = @samples[end]
+  last = @walk(end, outward, sample => @request.is_fine(Gap.joining(start, sample)), nearby_samples)
+  var path = copy @between(end, last)
+  if outward is :left { path.reverse() }
+
+  var crests = 0, stair = start, is_climbing = true
+  for sample in path {
     if is_one_stair(stair, sample) { continue }
 
     if is_climbing and sample.height() < stair.height() { crests += 1 }
@@ -65,21 +66,14 @@ fn Survey.count_crests(self, end: Size, step: Int) -> Size {
 // Rounding can make a formula zero again and again near a root, and a call beside each such zero
 // would creep through them all. So a zero isn't lone if others are closer behind it than the far
 // end of its gap, and that gap is halved instead.
-fn Survey.is_lone_zero(self, index: Size, far_end: Size) -> Bool {
-  require index < @samples.size, far_end < @samples.size
+fn Survey.is_lone_zero(self, end: Size, outward: Direction, gap: Gap) -> Bool {
+  require end < @samples.size
 
-  step = away_from(far_end, index)
-  if not @is_zero(index) or @is_zero(index + step) { return false }
+  if not @is_zero(end) or @is_zero(end + outward.step) { return false }
 
-  x = @samples[index].x
-  var others = 0
-  for count in 1..=nearby_samples {
-    sample = @samples.get(index + step * count) else break
-    if (sample.x - x).abs() >= (@samples[far_end].x - x).abs() { break }
-    if sample.value == 0.0 { others += 1 }
-  }
-
-  others < zeros_in_noise
+  x = @samples[end].x
+  last = @walk(end, outward, sample => (sample.x - x).abs() < gap.width(), nearby_samples)
+  @between(end, last).count(sample => sample.value == 0.0 and sample.x != x) < zeros_in_noise
 }
 
 // Returns true if the gap leads away from a root, and its ends may only agree in sign through
@@ -94,7 +88,7 @@ fn Survey.may_hide_crossing(self, index: Size, gap: Gap) -> Bool {
   if @dip_to_follow(inner) is not none or @is_crossing_in_step(inner, outer) { return false }
 
   // The outer end may be low just because the crossing is near it, so the slope beyond it counts.
-  next = @samples.get(outer + away_from(inner, outer)) else return true
+  next = @samples.get(outer + Direction.between(inner, outer).step) else return true
   beyond = Gap.joining(@samples[outer], next)
   rise = (beyond.right.value - beyond.left.value).abs() * (gap.width() / beyond.width())
   limit = clear_rise * @request.tolerance
@@ -106,8 +100,9 @@ fn Survey.may_hide_crossing(self, index: Size, gap: Gap) -> Bool {
 fn Survey.is_crossing_in_step(self, inner: Size, outer: Size) -> Bool {
   require inner < @samples.size, outer < @samples.size
 
-  end = @band_end(inner, outer)
-  across = @samples.get(end + away_from(outer, inner)) else return false
+  inward = Direction.between(outer, inner)
+  end = @band_end(inner, inward)
+  across = @samples.get(end + inward.step) else return false
   Gap.joining(across, @samples[outer]).changes_sign()
     and not @request.meets_grid(Gap.joining(@samples[inner], @samples[end]))
 }
@@ -124,7 +119,7 @@ fn Survey.input_past_noise(self, index: Size, gap: Gap) -> F64 {
   least = max(@request.resolution_in(gap) / 2.0, x.abs() * F64.epsilon())
   guess = max(fall.pow(1.0 / @order_of_root(inner, outer)) * gap.width(), least)
 
-  seen = (x - @samples[@band_end(inner, outer)].x).abs()
+  seen = (x - @samples[@band_end(inner, Direction.between(outer, inner))].x).abs()
   step = if guess > 2.0 * seen { guess } else { seen.sqrt() * gap.width().sqrt() }
   x + min(step, golden_section * gap.width()).copysign(@samples[outer].x - x)
 }
@@ -134,7 +129,7 @@ fn Survey.input_past_noise(self, index: Size, gap: Gap) -> F64 {
 fn Survey.order_of_root(self, inner: Size, outer: Size) -> F64 {
   require inner < @samples.size, outer < @samples.size
 
-  beyond = outer + away_from(inner, outer)
+  beyond = outer + Direction.between(inner, outer).step
   if not @is_lower(outer, beyond) { return 1.0 }
 
   (root, near, far) = (@samples[inner], @samples[outer], @samples[beyond])
@@ -143,15 +138,8 @@ fn Survey.order_of_root(self, inner: Size, outer: Size) -> F64 {
 }
 
 // Goes on from a sample that's within tolerance, and returns the index of the last one that is.
-fn Survey.band_end(self, index: Size, origin: Size) -> Size {
+fn Survey.band_end(self, index: Size, toward: Direction) -> Size {
   require index < @samples.size
 
-  var end = index
-  for count in 1..@samples.size {
-    at = index + away_from(origin, index) * count
-    if not @request.is_near_zero(@samples.get(at) else break) { break }
-    end = at
-  }
-
-  end
+  @walk(index, toward, sample => @request.is_near_zero(sample))
 }

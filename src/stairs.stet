@@ -15,8 +15,8 @@ fn Survey.may_hide_stair(self, index: Size, gap: Gap) -> Bool {
 
   (bottom, _) = @ends_by_height(index)
   widest = gap.width() / narrowest_stair
-  first = @stair_end(bottom, -1, widest) else return false
-  last = @stair_end(bottom, 1, widest) else return false
+  first = @stair_end(bottom, :left, widest) else return false
+  last = @stair_end(bottom, :right, widest) else return false
   if first == last or not @samples[last].x - @samples[first].x < widest { return false }
 
   left = @rim(first, first - 1) else return false
@@ -29,7 +29,7 @@ fn Survey.may_hide_stair(self, index: Size, gap: Gap) -> Bool {
   // One crest may just part this corner from another.
   walls.any(wall => @is_steep(wall, gap))
     and @dip_to_follow(bottom) is none
-    and @count_crests(first, -1) + @count_crests(last, 1) <= 1
+    and @count_crests(first, :left) + @count_crests(last, :right) <= 1
     and @is_worth_narrowing(left, bottom, right)
 }
 
@@ -42,20 +42,17 @@ fn Survey.input_beside_stair(self, index: Size) -> F64 {
 }
 
 // Returns the index of the last sample on this one's stair, or none if it's further than `reach`.
-fn Survey.stair_end(self, index: Size, step: Int, reach: F64) -> Size? {
-  require index < @samples.size, -1 <= step <= 1
+fn Survey.stair_end(self, index: Size, toward: Direction, reach: F64) -> Size? {
+  require index < @samples.size
   claim if result is some(end) { end < @samples.size }
 
-  var end = index
-  for count in 1..@samples.size {
-    at = index + step * count
-    sample = @samples.get(at) else break
-    if not is_one_stair(@samples[index], sample) { break }
-    if (sample.x - @samples[index].x).abs() > reach { return none }
-    end = at
-  }
+  start = @samples[index]
+  end = @walk(index, toward, sample => {
+    is_one_stair(start, sample) and (sample.x - start.x).abs() <= reach
+  })
 
-  end
+  next = @samples.get(end + toward.step) else return end
+  if is_one_stair(start, next) { none } else { end }
 }
 
 // A tilted stair has a dip at one end, and following that would show the next stair's, and so on.
@@ -65,28 +62,33 @@ fn Survey.leads_down(self, bottom: Size, rim: Size) -> Bool {
 
   if rim == bottom { return false }
 
-  start = @samples[bottom]
-  for count in 0..nearby_samples {
-    at = rim + away_from(bottom, rim) * count
-    sample = @samples.get(at) else break
-    if not is_one_stair(start, sample) { return @is_lower(at, bottom) or @is_zero(at) }
-    if not @request.is_fine(Gap.joining(start, sample)) { break }
-  }
+  // The walk's first step is onto the rim. It leaves one of the nearby samples to be the next
+  // stair.
+  (start, outward) = (@samples[bottom], Direction.between(bottom, rim))
+  end = @walk(
+    rim - outward.step,
+    outward,
+    sample => is_one_stair(start, sample) and @request.is_fine(Gap.joining(start, sample)),
+    nearby_samples - 1,
+  )
 
-  false
+  next = end + outward.step
+  not is_one_stair(start, @samples.get(next) else return false)
+    and (@is_lower(next, bottom) or @is_zero(next))
 }
 
 // Like `trend_past_twins`, but goes by one sample from each stair, since a tie would look level.
 fn Survey.trend_past_stairs(self, end: Size, far_end: Size) -> Trend {
   require far_end < @samples.size
 
+  outward = Direction.between(far_end, end)
   var side = List<Sample>(), at: Int = end
   side.reserve(steps_to_judge + 1)
   for _ in 0..nearby_samples {
     sample = @samples.get(at) else break
     if not (side.last() is some(inner) and is_one_stair(inner, sample)) { side.push(sample) }
     if side.size > steps_to_judge { break }
-    at += away_from(far_end, end) * (1 + @count_twins(at, far_end))
+    at += outward.step * (1 + @count_twins(at, outward, @samples[far_end]))
   }
 
   trend(side, @samples[far_end].x)

@@ -1,7 +1,7 @@
 // Reads the samples so far, and says where to look next. It goes by the samples alone, and not by
 // how they came to be taken.
 
-part noise, stairs, twins
+part noise, stairs, twins, walk
 
 import ./dip { Dip, could_reach_zero, golden_section, least_step }
 import ./report { needs_narrowing }
@@ -20,10 +20,6 @@ const judging_distance = 4.0
 // No gap between samples near zero is left wider than this part of the run that it's in. That's
 // more than either golden section, so one probe is enough.
 const widest_hump = 0.7
-
-// A rule that looks for ripples, zeros, crests or stairs around a sample goes this many samples
-// each way at most, so that judging every sample doesn't take quadratic time.
-const nearby_samples = 32
 
 // A place that needs more calls.
 pub type Lead =
@@ -150,8 +146,8 @@ pub fn Survey.gap_lead(self, index: Size) -> Lead? {
   if @may_hide_stair(index, gap) { return :probe(gap.inside(@input_beside_stair(index))) }
   if @may_hide_crossing(index, gap) { return :probe(gap.inside(@input_past_noise(index, gap))) }
   if gap.left.region() == gap.right.region() or @is_edge_settled(index, gap) { return none }
-  if @is_lone_zero(index, index + 1) { return :probe(@beside(gap.left, gap.right)) }
-  if @is_lone_zero(index + 1, index) { return :probe(@beside(gap.right, gap.left)) }
+  if @is_lone_zero(index, :left, gap) { return :probe(@beside(gap.left, gap.right)) }
+  if @is_lone_zero(index + 1, :right, gap) { return :probe(@beside(gap.right, gap.left)) }
   :edge(gap)
 }
 

@@ -22,8 +22,8 @@ fn Survey.twins_hide_dip(self, index: Size, gap: Gap) -> Bool {
   if not gap.keeps_sign() or @request.are_ends_near_zero(gap) { return false }
   if @dip_to_follow(left) is not none or @dip_to_follow(right) is not none { return false }
 
-  (left_walls, right_walls) = (@walls(left, right), @walls(right, left))
-  (left_top, right_top) = (@highest_twin(left, right), @highest_twin(right, left))
+  (left_walls, right_walls) = (@walls(left, :left), @walls(right, :right))
+  (left_top, right_top) = (@highest_twin(left, :left), @highest_twin(right, :right))
   if left_walls.any(wall => @makes_dip_to_follow(wall.rim, wall.foot, right_top)) { return true }
   if right_walls.any(wall => @makes_dip_to_follow(left_top, wall.foot, wall.rim)) { return true }
 
@@ -51,25 +51,31 @@ inline fn Survey.may_have_twins_near(self, index: Size) -> Bool {
 
 // Returns the walls that could stand beyond one end of a gap, if some twins were left out. The foot
 // is that end or a twin of it, and the rim is the next sample or a twin of that.
-fn Survey.walls(self, end: Size, far_end: Size) -> List<Wall> {
+fn Survey.walls(self, end: Size, outward: Direction) -> List<Wall> {
   require end < @samples.size
   claim every wall in result { wall.foot < @samples.size and wall.rim < @samples.size }
 
-  step = away_from(far_end, end)
-  twins = @count_twins(end, far_end)
-  next = end + step * (twins + 1)
+  twins = @count_end_twins(end, outward)
+  next = end + outward.step * (twins + 1)
   var walls = List<Wall>(), foot = end
-  for count in 1..=twins + 1 + @count_twins(next, end) {
-    at = end + step * count
-
-    // A twin may be a rim too, if what's in its way is a much closer twin, of it or of the end.
-    // Allowing any would make a dip of each cluster in noise.
-    may_be_rim = count > twins or @are_twins(end, end + step, at) or @are_twins(at, end + step, end)
+  for count in 1..=twins + 1 + @count_twins(next, outward, @samples[end]) {
+    at = end + outward.step * count
+    may_be_rim = count > twins or @may_twin_be_rim(at, end, outward)
     if may_be_rim and @rim(foot, at) is some(rim) { walls.push(Wall { foot, rim }) }
     if count <= twins and @is_lower(at, foot) { foot = at }
   }
 
   if walls.size <= most_walls { walls } else { @thin_out(walls) }
+}
+
+// A twin of a gap's end may be a rim too, if what's in its way is a much closer twin, of it or of
+// the end. Allowing any would make a dip of each cluster in noise.
+fn Survey.may_twin_be_rim(self, index: Int, end: Size, outward: Direction) -> Bool {
+  require end < @samples.size
+
+  twin = @samples.get(index) else return false
+  in_the_way = @samples.get(end + outward.step) else return false
+  @are_twins(@samples[end], in_the_way, twin) or @are_twins(twin, in_the_way, @samples[end])
 }
 
 // Judging a wall may take a look at every twin, so judging them all would take quadratic time. This
@@ -99,12 +105,12 @@ fn Survey.rise(self, wall: Wall) -> F64 {
 }
 
 // Returns the index of whichever is furthest from zero, of a gap's end and its twins.
-fn Survey.highest_twin(self, end: Size, far_end: Size) -> Size {
+fn Survey.highest_twin(self, end: Size, outward: Direction) -> Size {
   require end < @samples.size
 
   var highest = end
-  for count in 1..=@count_twins(end, far_end) {
-    at = end + away_from(far_end, end) * count
+  for count in 1..=@count_end_twins(end, outward) {
+    at = end + outward.step * count
     if @is_lower(highest, at) { highest = at }
   }
 
@@ -128,10 +134,9 @@ fn Survey.dip_lead(self, index: Size, dip: Dip) -> Lead {
   // This one has its root already, and single calls would make noise dearer.
   if @request.is_near_zero(dip.bottom) { return :dip(dip) }
 
-  for far_end in [index - 1, index + 1] {
-    side = min(index, far_end)
+  for (side, outward) in [(index - 1, Direction.right), (index, Direction.left)] {
     gap = @gap(side) else continue
-    if gap.keeps_sign() and gap.has_room() and @count_twins(index, far_end) > 0 {
+    if gap.keeps_sign() and gap.has_room() and @count_end_twins(index, outward) > 0 {
       return :probe(gap.inside(@input_past_twins(side)))
     }
   }
@@ -155,7 +160,7 @@ fn Survey.input_past_twins(self, index: Size) -> F64 {
 
   (end, far_end) = @ends_by_height(index)
   x = @samples[end].x
-  spread = x - @samples[end + away_from(far_end, end) * @count_twins(end, far_end)].x
+  spread = x - @samples[@last_twin(end, Direction.between(far_end, end), @samples[far_end])].x
   step = least_step * (@samples[far_end].x - x)
   x + if spread / step <= twin_distance { step } else { spread }
 }
@@ -170,33 +175,37 @@ fn Survey.trends_past_twins(self, first: Size, last: Size) -> [Trend; 2] {
 fn Survey.trend_past_twins(self, end: Size, far_end: Size) -> Trend {
   require far_end < @samples.size
 
+  outward = Direction.between(far_end, end)
   var side = List<Sample>(), at: Int = end
   side.reserve(steps_to_judge + 1)
   for _ in 0..=steps_to_judge {
     side.push(@samples.get(at) else break)
-    at += away_from(far_end, end) * (1 + @count_twins(at, far_end))
+    at += outward.step * (1 + @count_twins(at, outward, @samples[far_end]))
   }
 
   trend(side, @samples[far_end].x)
 }
 
-// Counts the twins behind a sample, as seen from the sample at `origin`.
-inline fn Survey.count_twins(self, index: Int, origin: Int) -> Size {
-  require -1 <= index <= @samples.size
+// Returns the index of a sample's furthest twin on one side, or its own if it has none there.
+inline fn Survey.last_twin(self, index: Size, outward: Direction, seen_from: Sample) -> Size {
+  require index < @samples.size
 
-  var twins = 0
-  for count in 1..@samples.size {
-    if not @are_twins(index, index + away_from(origin, index) * count, origin) { break }
-    twins = count
-  }
-
-  twins
+  sample = @samples[index]
+  @walk(index, outward, twin => @are_twins(sample, twin, seen_from))
 }
 
-inline fn Survey.are_twins(self, index: Int, other: Int, origin: Int) -> Bool {
-  sample = @samples.get(index) else return false
-  twin = @samples.get(other) else return false
-  if not is_close(sample, twin, @samples.get(origin) else return false) { return false }
+// There are none if there's no such sample.
+inline fn Survey.count_twins(self, index: Int, outward: Direction, seen_from: Sample) -> Size {
+  if 0 <= index < @samples.size { (@last_twin(index, outward, seen_from) - index).abs() } else { 0 }
+}
+
+// Counts the twins of a gap's end, as seen from its other end.
+fn Survey.count_end_twins(self, end: Size, outward: Direction) -> Size {
+  @count_twins(end, outward, @samples.get(end - outward.step) else return 0)
+}
+
+inline fn Survey.are_twins(self, sample: Sample, twin: Sample, seen_from: Sample) -> Bool {
+  if not is_close(sample, twin, seen_from) { return false }
 
   // The search checks each root with a call half a resolution from it, and has to believe that one.
   pair = Gap.joining(sample, twin)
@@ -222,9 +231,4 @@ fn Survey.ends_by_height(self, index: Size) -> (Size, Size) {
   require index < @samples.size - 1
 
   if @is_lower(index + 1, index) { (index + 1, index) } else { (index, index + 1) }
-}
-
-// Returns the step that leads on from an index.
-fn away_from(origin: Int, index: Int) -> Int {
-  if index < origin { -1 } else { 1 }
 }
