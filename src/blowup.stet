@@ -1,6 +1,6 @@
 // Tells a blowup from a jump, at a sign change that has been settled outside the tolerance.
 
-import ./sample { Gap, Sample, is_one_stair }
+import ./sample { Gap }
 import ./survey { Survey }
 import ./trend { steps_to_judge, trend }
 
@@ -11,7 +11,7 @@ const sudden_drop = 64.0
 pub fn samples_showing_blowup(survey: Survey, index: Size) -> Size? {
   require index < survey.samples.size - 1
 
-  if survey.trends(index, index + 1).has(:blowing_up) { return steps_to_judge }
+  if survey.trends(index, index + 1, :each_sample).has(:blowing_up) { return steps_to_judge }
   stairs_showing_blowup(survey, index, index + 1)
     else stairs_showing_blowup(survey, index + 1, index)
 }
@@ -22,24 +22,11 @@ fn stairs_showing_blowup(survey: Survey, end: Size, far_end: Size) -> Size? {
   require end < survey.samples.size, far_end < survey.samples.size
 
   origin = survey.samples[far_end]
-  var stairs = List<Sample>()
-  for count in 0..survey.samples.size {
-    sample = try survey.samples.get(if end < far_end { end - count } else { end + count })
-    if sample.region() != survey.samples[end].region() { return none }
+  side = survey.side(end, far_end, :up_stairs)
+  [top_stair, next_stair, ..] = side.samples else return none
 
-    if edit stairs.last() is some(stair) and is_one_stair(stair, sample) {
-      stair = sample
-      continue
-    }
-
-    stairs.push(sample)
-    if stairs.size > steps_to_judge {
-      // A top that's wide, or that may slope off gently between its samples, is a real jump's.
-      (top, drop) = (Gap.joining(stairs[0], origin), Gap.joining(stairs[1], origin))
-      is_rounding = survey.request.is_fine(drop) and drop.width() <= sudden_drop * top.width()
-      return if is_rounding and trend(stairs, origin.x) is :blowing_up { count } else { none }
-    }
-  }
-
-  none
+  // A top that's wide, or that may slope off gently between its samples, is a real jump's.
+  (top, drop) = (Gap.joining(top_stair, origin), Gap.joining(next_stair, origin))
+  is_rounding = survey.request.is_fine(drop) and drop.width() <= sudden_drop * top.width()
+  if is_rounding and trend(side.samples, origin.x) is :blowing_up { side.depth } else { none }
 }

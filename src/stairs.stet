@@ -76,20 +76,3 @@ fn Survey.leads_down(self, bottom: Size, rim: Size) -> Bool {
   not is_one_stair(start, @samples.get(next) else return false)
     and (@is_lower(next, bottom) or @is_zero(next))
 }
-
-// Like `trend_past_twins`, but goes by one sample from each stair, since a tie would look level.
-fn Survey.trend_past_stairs(self, end: Size, far_end: Size) -> Trend {
-  require far_end < @samples.size
-
-  outward = Direction.between(far_end, end)
-  var side = List<Sample>(), at: Int = end
-  side.reserve(steps_to_judge + 1)
-  for _ in 0..nearby_samples {
-    sample = @samples.get(at) else break
-    if not (side.last() is some(inner) and is_one_stair(inner, sample)) { side.push(sample) }
-    if side.size > steps_to_judge { break }
-    at += outward.step * (1 + @count_twins(at, outward, @samples[far_end]))
-  }
-
-  trend(side, @samples[far_end].x)
-}

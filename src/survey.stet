@@ -1,7 +1,7 @@
 // Reads the samples so far, and says where to look next. It goes by the samples alone, and not by
 // how they came to be taken.
 
-part noise, stairs, twins, walk
+part noise, sides, stairs, twins, walk
 
 import ./dip { Dip, could_reach_zero, golden_section, least_step }
 import ./report { needs_narrowing }
@@ -160,7 +160,7 @@ fn Survey.sign_change_lead(self, index: Size, gap: Gap) -> Lead? {
   if gap.has_room() and not @request.is_resolved(gap) { return narrowing }
   if @request.is_near_zero(gap.best()) { return none }
 
-  trends = @trends_past_twins(index, index + 1)
+  trends = @trends(index, index + 1, :past_twins)
   if trends.any(side => side.nears_zero()) { return narrowing }
 
   // An end that was close from the start has only distant samples behind it, and those show the
@@ -192,7 +192,7 @@ fn Survey.is_edge_settled(self, index: Size, gap: Gap) -> Bool {
   if @request.are_ends_near_zero(gap) { return true }
   if not @request.is_resolved(gap) { return false }
   @request.is_near_zero(gap.best())
-    or not @trends_past_twins(index, index + 1).any(side => side.nears_zero())
+    or not @trends(index, index + 1, :past_twins).any(side => side.nears_zero())
 }
 
 // Two samples near zero may be one root, or separate roots that were hit by chance. So no gap
@@ -263,8 +263,7 @@ fn Survey.is_worth_narrowing(self, first: Size, index: Size, last: Size) -> Bool
 
   // It's followed past the resolution while it heads for zero. That has to be steady, because in
   // noise each call makes new dips, and there would be no end to them.
-  not @request.is_near_zero(@samples[index])
-    and [@trend_past_stairs(first, last), @trend_past_stairs(last, first)].has(:vanishing)
+  not @request.is_near_zero(@samples[index]) and @trends(first, last, :down_stairs).has(:vanishing)
 }
 
 // Returns true if the gap is the floor of a suspicious dip that three samples don't show. Either
@@ -304,13 +303,4 @@ fn Survey.rim(self, bottom: Size, beside: Int) -> Size? {
   if not neighbor.value.is_finite() { return bottom }
 
   if @is_lower(bottom, beside) { beside } else { none }
-}
-
-// Returns the trends on the left and the right of the place between two samples.
-pub fn Survey.trends(self, first: Size, last: Size) -> [Trend; 2] {
-  require first <= last < @samples.size
-
-  left = @samples[..=first].last_items(steps_to_judge + 1).reversed()
-  right = @samples[last..].first_items(steps_to_judge + 1)
-  [trend(left, @samples[last].x), trend(right, @samples[first].x)]
 }

@@ -165,27 +165,6 @@ fn Survey.input_past_twins(self, index: Size) -> F64 {
   x + if spread / step <= twin_distance { step } else { spread }
 }
 
-// Like `trends`, but goes by one sample from each set of twins, since a tie would look level.
-fn Survey.trends_past_twins(self, first: Size, last: Size) -> [Trend; 2] {
-  require first < @samples.size, last < @samples.size
-
-  [@trend_past_twins(first, last), @trend_past_twins(last, first)]
-}
-
-fn Survey.trend_past_twins(self, end: Size, far_end: Size) -> Trend {
-  require far_end < @samples.size
-
-  outward = Direction.between(far_end, end)
-  var side = List<Sample>(), at: Int = end
-  side.reserve(steps_to_judge + 1)
-  for _ in 0..=steps_to_judge {
-    side.push(@samples.get(at) else break)
-    at += outward.step * (1 + @count_twins(at, outward, @samples[far_end]))
-  }
-
-  trend(side, @samples[far_end].x)
-}
-
 // Returns the index of a sample's furthest twin on one side, or its own if it has none there.
 inline fn Survey.last_twin(self, index: Size, outward: Direction, seen_from: Sample) -> Size {
   require index < @samples.size
