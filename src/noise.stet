@@ -76,12 +76,12 @@ fn Survey.is_lone_zero(self, end: Size, outward: Direction, gap: Gap) -> Bool {
   @between(end, last).count(sample => sample.value == 0.0 and sample.x != x) < zeros_in_noise
 }
 
-// Returns true if the gap leads away from a root, and its ends may only agree in sign through
-// noise.
+// Returns true if a gap whose ends agree in sign leads away from a root, and they may only agree
+// through noise.
 fn Survey.may_hide_crossing(self, index: Size, gap: Gap) -> Bool {
   require index < @samples.size - 1
 
-  if gap.best().height() > @request.tolerance / 2.0 or not gap.keeps_sign() { return false }
+  if gap.best().height() > @request.tolerance / 2.0 { return false }
   if @request.are_ends_near_zero(gap) or @request.is_resolved(gap) { return false }
 
   (inner, outer) = @ends_by_height(index)

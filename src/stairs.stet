@@ -2,37 +2,6 @@
 
 part of survey
 
-// At a corner, the stair that's zero is at least a third as wide as a floor of ties around it or
-// beside it. So it can't hide in a gap that's no more than this part of the floor.
-const narrowest_stair = 0.25
-
-// Returns true if the gap is in or beside the floor of a suspicious dip whose lowest samples tie,
-// and has room for a lower stair.
-fn Survey.may_hide_stair(self, index: Size, gap: Gap) -> Bool {
-  require index < @samples.size - 1
-
-  if not gap.keeps_sign() or @request.is_near_zero(gap.best()) { return false }
-
-  (bottom, _) = @ends_by_height(index)
-  widest = gap.width() / narrowest_stair
-  first = @stair_end(bottom, :left, widest) else return false
-  last = @stair_end(bottom, :right, widest) else return false
-  if first == last or not @samples[last].x - @samples[first].x < widest { return false }
-
-  left = @rim(first, first - 1) else return false
-  right = @rim(last, last + 1) else return false
-  walls = [
-    Gap { left: @samples[left], right: @samples[first] },
-    Gap { left: @samples[last], right: @samples[right] },
-  ]
-
-  // One crest may just part this corner from another.
-  walls.any(wall => @is_steep(wall, gap))
-    and @dip_to_follow(bottom) is none
-    and @count_crests(first, :left) + @count_crests(last, :right) <= 1
-    and @is_worth_narrowing(left, bottom, right)
-}
-
 // A golden section from the lower end closes in on the floor soonest.
 fn Survey.input_beside_stair(self, index: Size) -> F64 {
   require index < @samples.size - 1

@@ -1,7 +1,7 @@
 // Reads the samples so far, and says where to look next. It goes by the samples alone, and not by
 // how they came to be taken.
 
-part noise, sides, stairs, twins, walk
+part floors, noise, sides, stairs, twins, walk
 
 import ./dip { Dip, could_reach_zero, golden_section, least_step }
 import ./report { needs_narrowing }
@@ -124,6 +124,8 @@ pub inline fn Survey.add_leads(self, index: Size, edit leads: List<Lead>) {
   if @dip_to_follow(index) is some(dip) { leads.push(@dip_lead(index, dip)) }
 }
 
+// Returns what's to be done in the gap that begins at a sample, which goes by the values at its
+// ends.
 pub fn Survey.gap_lead(self, index: Size) -> Lead? {
   claim if result is some(lead) { lead.is_open_in(@samples) }
   claim if @request.tolerance.is_finite() and @gap(index) is some(gap) and result is none {
@@ -134,21 +136,35 @@ pub fn Survey.gap_lead(self, index: Size) -> Lead? {
   if gap.changes_sign() { return @sign_change_lead(index, gap) }
   if not gap.has_room() { return none }
 
-  // The probe is off center, since a periodic formula could have a root in the middle too.
-  if @may_hide_hump(index, gap) or @may_hide_dip(index, gap) {
-    return :probe(gap.inside(gap.left.x + golden_section * gap.width()))
+  // Two ends that are near zero may be of any kinds, so this comes before telling those apart.
+  if @may_hide_hump(index, gap) { return :probe(off_center(gap)) }
+  if gap.keeps_sign() {
+    return :probe(gap.inside(try @input_for_hidden_root(index, gap)))
   }
 
-  if @may_have_twins_near(index) and @twins_hide_dip(index, gap) {
-    return :probe(gap.inside(@input_past_twins(index)))
+  if gap.left.region() == gap.right.region() { none } else { @edge_lead(index, gap) }
+}
+
+// A periodic formula could have a root in the middle of a gap too.
+fn off_center(gap: Gap) -> F64 { gap.inside(gap.left.x + golden_section * gap.width()) }
+
+// Returns where to look for a root between two samples of one sign, if there's reason to. A gap
+// gets one probe in a round, so the first reason that applies chooses the input.
+inline fn Survey.input_for_hidden_root(self, index: Size, gap: Gap) -> F64? {
+  require index < @samples.size - 1
+
+  // A floor that the samples show as they stand needs no twins or stairs to be looked past.
+  if @is_plain_floor(index, gap) { return off_center(gap) }
+
+  // Twins that tie look like a stair too, so their slope is checked before they're taken for one.
+  if @may_have_twins_near(index) and @is_floor_among_twins(index, gap) {
+    return @probe_of_next_sign_change(index) else @input_past_twins(index)
   }
 
-  if @may_hide_stair(index, gap) { return :probe(gap.inside(@input_beside_stair(index))) }
-  if @may_hide_crossing(index, gap) { return :probe(gap.inside(@input_past_noise(index, gap))) }
-  if gap.left.region() == gap.right.region() or @is_edge_settled(index, gap) { return none }
-  if @is_lone_zero(index, :left, gap) { return :probe(@beside(gap.left, gap.right)) }
-  if @is_lone_zero(index + 1, :right, gap) { return :probe(@beside(gap.right, gap.left)) }
-  :edge(gap)
+  if @is_stair_floor(index, gap) { return @input_beside_stair(index) }
+
+  // This looks beside a root that's found already, so it gives way to any dip that's still open.
+  if @may_hide_crossing(index, gap) { @input_past_noise(index, gap) } else { none }
 }
 
 // A sign change that's as narrow as the resolution may still be a steep root, so it's only settled
@@ -182,6 +198,28 @@ fn needs_probe(side: Gap, sign_change: Gap) -> Bool {
   side.left.region() == side.right.region()
     and side.has_room()
     and side.width() > judging_distance * sign_change.width()
+}
+
+// A sign change on each side of a gap may probe it, and a third call there could fall between two
+// failures. So twins share a call with the one on the right, whose input this returns.
+fn Survey.probe_of_next_sign_change(self, index: Size) -> F64? {
+  require index < @samples.size - 1
+
+  next = try @gap(index + 1)
+  if not next.changes_sign() { return none }
+
+  :probe(input) = try @sign_change_lead(index + 1, next) else return none
+  if input < next.left.x { input } else { none }
+}
+
+// The gap's ends are different kinds of value, and one of them is zero, infinite or a failure.
+fn Survey.edge_lead(self, index: Size, gap: Gap) -> Lead? {
+  require index < @samples.size - 1
+
+  if @is_edge_settled(index, gap) { return none }
+  if @is_lone_zero(index, :left, gap) { return :probe(@beside(gap.left, gap.right)) }
+  if @is_lone_zero(index + 1, :right, gap) { return :probe(@beside(gap.right, gap.left)) }
+  :edge(gap)
 }
 
 // A formula may reach zero just as it ceases to be defined, as a square root does, so an edge is
@@ -264,34 +302,6 @@ fn Survey.is_worth_narrowing(self, first: Size, index: Size, last: Size) -> Bool
   // It's followed past the resolution while it heads for zero. That has to be steady, because in
   // noise each call makes new dips, and there would be no end to them.
   not @request.is_near_zero(@samples[index]) and @trends(first, last, :down_stairs).has(:vanishing)
-}
-
-// Returns true if the gap is the floor of a suspicious dip that three samples don't show. Either
-// its ends tie, or it's the last gap before an end and the steep side is beyond it.
-fn Survey.may_hide_dip(self, index: Size, gap: Gap) -> Bool {
-  require index < @samples.size - 1
-
-  if not gap.keeps_sign() { return false }
-
-  first = @rim(index, index - 1) else return false
-  last = @rim(index + 1, index + 2) else return false
-  if gap.left.value != gap.right.value {
-    is_at_end = first == index or last == index + 1
-    if not is_at_end or @request.is_resolved(gap) { return false }
-    if @dip_to_follow(index) is not none or @dip_to_follow(index + 1) is not none { return false }
-  }
-
-  walls = [
-    Gap { left: @samples[first], right: gap.left },
-    Gap { left: gap.right, right: @samples[last] },
-  ]
-  walls.any(wall => @is_steep(wall, gap))
-}
-
-// Returns true if the formula could reach zero in a dip's floor, going by this wall of the dip.
-fn Survey.is_steep(self, wall: Gap, floor: Gap) -> Bool {
-  not @request.are_ends_near_zero(wall)
-    and could_reach_zero(floor.best(), wall, floor.width(), @request)
 }
 
 // Returns the index of a dip's rim on one side. That's the bottom's neighbor if it's further from

@@ -10,34 +10,6 @@ const twin_distance = 1.0 / 256.0
 // About how many walls to judge on each side of a gap, however many twins there are.
 const most_walls = 8
 
-// The indexes of a sample that may be a dip's bottom, and of its rim on one side.
-data Wall { foot: Size, rim: Size }
-
-// Returns true if the gap would be in a suspicious dip with some twins left out, and isn't in one
-// as the samples stand. A gap that's within tolerance has its root already.
-fn Survey.twins_hide_dip(self, index: Size, gap: Gap) -> Bool {
-  require index < @samples.size - 1
-
-  (left, right) = (index, index + 1)
-  if not gap.keeps_sign() or @request.are_ends_near_zero(gap) { return false }
-  if @dip_to_follow(left) is not none or @dip_to_follow(right) is not none { return false }
-
-  (left_walls, right_walls) = (@walls(left, :left), @walls(right, :right))
-  (left_top, right_top) = (@highest_twin(left, :left), @highest_twin(right, :right))
-  if left_walls.any(wall => @makes_dip_to_follow(wall.rim, wall.foot, right_top)) { return true }
-  if right_walls.any(wall => @makes_dip_to_follow(left_top, wall.foot, wall.rim)) { return true }
-
-  // The gap may still be a dip's floor, as in `may_hide_dip`.
-  if left_walls.is_empty() or right_walls.is_empty() { return false }
-
-  walls = left_walls + right_walls
-  may_tie = left_walls.any(wall => not @is_lower(right_top, wall.foot))
-    and right_walls.any(wall => not @is_lower(left_top, wall.foot))
-  is_at_end = walls.any(wall => wall.rim == wall.foot) and not @request.is_resolved(gap)
-  (may_tie or is_at_end)
-    and walls.any(wall => @is_steep(Gap.joining(@samples[wall.foot], @samples[wall.rim]), gap))
-}
-
 // A quick test that most gaps fail. It looks at the gap's ends, and at the next sample each way.
 inline fn Survey.may_have_twins_near(self, index: Size) -> Bool {
   if not 2 <= index < @samples.size - 3 { return true }
@@ -51,7 +23,7 @@ inline fn Survey.may_have_twins_near(self, index: Size) -> Bool {
 
 // Returns the walls that could stand beyond one end of a gap, if some twins were left out. The foot
 // is that end or a twin of it, and the rim is the next sample or a twin of that.
-fn Survey.walls(self, end: Size, outward: Direction) -> List<Wall> {
+fn Survey.twin_walls(self, end: Size, outward: Direction) -> List<Wall> {
   require end < @samples.size
   claim every wall in result { wall.foot < @samples.size and wall.rim < @samples.size }
 
@@ -137,7 +109,7 @@ fn Survey.dip_lead(self, index: Size, dip: Dip) -> Lead {
   for (side, outward) in [(index - 1, Direction.right), (index, Direction.left)] {
     gap = @gap(side) else continue
     if gap.keeps_sign() and gap.has_room() and @count_end_twins(index, outward) > 0 {
-      return :probe(gap.inside(@input_past_twins(side)))
+      return :probe(gap.inside(@probe_of_next_sign_change(side) else @input_past_twins(side)))
     }
   }
 
@@ -148,15 +120,6 @@ fn Survey.dip_lead(self, index: Size, dip: Dip) -> Lead {
 // too narrow to see that end's twins as twins, it goes right beside them to check their slope.
 fn Survey.input_past_twins(self, index: Size) -> F64 {
   require index < @samples.size - 1
-
-  // A sign change on each side may probe this gap too, and a third call could fall between two
-  // failures. So this shares a call with one of them.
-  if @gap(index + 1) is some(next)
-      and next.changes_sign()
-      and @sign_change_lead(index + 1, next) is some(:probe(input))
-      and input < next.left.x {
-    return input
-  }
 
   (end, far_end) = @ends_by_height(index)
   x = @samples[end].x
