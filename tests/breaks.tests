@@ -1,6 +1,8 @@
 import math { pi }
 import ../src/request { Request }
-import ./helpers { checked_search, expect_roots, expect_suspects, kinds, over, ten_steps }
+import ./helpers/reports { expect_roots, expect_suspects, kinds }
+import ./helpers/requests { over, ten_steps }
+import ./helpers/searches { checked_search }
 
 test "poles are told apart from the roots between them" {
   report = checked_search(over(1.0, 7.0), x => x.tan())

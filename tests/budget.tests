@@ -1,6 +1,8 @@
 import math { pi }
 import ../src/request { Request }
-import ./helpers { checked_search, expect_roots, over }
+import ./helpers/reports { expect_roots }
+import ./helpers/requests { over }
+import ./helpers/searches { checked_search }
 
 // It's undefined below 0, and has a pole at 1.23, a jump at 2.5, a double root at 3.14 and a root
 // at 4.6.

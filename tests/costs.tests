@@ -3,7 +3,10 @@
 import random
 import ../roots { search }
 import ../src/request { Request }
-import ./helpers { between, by_ratio, checked_search, kinds, noise, over, request_for }
+import ./helpers/draws { between, noise }
+import ./helpers/reports { kinds }
+import ./helpers/requests { by_ratio, over, request_for }
+import ./helpers/searches { checked_search }
 
 // The calls beyond the grid that a feature takes on average, and at worst.
 table Feature     | usual: Int | worst: Int | findings: Str {

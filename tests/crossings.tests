@@ -1,7 +1,9 @@
 import math { pi }
 import ../src/request { Request }
 import ../src/sample { Gap, Sample }
-import ./helpers { checked_search, expect_roots, over }
+import ./helpers/reports { expect_roots }
+import ./helpers/requests { over }
+import ./helpers/searches { checked_search }
 
 test "each sign change is narrowed to the resolution, in a few calls" {
   report = checked_search(over(1.0, 10.0), x => x.sin())

@@ -1,6 +1,8 @@
 import math { pi }
 import ../src/request { Request }
-import ./helpers { checked_search, expect_roots, expect_undefined, over }
+import ./helpers/reports { expect_roots, expect_undefined }
+import ./helpers/requests { over }
+import ./helpers/searches { checked_search }
 
 test "two roots between the same two samples are both found" {
   (at, apart) = (each(0.002, 0.312, 0.345, 0.985), each(1e-2, 1e-4, 1e-7))

@@ -4,10 +4,10 @@ import random
 import ../src/report { Report }
 import ../src/request { Request }
 import ../src/sample { Sample }
-import ./helpers {
-  between, checked_search, checked_search_from, either_sign, expect_roots, is_same_report, kinds,
-  over, report_of,
-}
+import ./helpers/draws { between, either_sign }
+import ./helpers/reports { expect_roots, is_same_report, kinds, report_of }
+import ./helpers/requests { over }
+import ./helpers/searches { checked_search, checked_search_from }
 
 // Gives each sample up to three twins, from a neighboring double to `furthest` away. A twin has the
 // sample's value, or one that's up to a millionth more or less.

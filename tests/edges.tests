@@ -1,8 +1,7 @@
 import ../src/request { Request }
-import ./helpers {
-  checked_search, checked_search_from, expect_roots, expect_suspects, expect_undefined, kinds, over,
-  report_of, ten_steps,
-}
+import ./helpers/reports { expect_roots, expect_suspects, expect_undefined, kinds, report_of }
+import ./helpers/requests { over, ten_steps }
+import ./helpers/searches { checked_search, checked_search_from }
 
 test "a formula that always fails is one stretch, and costs only the grid" {
   report = checked_search(over(0.0, 1.0), _ => F64.nan())

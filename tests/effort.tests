@@ -1,7 +1,9 @@
 // Where the calls go, by the rules in NOTES.md.
 
 import ../src/request { Request }
-import ./helpers { checked_search, expect_roots, expect_suspects, over }
+import ./helpers/reports { expect_roots, expect_suspects }
+import ./helpers/requests { over }
+import ./helpers/searches { checked_search }
 
 // Returns the inputs that were tried after the grid, in the order of the calls.
 fn later_inputs(request: Request, formula: fn(F64) -> F64) -> List<F64> {

@@ -1,13 +1,13 @@
 // Searches of generated formulas. `checked_search` tests the rules on each.
 
 import random
-import ../src/request { Request, Spacing }
 import ../src/report { Progress, Report }
+import ../src/request { Request, Spacing }
 import ../src/sample { Sample }
-import ./helpers {
-  by_ratio, checked_search, checked_search_from, is_finished, is_known, is_same_report, over,
-  refusal, report_of,
-}
+import ./helpers/reports { is_finished, is_same_report, report_of }
+import ./helpers/requests { by_ratio, over }
+import ./helpers/rules { is_known }
+import ./helpers/searches { checked_search, checked_search_from, refusal }
 
 const awkward: List<F64> = [
   0.0, -0.0, 5e-324, -5e-324, 1e-300, 1e-12, -1e-12, 1e-9, 0.3, 1.0, -1.0, 1.0000000000000002, -7.0,

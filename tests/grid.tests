@@ -1,6 +1,8 @@
 import ../roots { search }
 import ../src/request { Request }
-import ./helpers { checked_search, expect_roots, expect_undefined, kinds, over, ten_steps }
+import ./helpers/reports { expect_roots, expect_undefined, kinds }
+import ./helpers/requests { over, ten_steps }
+import ./helpers/searches { checked_search }
 
 fn inputs(request: Request) -> List<F64> {
   checked_search(request, _ => 1.0).samples.map(sample => sample.x)

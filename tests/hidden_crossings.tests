@@ -3,10 +3,10 @@
 import random
 import ../src/request { Request, Spacing }
 import ../src/sample { Sample }
-import ./helpers {
-  any_resolution, between, by_ratio, checked_search, checked_search_from, either_sign,
-  expect_crossings, expect_roots, is_finished, kinds, noise, report_of, ten_steps,
-}
+import ./helpers/draws { any_resolution, between, either_sign, noise }
+import ./helpers/reports { expect_crossings, expect_roots, is_finished, kinds, report_of }
+import ./helpers/requests { by_ratio, ten_steps }
+import ./helpers/searches { checked_search, checked_search_from }
 
 test "a root on a grid point doesn't hide the crossing beside it, at a fine resolution" {
   request = each(ten_steps(1e-14), Request { ..by_ratio(1.25, 20.0, 5), resolution: 1e-14 })

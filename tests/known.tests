@@ -2,10 +2,11 @@
 
 import ../src/request { Request }
 import ../src/sample { Sample }
-import ./helpers {
-  checked_search, checked_search_from, expect_crossings, expect_roots, expect_undefined,
-  is_finished, is_same_report, kinds, refusal, report_of, request_for, ten_steps,
+import ./helpers/reports {
+  expect_crossings, expect_roots, expect_undefined, is_finished, is_same_report, kinds, report_of,
 }
+import ./helpers/requests { request_for, ten_steps }
+import ./helpers/searches { checked_search, checked_search_from, refusal }
 
 fn samples(pairs: [(F64, F64)]) -> List<Sample> { pairs.map(((x, value)) => Sample { x, value }) }
 

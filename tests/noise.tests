@@ -2,7 +2,10 @@
 
 import random
 import ../src/request { Request }
-import ./helpers { between, checked_search, expect_roots, noise, over }
+import ./helpers/draws { between, noise }
+import ./helpers/reports { expect_roots }
+import ./helpers/requests { over }
+import ./helpers/searches { checked_search }
 
 test "noise above the tolerance gives a cluster of findings, and doesn't use up the budget" {
   at = 0.02 + F64(each(0..20)) * 0.0481

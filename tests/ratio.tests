@@ -3,9 +3,10 @@
 import random
 import ../src/request { Request }
 import ../src/sample { Sample }
-import ./helpers {
-  between, by_ratio, checked_search, checked_search_from, kinds, refusal, report_of,
-}
+import ./helpers/draws { between }
+import ./helpers/reports { kinds, report_of }
+import ./helpers/requests { by_ratio }
+import ./helpers/searches { checked_search, checked_search_from, refusal }
 
 fn inputs(request: Request) -> List<F64> {
   checked_search(request, _ => 1.0).samples.map(sample => sample.x)

@@ -3,7 +3,10 @@
 import random
 import ../src/request { Request }
 import ../src/sample { Sample }
-import ./helpers { between, by_ratio, checked_search, checked_search_from, kinds, report_of }
+import ./helpers/draws { between }
+import ./helpers/reports { kinds, report_of }
+import ./helpers/requests { by_ratio }
+import ./helpers/searches { checked_search, checked_search_from }
 
 // Crosses zero, and stays there from `from` to `to`.
 fn shelf(x: F64, from: F64, to: F64) -> F64 { min(0.0, x / from - 1.0) + max(0.0, x / to - 1.0) }

@@ -3,7 +3,10 @@
 import random
 import ../src/report { Report }
 import ../src/request { Request, Spacing }
-import ./helpers { any_resolution, between, by_ratio, checked_search, kinds, over, ten_steps }
+import ./helpers/draws { any_resolution, between }
+import ./helpers/reports { kinds }
+import ./helpers/requests { by_ratio, over, ten_steps }
+import ./helpers/searches { checked_search }
 
 fn single_corner(x: F64, at: F64) -> F64 { F64((F32(x) - F32(at)).abs()) }
 

@@ -1,10 +1,9 @@
 // Searches that are told to stop.
 
 import ../src/request { Request }
-import ./helpers {
-  checked_search, checked_search_from, expect_roots, is_finished, is_same_report, kinds, refusal,
-  report_of, request_for,
-}
+import ./helpers/reports { expect_roots, is_finished, is_same_report, kinds, report_of }
+import ./helpers/requests { request_for }
+import ./helpers/searches { checked_search, checked_search_from, refusal }
 
 test "a stop in the grid gives no report, but samples to go on from" {
   request = request_for(0.0, 1.0, 11, 100)

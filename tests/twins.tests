@@ -3,9 +3,9 @@
 import ../src/report { Report }
 import ../src/request { Request }
 import ../src/sample { Sample }
-import ./helpers {
-  checked_search_from, expect_roots, is_same_report, kinds, report_of, request_for,
-}
+import ./helpers/reports { expect_roots, is_same_report, kinds, report_of }
+import ./helpers/requests { request_for }
+import ./helpers/searches { checked_search_from }
 
 const pair: List<F64> = [0.3, 0.30000000000000004]
 

@@ -3,7 +3,10 @@
 
 import random
 import ../src/request { Request }
-import ./helpers { between, checked_search, kinds, over }
+import ./helpers/draws { between }
+import ./helpers/reports { kinds }
+import ./helpers/requests { over }
+import ./helpers/searches { checked_search }
 
 table Shape         | verdict: Str {
   saturating_root   | "crossing"
