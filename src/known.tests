@@ -1,6 +1,4 @@
-fn over(low: F64, high: F64, grid_points: Int, budget: Int = 100) -> Request {
-  Request { low, high, tolerance: 1e-9, resolution: 1e-8, grid_points, budget }
-}
+import ../tests/helpers/requests { over }
 
 fn at(inputs: [F64]) -> List<Sample> { inputs.map(x => Sample { x, value: 1.0 }) }
 

@@ -1,5 +1,5 @@
 import random
-import ./request { Request }
+import ../tests/helpers/requests { over }
 
 fn any_value(edit rng: random.Rng) -> F64 {
   [0.5, 1.0, 1.0, 3.0, -1.0, 0.0, F64.nan()][rng.below(7)]
@@ -7,15 +7,7 @@ fn any_value(edit rng: random.Rng) -> F64 {
 
 test "the leads near a round's calls are those that a whole survey finds" (seed: u64) {
   var rng = random.new(seed)
-  request = Request {
-    low: 0.0,
-    high: 2000.0,
-    tolerance: 1e-9,
-    resolution: 1e-9,
-    grid_points: 2001,
-    budget: 0,
-  }
-
+  request = over(0.0, 2000.0, 2001)
   var samples = List.filled_by(2001, i => Sample { x: F64(i), value: 1.0 })
   survey = Survey.new(request, samples)
 

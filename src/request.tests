@@ -1,6 +1,4 @@
-fn by_ratio(low: F64, high: F64, grid_points: Int) -> Request {
-  Request { low, high, tolerance: 0.0, resolution: 1.0, grid_points, budget: 0, spacing: :ratio }
-}
+import ../tests/helpers/requests { by_ratio }
 
 test "an input's step begins at the last grid point that it has reached, but for rounding" {
   (low, high) = each((1e-9, 1.0), (1e-300, 1e300), (1e300, 1.000000000001e300))

@@ -1,7 +1,7 @@
 import math { pi }
 import ../src/request { Request }
 import ./helpers/reports { expect_roots, expect_suspects, kinds }
-import ./helpers/requests { over, ten_steps }
+import ./helpers/requests { over }
 import ./helpers/searches { checked_search }
 
 test "poles are told apart from the roots between them" {
@@ -36,7 +36,7 @@ test "a pole is a blowup whatever its order, strength or place, and the resoluti
 }
 
 test "a pole is a blowup at a resolution that's finer than the formula's own rounding" {
-  exact = checked_search(Request { ..over(1.0, 3.0), resolution: 0.0 }, x => (x + 100.0).tan())
+  exact = checked_search(over(1.0, 3.0, resolution: 0.0), x => (x + 100.0).tan())
   expect exact.suspects.map(suspect => suspect.kind) == [:blowup]
 
   single = checked_search(over(1.0, 3.0), x => F64(F32(x)).tan())
@@ -63,14 +63,14 @@ test "a steep root is followed past the resolution until it's within tolerance" 
 }
 
 test "a jump on a grid point is a jump, though its side dies away within a step" {
-  request = Request { ..over(-3.0, 3.0, 7), resolution: 1e-6 }
+  request = over(-3.0, 3.0, 7, resolution: 1e-6)
   report = checked_search(request, x => if x < 0.0 { -1.0 } else { (-5.0 * x).exp() })
   expect_suspects(report, [(:jump, 0.0)], width: 1e-6)
 }
 
 test "a resonance's root that's just off a grid point isn't taken for a pole" {
   at = 4.0 - 1e-11
-  request = Request { ..over(0.0, 10.0), resolution: 1e-4 }
+  request = over(0.0, 10.0, resolution: 1e-4)
   report = checked_search(request, x => (x - at) / ((x - at).powi(2) + 1e-6))
   expect_roots(report, [at])
   expect_suspects(report, [])
@@ -90,11 +90,12 @@ test "a crossing that no double brings within tolerance is a jump" {
 }
 
 test "a pole that keeps its sign, and is never infinite at a sample, has no finding" {
-  expect kinds(checked_search(ten_steps(1e-8), x => 1.0 / ((x - 4.3) * (x - 4.3)))) == ""
+  request = over(0.0, 10.0, 11, 500, resolution: 1e-8)
+  expect kinds(checked_search(request, x => 1.0 / ((x - 4.3) * (x - 4.3)))) == ""
 }
 
 test "a sign change that only grows as a logarithm is a jump" {
-  report = checked_search(ten_steps(1e-8), x => {
+  report = checked_search(over(0.0, 10.0, 11, 500, resolution: 1e-8), x => {
     height = 10.0 - (x - 4.321).abs().ln()
     if x < 4.321 { -height } else { height }
   })

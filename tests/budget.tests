@@ -11,7 +11,7 @@ fn troubled(x: F64) -> F64 {
 }
 
 test "what the budget didn't reach is reported as unfinished" {
-  report = checked_search(Request { ..over(-1.0, 5.0, 14), budget: 14 }, troubled)
+  report = checked_search(over(-1.0, 5.0, 14, budget: 14), troubled)
   expect report.roots.is_empty() and report.suspects.is_empty()
   expect report.unexamined.map(stretch => stretch.kind) == [
     :undefined,
@@ -25,7 +25,7 @@ test "what the budget didn't reach is reported as unfinished" {
 }
 
 test "an unfinished stretch is listed before an undefined one that's to its right" {
-  report = checked_search(Request { ..over(0.0, 1.0), budget: 11 }, x => (0.85 - x).sqrt() - 0.8)
+  report = checked_search(over(0.0, 1.0, budget: 11), x => (0.85 - x).sqrt() - 0.8)
   expect report.unexamined.first()?.kind == :unfinished_sign_change
   expect report.unexamined.any(stretch => stretch.kind == :undefined)
 }
@@ -51,18 +51,18 @@ test "with any budget, each feature is found or is in an unfinished stretch" {
 }
 
 test "poles don't use up the budget ahead of roots" {
-  report = checked_search(Request { ..over(1.0, 10.0, 20), budget: 80 }, x => x.tan())
+  report = checked_search(over(1.0, 10.0, 20, budget: 80), x => x.tan())
   expect_roots(report, [pi, 2.0 * pi, 3.0 * pi])
   expect report.unexamined.map(stretch => stretch.kind) == List.filled(3, :unfinished_sign_change)
 }
 
 test "a sample within tolerance is one root, even if its sign changes are unfinished" {
-  report = checked_search(Request { ..over(-1.0, 1.0), budget: 11 }, x => x * x - 1e-12)
+  report = checked_search(over(-1.0, 1.0, budget: 11), x => x * x - 1e-12)
   expect_roots(report, [0.0])
   expect report.unexamined.map(stretch => stretch.kind) == List.filled(2, :unfinished_sign_change)
 }
 
 test "endless roots stop at the budget" {
-  report = checked_search(Request { ..over(0.0, 1.0, 200), budget: 250 }, x => (1.0 / x).sin())
+  report = checked_search(over(0.0, 1.0, 200, budget: 250), x => (1.0 / x).sin())
   expect report.samples.size == 250
 }

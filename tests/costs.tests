@@ -5,7 +5,7 @@ import ../roots { search }
 import ../src/request { Request }
 import ./helpers/draws { between, noise }
 import ./helpers/reports { kinds }
-import ./helpers/requests { by_ratio, over, request_for }
+import ./helpers/requests { by_ratio, over }
 import ./helpers/searches { checked_search }
 
 // The calls beyond the grid that a feature takes on average, and at worst.
@@ -99,7 +99,7 @@ const per_zero_edge = 35
 const per_noisy_step = 2500
 
 test "a stretch of zeros is finished within the budget that README.md advises" {
-  request = request_for(0.0, 10.0, 1000, 1000 + 900 * per_zero_step + per_zero_edge)
+  request = over(0.0, 10.0, 1000, 1000 + 900 * per_zero_step + per_zero_edge, resolution: 1e-8)
   expect kinds(checked_search(request, x => max(0.0, x - 9.0))) == "flat"
 }
 
@@ -107,14 +107,15 @@ test "so is any stretch within tolerance" (seed: u64) {
   var rng = random.new(seed)
   (from, to, level) = (2.0 + 30.0 * rng.float(), 36.0 + 30.0 * rng.float(), each(0.0, 1e-12))
   steps = (to.ceil() - from.floor()).to_int_clamped()
-  request = request_for(0.0, 70.0, 71, 71 + steps * per_zero_step + 2 * per_zero_edge)
+  request = over(0.0, 70.0, 71, 71 + steps * per_zero_step + 2 * per_zero_edge, resolution: 1e-8)
   report = checked_search(request, x => level + max(0.0, from - x) + max(0.0, x - to))
   expect kinds(report) == "flat"
 }
 
 test "a noisy near miss is finished within the budget that README.md advises" {
   // It's within 200 times its noise of the tolerance from 0.86 to 1.74, which meets 15 steps.
-  request = Request { ..request_for(0.0, 3.0, 50, 50 + 15 * per_noisy_step), tolerance: 0.002 }
+  range = over(0.0, 3.0, 50, 50 + 15 * per_noisy_step, resolution: 1e-8)
+  request = Request { ..range, tolerance: 0.002 }
   report = checked_search(request, x => 0.01 + (x - 1.3).powi(2) + 0.001 * (1e9 * x).sin())
   expect kinds(report) == ""
 }
@@ -125,7 +126,8 @@ test "so is noise at any height above the tolerance, on a level or in a dip" (se
   (clearance, bend) = (between(edit rng, 1.01, 199.0), between(edit rng, 1e-3, 1e4))
   (at, reach) = (3.0 + 4.0 * rng.float(), ((200.0 - clearance) / bend).sqrt())
   steps = (min(at + reach, 10.0).ceil() - max(at - reach, 0.0).floor()).to_int_clamped()
-  request = Request { ..request_for(0.0, 10.0, 11, 11 + steps * per_noisy_step), tolerance: 0.002 }
+  range = over(0.0, 10.0, 11, 11 + steps * per_noisy_step, resolution: 1e-8)
+  request = Request { ..range, tolerance: 0.002 }
   report = search(request, x => 0.002 + size * (clearance + bend * (x - at).powi(2) + noise(x)))
   expect kinds(report) == ""
 }

@@ -35,7 +35,7 @@ test "values too small or too large to multiply still have signs" {
 }
 
 test "a resolution of zero narrows to neighboring doubles" {
-  report = checked_search(Request { ..over(1.0, 2.0), resolution: 0.0 }, x => x * x - 2.0)
+  report = checked_search(over(1.0, 2.0, resolution: 0.0), x => x * x - 2.0)
   expect_roots(report, [2.0.sqrt()], margin: F64.epsilon())
   expect report.roots[0].evidence.high - report.roots[0].evidence.low == F64.epsilon()
 }

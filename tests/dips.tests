@@ -42,8 +42,7 @@ test "sign changes a grid step apart are separate, however small the values" {
 }
 
 test "a sharp touch is followed past the resolution" {
-  report =
-    checked_search(Request { ..over(0.0, 1.0), resolution: 1e-3 }, x => 50.0 * (x - 0.312).abs())
+  report = checked_search(over(0.0, 1.0, resolution: 1e-3), x => 50.0 * (x - 0.312).abs())
   expect_roots(report, [0.312])
 }
 
@@ -106,7 +105,7 @@ test "a stretch that's within tolerance throughout is one flat root" {
 
 test "a stretch that's zero but for rounding has about as many roots as README.md says" {
   // The count depends on the last bits of sin and cos, which differ from one library to another.
-  request = Request { ..over(0.0, 10.0, 1000), resolution: 1e-8, budget: 100_000 }
+  request = over(0.0, 10.0, 1000, budget: 100_000, resolution: 1e-8)
   report = checked_search(request, x => x.sin().powi(2) + x.cos().powi(2) - 1.0)
   expect 350 <= report.roots.size <= 370
 }
@@ -124,7 +123,7 @@ test "a staircase costs a few calls in its floor, or none if the grid has quarte
 }
 
 test "a resolution that's coarser than the grid loses no root, and splits none" {
-  coarse = Request { ..over(0.0, 1.0), resolution: 5.0 }
+  coarse = over(0.0, 1.0, resolution: 5.0)
   expect_roots(checked_search(coarse, x => (x - 0.0499).abs()), [0.0499])
   expect_roots(checked_search(coarse, x => (x - 0.95).ln() + 5.0), [0.95 + (-5.0).exp()])
   expect checked_search(coarse, x => max(x - 0.55, 0.0)).roots.map(root => root.kind) == [:flat]

@@ -55,7 +55,7 @@ fn check_unfinished_gaps(seed: u64) {
   // A dip that's barely steep enough may be followed with one twin and not with another, as their
   // gaps differ a little in width. Lifting the plain samples leaves out just those dips.
   lifted = samples.map(each => Sample { ..each, value: each.value + 0.01.copysign(each.value) })
-  request = Request { ..over(samples[0].x, x, 2), budget: 0 }
+  request = over(samples[0].x, x, 2, budget: 0)
   plain = report_of(checked_search_from(request, lifted, _ => 1.0))
   twinned = report_of(checked_search_from(request, with_twins(edit rng, samples, 1e-6), _ => 1.0))
   for i in 1..samples.size {

@@ -1,6 +1,6 @@
 import ../src/request { Request }
 import ./helpers/reports { expect_roots, expect_suspects, expect_undefined, kinds, report_of }
-import ./helpers/requests { over, ten_steps }
+import ./helpers/requests { over }
 import ./helpers/searches { checked_search, checked_search_from }
 
 test "a formula that always fails is one stretch, and costs only the grid" {
@@ -59,7 +59,7 @@ test "a root is found between two overflows" {
 }
 
 test "a zero between overflows of opposite signs is a crossing" {
-  request = Request { ..over(-1.0, 1.0, 3), budget: 3 }
+  request = over(-1.0, 1.0, 3, budget: 3)
   expect checked_search(request, x => (1e4 * x).sinh()).roots.map(root => root.kind) == [:crossing]
   expect checked_search(request, x => (1e4 * x).cosh() - 1.0).roots.map(root => root.kind)
     == [:touch]
@@ -84,13 +84,14 @@ test "a stretch of zeros is one root, whose edges are located" {
 }
 
 test "a pole at which the formula fails is one undefined stretch" {
-  report = checked_search(ten_steps(1e-8), x => if x == 5.0 { F64.nan() } else { 1.0 / (x - 5.0) })
+  request = over(0.0, 10.0, 11, 500, resolution: 1e-8)
+  report = checked_search(request, x => if x == 5.0 { F64.nan() } else { 1.0 / (x - 5.0) })
   expect kinds(report) == "undefined"
   expect_undefined(report, [(5.0, 5.0)], margin: 1e-8)
 }
 
 test "a root at an edge that no double brings within tolerance is found by a looser one" {
-  request = Request { ..ten_steps(1e-8), high: 2.0 }
+  request = over(0.0, 2.0, 11, 500, resolution: 1e-8)
   strict = checked_search(request, x => (2.0 - x * x).sqrt())
   expect kinds(strict) == "undefined"
   expect_undefined(strict, [(2.0.sqrt(), 2.0)], margin: 1e-8)

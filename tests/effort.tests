@@ -29,13 +29,13 @@ test "sign changes get calls first, then dips, then edges" {
 }
 
 test "a lead gets 12 calls in the first round, and twice as many in each later one" {
-  request = Request { ..over(0.0, 2.0, 3), resolution: 0.0 }
+  request = over(0.0, 2.0, 3, resolution: 0.0)
   inputs = later_inputs(request, x => if 0.3 < x < 1.3 { 1.0 } else { -1.0 })
   expect inputs.chunks_by(x => x < 1.0).map(turn => turn.size)[..4] == [12, 12, 24, 24]
 }
 
 test "a coarse resolution is sharpened to 1/256 of a grid step" {
-  request = Request { ..over(0.0, 10.0), resolution: 5.0 }
+  request = over(0.0, 10.0, resolution: 5.0)
   report = checked_search(request, x => if x > 4.3 { F64.nan() } else { 1.0 })
   shown = report.unexamined[0].evidence.samples
   expect shown[0].x <= 4.3 < shown[1].x <= shown[0].x + 1.0 / 256.0
@@ -48,7 +48,7 @@ test "a dip is followed if it could reach zero at 100 times its slope" {
 }
 
 test "a root that's steep on one side and a step on the other is followed past the resolution" {
-  request = Request { ..over(0.0, 1.0), resolution: 1e-4 }
+  request = over(0.0, 1.0, resolution: 1e-4)
   (at, side) = (each(0.312345, 0.55, 0.987), each(1.0, -1.0))
   report = checked_search(request, x => if side * (x - at) < 0.0 { -1.0 } else { (x - at).abs() })
   expect_roots(report, [at])

@@ -5,26 +5,30 @@ import ../src/request { Request, Spacing }
 import ../src/sample { Sample }
 import ./helpers/draws { any_resolution, between, either_sign, noise }
 import ./helpers/reports { expect_crossings, expect_roots, is_finished, kinds, report_of }
-import ./helpers/requests { by_ratio, ten_steps }
+import ./helpers/requests { by_ratio, over }
 import ./helpers/searches { checked_search, checked_search_from }
 
 test "a root on a grid point doesn't hide the crossing beside it, at a fine resolution" {
-  request = each(ten_steps(1e-14), Request { ..by_ratio(1.25, 20.0, 5), resolution: 1e-14 })
+  range = each(over(0.0, 10.0, 11, 500), by_ratio(1.25, 20.0, 5))
+  request = Request { ..range, resolution: 1e-14 }
   expect_crossings(checked_search(request, x => x * x - 9.7 * x + 23.5), [4.7, 5.0], 1e-8)
 }
 
 test "nor at a resolution of zero" {
-  expect_crossings(checked_search(ten_steps(0.0), x => x * x - 17.8 * x + 79.2), [8.8, 9.0], 1e-8)
+  request = over(0.0, 10.0, 11, 500, resolution: 0.0)
+  expect_crossings(checked_search(request, x => x * x - 17.8 * x + 79.2), [8.8, 9.0], 1e-8)
 }
 
 test "a true double root on a grid point is still one touch" {
-  report = checked_search(ten_steps(each(1e-14, 0.0)), x => x * x - 10.0 * x + 25.0)
+  request = over(0.0, 10.0, 11, 500, resolution: each(1e-14, 0.0))
+  report = checked_search(request, x => x * x - 10.0 * x + 25.0)
   expect kinds(report) == "touch"
   expect_roots(report, [5.0], margin: 1e-8)
 }
 
 test "single precision doesn't hide the crossing beside a root" {
-  report = checked_search(Request { ..ten_steps(1e-6), tolerance: 1e-4 }, x => {
+  request = Request { ..over(0.0, 10.0, 11, 500, resolution: 1e-6), tolerance: 1e-4 }
+  report = checked_search(request, x => {
     y = F32(x)
     F64(y * y - 9.4 * y + 22.0)
   })
@@ -33,7 +37,7 @@ test "single precision doesn't hide the crossing beside a root" {
 }
 
 test "nor does noise of a tenth of the tolerance" {
-  request = Request { ..ten_steps(1e-8), tolerance: 1e-6 }
+  request = Request { ..over(0.0, 10.0, 11, 500, resolution: 1e-8), tolerance: 1e-6 }
   report = checked_search(request, x => (x - 6.0) * (x - 5.6) + 1e-7 * (1e9 * x).sin())
   expect_crossings(report, [5.6, 6.0], 1e-3)
 }
@@ -97,5 +101,5 @@ test "no root on a grid point hides a plain crossing, in noise under half the to
 test "nor does a simple root that's known, wherever it is" (seed: u64) {
   var rng = random.new(seed)
   at = 4.0 + rng.float()
-  check_crossing_beside(edit rng, ten_steps(0.0), :simple, at, either_sign(edit rng))
+  check_crossing_beside(edit rng, over(0.0, 10.0), :simple, at, either_sign(edit rng))
 }

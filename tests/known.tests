@@ -5,13 +5,13 @@ import ../src/sample { Sample }
 import ./helpers/reports {
   expect_crossings, expect_roots, expect_undefined, is_finished, is_same_report, kinds, report_of,
 }
-import ./helpers/requests { request_for, ten_steps }
+import ./helpers/requests { over }
 import ./helpers/searches { checked_search, checked_search_from, refusal }
 
 fn samples(pairs: [(F64, F64)]) -> List<Sample> { pairs.map(((x, value)) => Sample { x, value }) }
 
 test "a finished report's samples give the same report with no call" {
-  request = Request { ..request_for(-1.0, 5.0, 20, 100), resolution: 1e-6 }
+  request = over(-1.0, 5.0, 20, 100, resolution: 1e-6)
   first = checked_search_from(request, [], x => x.ln() - 1.0)
   expect first.new_calls == 43 and kinds(report_of(first)) == "crossing undefined"
   expect_roots(report_of(first), [2.71828], margin: 1e-5)
@@ -23,10 +23,11 @@ test "a finished report's samples give the same report with no call" {
 }
 
 test "a search goes on after its budget has run out" {
-  var report = checked_search(request_for(0.0, 15.0, 60, 80), x => x.tan() - x)
+  request = over(0.0, 15.0, 60, 40, resolution: 1e-8)
+  var report = checked_search(Request { ..request, budget: 80 }, x => x.tan() - x)
   var calls = report.samples.size
   while not is_finished(report) {
-    next = checked_search_from(request_for(0.0, 15.0, 60, 40), report.samples, x => x.tan() - x)
+    next = checked_search_from(request, report.samples, x => x.tan() - x)
     calls += next.new_calls
     expect calls <= 400
     report = report_of(next)
@@ -41,12 +42,12 @@ test "a search goes on after its budget has run out" {
 }
 
 test "a finer grid reuses the points that only differ by rounding" {
-  known = checked_search(request_for(0.0, 0.7, 11, 100), _ => 1.0).samples
-  fine = checked_search(request_for(0.0, 0.7, 31, 100), _ => 1.0).samples
+  known = checked_search(over(0.0, 0.7, 11, 100, resolution: 1e-8), _ => 1.0).samples
+  fine = checked_search(over(0.0, 0.7, 31, 100, resolution: 1e-8), _ => 1.0).samples
   expect known.size == 11 and known.count(sample => not fine.has(sample)) == 3
-  expect refusal(request_for(0.0, 0.7, 31, 19), known) == "budget_too_small"
+  expect refusal(over(0.0, 0.7, 31, 19, resolution: 1e-8), known) == "budget_too_small"
 
-  progress = checked_search_from(request_for(0.0, 0.7, 31, 20), known, _ => 1.0)
+  progress = checked_search_from(over(0.0, 0.7, 31, 20, resolution: 1e-8), known, _ => 1.0)
   expect progress.new_calls == 20 and report_of(progress).samples.size == 31
   expect kinds(report_of(progress)) == ""
 }
@@ -54,7 +55,7 @@ test "a finer grid reuses the points that only differ by rounding" {
 fn notch(x: F64) -> F64 { min(1.0, 1000.0 * (x - 0.55).abs() - 1.0) }
 
 test "a known sample leads the search to what the grid misses" {
-  request = request_for(0.0, 1.0, 11, 200)
+  request = over(0.0, 1.0, 11, 200, resolution: 1e-8)
   expect kinds(checked_search(request, notch)) == ""
 
   report = report_of(checked_search_from(request, samples([(0.55, -1.0)]), notch))
@@ -64,13 +65,13 @@ test "a known sample leads the search to what the grid misses" {
 
 test "repeats count once, and samples outside the range are ignored" {
   known = samples([(0.0, 1.0), (-0.0, 1.0), (7.0, 1.0), (7.0, 2.0)])
-  progress = checked_search_from(request_for(-1.0, 1.0, 3, 100), known, _ => 1.0)
+  progress = checked_search_from(over(-1.0, 1.0, 3, 100, resolution: 1e-8), known, _ => 1.0)
   expect progress.new_calls == 2
   expect report_of(progress).samples == samples([(-1.0, 1.0), (0.0, 1.0), (1.0, 1.0)])
 }
 
 test "samples that conflict or have no finite input are refused" {
-  request = request_for(-1.0, 1.0, 3, 100)
+  request = over(-1.0, 1.0, 3, 100, resolution: 1e-8)
   expect refusal(request, samples([(0.0, 1.0), (-0.0, 2.0)])) == "conflicting_samples"
 
   x = each(F64.nan(), F64.infinity(), -F64.infinity())
@@ -104,7 +105,7 @@ test "a refusal gives the first reason that applies" {
 }
 
 test "a budget of zero just judges the samples under this request" {
-  request = request_for(0.0, 1.0, 3, 0)
+  request = over(0.0, 1.0, 3, 0, resolution: 1e-8)
   known = samples([(0.0, -0.375), (0.5, 0.125), (1.0, 0.625)])
   report = report_of(checked_search_from(request, known, x => x - 0.375))
   expect kinds(report) == "unfinished_sign_change"
@@ -119,12 +120,12 @@ test "a budget of zero just judges the samples under this request" {
 
 test "known failures and infinities are findings" {
   known = samples([(0.25, F64.nan()), (0.75, F64.infinity())])
-  report = report_of(checked_search_from(request_for(0.0, 1.0, 3, 200), known, _ => 1.0))
+  report = report_of(checked_search_from(over(0.0, 1.0, 3, 200, resolution: 1e-8), known, _ => 1.0))
   expect kinds(report) == "blowup undefined"
 }
 
 test "a tighter tolerance goes on from a looser one" {
-  request = request_for(1.0, 10.0, 10, 100)
+  request = over(1.0, 10.0, 10, 100, resolution: 1e-8)
   rough = checked_search(Request { ..request, tolerance: 1e-2, resolution: 1e-2 }, x => x.sin())
   progress = checked_search_from(request, rough.samples, x => x.sin())
   expect kinds(report_of(progress)) == "crossing crossing crossing"
@@ -136,11 +137,12 @@ fn island(x: F64) -> F64 {
 }
 
 test "a known sample leads the search to a root between two failures of the grid" {
-  missed = checked_search(ten_steps(1e-8), island)
+  request = over(0.0, 10.0, 11, 500, resolution: 1e-8)
+  missed = checked_search(request, island)
   expect kinds(missed) == "undefined" and missed.samples.size == 11
   expect_undefined(missed, [(0.0, 10.0)], margin: 0.0)
 
-  found = report_of(checked_search_from(ten_steps(1e-8), samples([(4.25, -0.25)]), island))
+  found = report_of(checked_search_from(request, samples([(4.25, -0.25)]), island))
   expect kinds(found) == "crossing undefined undefined"
   expect_roots(found, [4.5], margin: 1e-8)
   expect_undefined(found, [(0.0, 4.2), (4.8, 10.0)], margin: 1e-8)
@@ -149,10 +151,10 @@ test "a known sample leads the search to a root between two failures of the grid
 fn three_close_roots(x: F64) -> F64 { (x - 4.2) * (x - 4.5) * (x - 4.9) }
 
 test "going on with a finer grid parts three roots that were found as one" {
-  rough = checked_search(ten_steps(1e-8), three_close_roots)
+  rough = checked_search(over(0.0, 10.0, 11, 500, resolution: 1e-8), three_close_roots)
   expect_crossings(rough, [4.9], margin: 1e-8)
 
-  finer = Request { ..ten_steps(1e-8), grid_points: 41 }
+  finer = over(0.0, 10.0, 41, 500, resolution: 1e-8)
   report = report_of(checked_search_from(finer, rough.samples, three_close_roots))
   expect_crossings(report, [4.2, 4.5, 4.9], margin: 1e-8)
 }

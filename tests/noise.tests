@@ -51,7 +51,7 @@ test "a shallow dip beside a root isn't taken for noise" {
 test "noise makes samples cluster, but looking past them as twins costs little" {
   // The limits are about a tenth more than a search takes that ignores twins.
   (power, size, usual) = each((1, 1e-8, 50), (2, 5e-10, 20), (5, 5e-10, 55))
-  request = Request { ..over(0.0, 10.0), resolution: 1e-8 }
+  request = over(0.0, 10.0, resolution: 1e-8)
   calls = List.filled_by(200, place => {
     at = 4.0 + (F64(place) + 0.37) / 200.0
     checked_search(request, x => (x - at).powi(power) + size * noise(x)).samples.size - 11

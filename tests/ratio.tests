@@ -6,11 +6,7 @@ import ../src/sample { Sample }
 import ./helpers/draws { between }
 import ./helpers/reports { kinds, report_of }
 import ./helpers/requests { by_ratio }
-import ./helpers/searches { checked_search, checked_search_from, refusal }
-
-fn inputs(request: Request) -> List<F64> {
-  checked_search(request, _ => 1.0).samples.map(sample => sample.x)
-}
+import ./helpers/searches { checked_search, checked_search_from, grid_of, refusal }
 
 fn expect_close(found: [F64], expected: [F64], part: F64) {
   expect found.size == expected.size
@@ -22,8 +18,8 @@ fn ten_to(power: Int) -> F64 { F64.from_decimal(1, power) }
 test "each point is the same multiple of the one before" {
   request = by_ratio(1e-6, 1.0, 7)
   expect kinds(checked_search(request, _ => 1.0)) == ""
-  expect_close(inputs(request), [1e-6, 1e-5, 1e-4, 1e-3, 0.01, 0.1, 1.0], 1e-15)
-  expect inputs(by_ratio(55.0, 880.0, 5)) == [55.0, 110.0, 220.0, 440.0, 880.0]
+  expect_close(grid_of(request), [1e-6, 1e-5, 1e-4, 1e-3, 0.01, 0.1, 1.0], 1e-15)
+  expect grid_of(by_ratio(55.0, 880.0, 5)) == [55.0, 110.0, 220.0, 440.0, 880.0]
 }
 
 test "the points are those of the plain formula" (seed: u64) {
@@ -32,20 +28,20 @@ test "the points are those of the plain formula" (seed: u64) {
   high = low * (1.0 + between(edit rng, 1e-10, 1e30))
   points = 2 + rng.below(100)
   plain = List.filled_by(points, i => low * (high / low).pow(F64(i) / F64(points - 1)))
-  expect_close(inputs(by_ratio(low, high, points)), plain, 1e-14)
+  expect_close(grid_of(by_ratio(low, high, points)), plain, 1e-14)
 }
 
 test "each decade gets the same share of the points" (seed: u64) {
   var rng = random.new(seed)
   first = rng.below(615) - 307
   (decades, share) = (1 + rng.below(308 - first), 1 + rng.below(4))
-  grid = inputs(by_ratio(ten_to(first), ten_to(first + decades), decades * share + 1, 3000))
+  grid = grid_of(by_ratio(ten_to(first), ten_to(first + decades), decades * share + 1, 3000))
   starts = List.filled_by(decades + 1, decade => ten_to(first + decade))
   expect_close(grid.chunks(share).map(decade => decade[0]), starts, 1e-15)
 }
 
 test "a ratio grid may span all the positive doubles" {
-  grid = inputs(by_ratio(5e-324, F64.max_value(), 1050, 1050))
+  grid = grid_of(by_ratio(5e-324, F64.max_value(), 1050, 1050))
   powers = List.filled_by(1049, i => 1.0.ldexp(2 * i - 1074))
   expect_close(grid, powers + [F64.max_value()], 1e-15)
 }
@@ -53,8 +49,8 @@ test "a ratio grid may span all the positive doubles" {
 test "a ratio grid with more points than its range has doubles tries each once" {
   x = each(5e-324, 0.3, 1.0.nextafter(0.0), 1.0, F64.max_value().nextafter(0.0))
   next = x.nextafter(F64.infinity())
-  expect inputs(by_ratio(x, x, 11)) == [x]
-  expect inputs(by_ratio(x, next, 11)) == [x, next]
+  expect grid_of(by_ratio(x, x, 11)) == [x]
+  expect grid_of(by_ratio(x, next, 11)) == [x, next]
 }
 
 fn four_roots(x: F64) -> F64 {

@@ -5,7 +5,7 @@ import ../src/report { Report }
 import ../src/request { Request, Spacing }
 import ./helpers/draws { any_resolution, between }
 import ./helpers/reports { kinds }
-import ./helpers/requests { by_ratio, over, ten_steps }
+import ./helpers/requests { by_ratio, over }
 import ./helpers/searches { checked_search }
 
 fn single_corner(x: F64, at: F64) -> F64 { F64((F32(x) - F32(at)).abs()) }
@@ -18,39 +18,42 @@ fn expect_touch(report: Report, low: F64, high: F64) {
 }
 
 test "a corner in single precision is a touch" {
-  report = checked_search(ten_steps(1e-6), x => single_corner(x, 1.02))
+  report = checked_search(over(0.0, 10.0, 11, 500, resolution: 1e-6), x => single_corner(x, 1.02))
   expect_touch(report, 1.02 - 2e-7, 1.02 + 2e-7)
 }
 
 test "a corner that's rounded to three decimals is a touch" {
-  report = checked_search(ten_steps(1e-6), x => three_decimals((x - 1.01).abs()))
+  request = over(0.0, 10.0, 11, 500, resolution: 1e-6)
+  report = checked_search(request, x => three_decimals((x - 1.01).abs()))
   expect_touch(report, 1.0095, 1.0105)
 }
 
 test "so are both at any hundredth" {
+  request = over(0.0, 10.0, 11, 500, resolution: 1e-6)
   for hundredths in 101..=899 {
     at = F64(hundredths) / 100.0
-    expect_touch(checked_search(ten_steps(1e-6), x => single_corner(x, at)), at - 1e-6, at + 1e-6)
+    expect_touch(checked_search(request, x => single_corner(x, at)), at - 1e-6, at + 1e-6)
 
-    printed = checked_search(ten_steps(1e-6), x => three_decimals((x - at).abs()))
+    printed = checked_search(request, x => three_decimals((x - at).abs()))
     expect_touch(printed, at - 5e-4, at + 5e-4)
   }
 }
 
 test "a rounded corner that stays clear of zero has no finding" {
-  expect kinds(checked_search(ten_steps(1e-6), x => three_decimals((x - 1.01).abs() + 0.01))) == ""
+  request = over(0.0, 10.0, 11, 500, resolution: 1e-6)
+  expect kinds(checked_search(request, x => three_decimals((x - 1.01).abs() + 0.01))) == ""
 }
 
 test "a rounded corner that's steeper on one side is a touch" {
   (tolerance, low, high) = each((1e-9, 1.0035, 1.00405), (0.002, 1.0015, 1.00425))
-  request = Request { ..ten_steps(1e-6), tolerance }
+  request = Request { ..over(0.0, 10.0, 11, 500, resolution: 1e-6), tolerance }
   report = checked_search(request, x => three_decimals(max(1.004 - x, 10.0 * (x - 1.004))))
   expect_touch(report, low, high)
 }
 
 test "a near miss whose rounding makes many floors doesn't take the budget" {
   at = 4.0 + F64(each(0..100)) * 0.00961
-  report = checked_search(ten_steps(1e-10), x => {
+  report = checked_search(over(0.0, 10.0, 11, 500, resolution: 1e-10), x => {
     (y, a) = (F32(x), F32(at))
     F64(y * y - 2.0 * a * y + a * a + 5e-5)
   })
@@ -95,9 +98,9 @@ test "any rounded corner is one touch, and doesn't take the budget" (seed: u64) 
 
 test "a double root that's expanded costs at most 100 calls" {
   (at, request) = each(
-    (3.4, ten_steps(1e-10)),
-    (3.392, Request { ..over(1.0, 7.0, 100), resolution: 1e-15, budget: 500 }),
-    (3.392, Request { ..over(1.0, 7.0, 100), resolution: 0.0, budget: 500 }),
+    (3.4, over(0.0, 10.0, 11, 500, resolution: 1e-10)),
+    (3.392, over(1.0, 7.0, 100, budget: 500, resolution: 1e-15)),
+    (3.392, over(1.0, 7.0, 100, budget: 500, resolution: 0.0)),
     (4.4, Request { ..by_ratio(0.01, 10.0, 31), resolution: 1e-10 }),
   )
 

@@ -3,7 +3,7 @@
 
 import random
 import ../src/request { Request }
-import ./helpers/draws { between }
+import ./helpers/draws { between, either_sign }
 import ./helpers/reports { kinds }
 import ./helpers/requests { over }
 import ./helpers/searches { checked_search }
@@ -49,7 +49,7 @@ test "a shape that's 50 resolutions wide or more gets the right verdict anywhere
   resolution = between(edit rng, 1e-12, 1.0 / 256.0)
   width = between(edit rng, 50.0 * resolution, 1.0)
   at = draw_place(edit rng)
-  side = if rng.below(2) == 0 { -1.0 } else { 1.0 }
+  side = either_sign(edit rng)
   for shape in Shape.all {
     report = checked_search(
       Request { ..over(0.0, 10.0), resolution },

@@ -127,3 +127,8 @@ pub fn refusal(request: Request, known: List<Sample>) -> Text {
 
   "none"
 }
+
+// Returns the inputs of a search that finds nothing to follow.
+pub fn grid_of(request: Request) -> List<F64> {
+  checked_search(request, _ => 1.0).samples.map(sample => sample.x)
+}
