@@ -1,3 +1,5 @@
+// Sign changes that are jumps or blowups, and steep roots that only look like them.
+
 import math { pi }
 import ../src/request { Request }
 import ./helpers/reports { expect_roots, expect_suspects, kinds }
@@ -102,4 +104,12 @@ test "a sign change that only grows as a logarithm is a jump" {
 
   expect kinds(report) == "jump"
   expect_suspects(report, [(:jump, 4.321)], width: 1e-8)
+}
+
+test "a root that's steep on one side and a step on the other is followed past the resolution" {
+  request = over(0.0, 1.0, resolution: 1e-4)
+  (at, side) = (each(0.312345, 0.55, 0.987), each(1.0, -1.0))
+  report = checked_search(request, x => if side * (x - at) < 0.0 { -1.0 } else { (x - at).abs() })
+  expect_roots(report, [at])
+  expect_suspects(report, [])
 }

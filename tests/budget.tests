@@ -1,3 +1,5 @@
+// Searches whose budget runs out.
+
 import math { pi }
 import ../src/request { Request }
 import ./helpers/reports { expect_roots }

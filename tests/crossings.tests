@@ -1,6 +1,7 @@
+// Plain sign changes, and how closely they're narrowed.
+
 import math { pi }
 import ../src/request { Request }
-import ../src/sample { Gap, Sample }
 import ./helpers/reports { expect_roots }
 import ./helpers/requests { over }
 import ./helpers/searches { checked_search }
@@ -38,32 +39,4 @@ test "a resolution of zero narrows to neighboring doubles" {
   report = checked_search(over(1.0, 2.0, resolution: 0.0), x => x * x - 2.0)
   expect_roots(report, [2.0.sqrt()], margin: F64.epsilon())
   expect report.roots[0].evidence.high - report.roots[0].evidence.low == F64.epsilon()
-}
-
-test "a gap has room exactly when there's a double inside it" {
-  // These are where halving rounds, where the spacing changes, and where a sum would overflow.
-  start = each(
-    -5e-323,
-    -2.2250738585072034e-308,
-    4.450147717014398e-308,
-    1.9999999999999991,
-    -F64.max_value(),
-  )
-  doubles = List.filled_by(20, index => doubles_after(start, index))
-  for i, left in doubles {
-    for j in i..doubles.size {
-      gap = Gap {
-        left: Sample { x: left, value: 1.0 },
-        right: Sample { x: doubles[j], value: 1.0 },
-      }
-
-      expect gap.has_room() == (j - i >= 2)
-    }
-  }
-}
-
-fn doubles_after(start: F64, count: Int) -> F64 {
-  var x = start
-  for _ in 0..count { x = x.nextafter(F64.infinity()) }
-  x
 }

@@ -1,3 +1,5 @@
+// Roots that no sign change in the grid shows: touches, close pairs and flat stretches.
+
 import math { pi }
 import ../src/request { Request }
 import ./helpers/reports { expect_roots, expect_undefined }

@@ -1,3 +1,5 @@
+// Failures, infinities and exact zeros, and the edges of their stretches.
+
 import ../src/request { Request }
 import ./helpers/reports { expect_roots, expect_suspects, expect_undefined, kinds, report_of }
 import ./helpers/requests { over }

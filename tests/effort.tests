@@ -1,7 +1,7 @@
 // Where the calls go, by the rules in NOTES.md.
 
 import ../src/request { Request }
-import ./helpers/reports { expect_roots, expect_suspects }
+import ./helpers/reports { expect_suspects }
 import ./helpers/requests { over }
 import ./helpers/searches { checked_search }
 
@@ -45,14 +45,6 @@ test "a coarse resolution is sharpened to 1/256 of a grid step" {
 test "a dip is followed if it could reach zero at 100 times its slope" {
   expect not later_inputs(over(0.0, 10.0), x => 99.0 + (x - 5.0).abs()).is_empty()
   expect later_inputs(over(0.0, 10.0), x => 101.0 + (x - 5.0).abs()).is_empty()
-}
-
-test "a root that's steep on one side and a step on the other is followed past the resolution" {
-  request = over(0.0, 1.0, resolution: 1e-4)
-  (at, side) = (each(0.312345, 0.55, 0.987), each(1.0, -1.0))
-  report = checked_search(request, x => if side * (x - at) < 0.0 { -1.0 } else { (x - at).abs() })
-  expect_roots(report, [at])
-  expect_suspects(report, [])
 }
 
 test "the edge of a stretch of zeros isn't narrowed where the values are within tolerance" {

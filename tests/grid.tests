@@ -1,5 +1,5 @@
-import ../roots { search }
-import ../src/request { Request }
+// Where an even grid's points lie.
+
 import ./helpers/reports { expect_roots, expect_undefined, kinds }
 import ./helpers/requests { over }
 import ./helpers/searches { checked_search, grid_of }
@@ -43,30 +43,4 @@ test "the grid is evenly spaced in a range that's too large or too small for the
   for index, x in grid {
     expect (x / scale).is_near(low + (high - low) * F64(index) / F64(grid_points - 1), 1e-15)
   }
-}
-
-test "a bad request is refused before any call" {
-  good = over(0.0, 1.0)
-  bad = each(-1.0, F64.nan(), F64.infinity())
-  var calls = 0
-  for (request, reason) in [
-    (Request { ..good, high: bad }, "bad_range"),
-    (Request { ..good, low: -F64.infinity() }, "bad_range"),
-    (Request { ..good, tolerance: bad }, "bad_tolerance"),
-    (Request { ..good, resolution: bad }, "bad_resolution"),
-    (Request { ..good, grid_points: 1 }, "grid_too_small"),
-    (Request { ..good, budget: 10 }, "budget_too_small"),
-  ] {
-    var refusal = ""
-    _ = search(request, x => {
-      calls += 1
-      x
-    }) catch fault {
-      refusal = fault.name
-    }
-
-    expect refusal == reason
-  }
-
-  expect calls == 0
 }

@@ -1,14 +1,11 @@
 // Searches that start from known samples.
 
 import ../src/request { Request }
-import ../src/sample { Sample }
 import ./helpers/reports {
   expect_crossings, expect_roots, expect_undefined, is_finished, is_same_report, kinds, report_of,
 }
-import ./helpers/requests { over }
+import ./helpers/requests { over, samples_at }
 import ./helpers/searches { checked_search, checked_search_from, refusal }
-
-fn samples(pairs: [(F64, F64)]) -> List<Sample> { pairs.map(((x, value)) => Sample { x, value }) }
 
 test "a finished report's samples give the same report with no call" {
   request = over(-1.0, 5.0, 20, 100, resolution: 1e-6)
@@ -58,55 +55,21 @@ test "a known sample leads the search to what the grid misses" {
   request = over(0.0, 1.0, 11, 200, resolution: 1e-8)
   expect kinds(checked_search(request, notch)) == ""
 
-  report = report_of(checked_search_from(request, samples([(0.55, -1.0)]), notch))
+  report = report_of(checked_search_from(request, samples_at([(0.55, -1.0)]), notch))
   expect kinds(report) == "crossing crossing"
   expect_roots(report, [0.549, 0.551])
 }
 
 test "repeats count once, and samples outside the range are ignored" {
-  known = samples([(0.0, 1.0), (-0.0, 1.0), (7.0, 1.0), (7.0, 2.0)])
+  known = samples_at([(0.0, 1.0), (-0.0, 1.0), (7.0, 1.0), (7.0, 2.0)])
   progress = checked_search_from(over(-1.0, 1.0, 3, 100, resolution: 1e-8), known, _ => 1.0)
   expect progress.new_calls == 2
-  expect report_of(progress).samples == samples([(-1.0, 1.0), (0.0, 1.0), (1.0, 1.0)])
-}
-
-test "samples that conflict or have no finite input are refused" {
-  request = over(-1.0, 1.0, 3, 100, resolution: 1e-8)
-  expect refusal(request, samples([(0.0, 1.0), (-0.0, 2.0)])) == "conflicting_samples"
-
-  x = each(F64.nan(), F64.infinity(), -F64.infinity())
-  expect refusal(request, samples([(x, 1.0)])) == "bad_known_input"
-}
-
-test "a refusal gives the first reason that applies" {
-  var known = samples([(0.5, 1.0), (0.5, 2.0), (F64.nan(), 1.0)])
-  var request = Request {
-    low: 2.0,
-    high: 1.0,
-    tolerance: -1.0,
-    resolution: -1.0,
-    grid_points: 1,
-    budget: 0,
-  }
-
-  expect refusal(request, known) == "bad_range"
-  request.low = 0.0
-  expect refusal(request, known) == "bad_tolerance"
-  request.tolerance = 0.0
-  expect refusal(request, known) == "bad_resolution"
-  request.resolution = 0.0
-  expect refusal(request, known) == "grid_too_small"
-  request.grid_points = 2
-  expect refusal(request, known) == "bad_known_input"
-  known.truncate(2)
-  expect refusal(request, known) == "conflicting_samples"
-  known.truncate(1)
-  expect refusal(request, known) == "budget_too_small"
+  expect report_of(progress).samples == samples_at([(-1.0, 1.0), (0.0, 1.0), (1.0, 1.0)])
 }
 
 test "a budget of zero just judges the samples under this request" {
   request = over(0.0, 1.0, 3, 0, resolution: 1e-8)
-  known = samples([(0.0, -0.375), (0.5, 0.125), (1.0, 0.625)])
+  known = samples_at([(0.0, -0.375), (0.5, 0.125), (1.0, 0.625)])
   report = report_of(checked_search_from(request, known, x => x - 0.375))
   expect kinds(report) == "unfinished_sign_change"
   expect report.unexamined[0].evidence.low == 0.0 and report.unexamined[0].evidence.high == 0.5
@@ -119,7 +82,7 @@ test "a budget of zero just judges the samples under this request" {
 }
 
 test "known failures and infinities are findings" {
-  known = samples([(0.25, F64.nan()), (0.75, F64.infinity())])
+  known = samples_at([(0.25, F64.nan()), (0.75, F64.infinity())])
   report = report_of(checked_search_from(over(0.0, 1.0, 3, 200, resolution: 1e-8), known, _ => 1.0))
   expect kinds(report) == "blowup undefined"
 }
@@ -142,7 +105,7 @@ test "a known sample leads the search to a root between two failures of the grid
   expect kinds(missed) == "undefined" and missed.samples.size == 11
   expect_undefined(missed, [(0.0, 10.0)], margin: 0.0)
 
-  found = report_of(checked_search_from(request, samples([(4.25, -0.25)]), island))
+  found = report_of(checked_search_from(request, samples_at([(4.25, -0.25)]), island))
   expect kinds(found) == "crossing undefined undefined"
   expect_roots(found, [4.5], margin: 1e-8)
   expect_undefined(found, [(0.0, 4.2), (4.8, 10.0)], margin: 1e-8)

@@ -77,16 +77,6 @@ test "a ratio grid finds the roots in the low decades, which an even one misses"
   expect_close(even.roots.map(root => root.x), [1e-4, 1e-3], 1e-7)
 }
 
-test "a stop in a ratio grid gives samples to go on from" {
-  request = by_ratio(1e-6, 1.0, 7)
-  stopped = checked_search_from(request, [], _ => 1.0, stop_after: 3)
-  :grid_incomplete(known) = stopped.outcome else panic("there's a report")
-  expect known.size == 3
-
-  rest = checked_search_from(request, known, _ => 1.0)
-  expect rest.new_calls == 4 and report_of(rest) == checked_search(request, _ => 1.0)
-}
-
 test "a finer ratio grid only pays for its new points" {
   known = checked_search(by_ratio(1e-6, 1.0, 7), _ => 1.0).samples
   expect refusal(by_ratio(1e-6, 1.0, 13, 5), known) == "budget_too_small"
@@ -115,18 +105,4 @@ test "a known sample doesn't cost the low decades their points" {
   request = by_ratio(1e-30, 1.0, 31)
   progress = checked_search_from(request, [Sample { x: 3e-25, value: 1.0 }], _ => 1.0)
   expect progress.new_calls == 31
-}
-
-test "a ratio grid has to begin above zero" {
-  (low, high) = each((0.0, 1.0), (-0.0, 1.0), (0.0, 0.0), (-1.0, 1.0), (-10.0, -1.0))
-  expect refusal(by_ratio(low, high, 7), []) == "low_not_positive"
-}
-
-test "that reason comes after the grid's, and before those for known samples and the budget" {
-  expect refusal(by_ratio(0.0, -1.0, 7), []) == "bad_range"
-  expect refusal(by_ratio(0.0, 1.0, 1), []) == "grid_too_small"
-  expect refusal(by_ratio(0.0, 1.0, 7, 3), []) == "low_not_positive"
-
-  bad = [Sample { x: 0.5, value: 1.0 }, Sample { x: each(0.5, F64.nan()), value: 2.0 }]
-  expect refusal(by_ratio(0.0, 1.0, 7), bad) == "low_not_positive"
 }

@@ -2,7 +2,7 @@
 
 import ../src/request { Request }
 import ./helpers/reports { expect_roots, is_finished, is_same_report, kinds, report_of }
-import ./helpers/requests { over }
+import ./helpers/requests { by_ratio, over }
 import ./helpers/searches { checked_search, checked_search_from, refusal }
 
 test "a stop in the grid gives no report, but samples to go on from" {
@@ -52,4 +52,14 @@ test "a search that needs no more calls, or can't afford one, doesn't ask" {
   // All of this grid's points are the same.
   point = Request { ..request, low: 2.0, high: 2.0 }
   expect not checked_search_from(point, [], x => x, 1).is_stopped
+}
+
+test "a stop in a ratio grid gives samples to go on from" {
+  request = by_ratio(1e-6, 1.0, 7)
+  stopped = checked_search_from(request, [], _ => 1.0, stop_after: 3)
+  :grid_incomplete(known) = stopped.outcome else panic("there's a report")
+  expect known.size == 3
+
+  rest = checked_search_from(request, known, _ => 1.0)
+  expect rest.new_calls == 4 and report_of(rest) == checked_search(request, _ => 1.0)
 }

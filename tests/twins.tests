@@ -4,7 +4,7 @@ import ../src/report { Report }
 import ../src/request { Request }
 import ../src/sample { Sample }
 import ./helpers/reports { expect_crossings, expect_roots, is_same_report, kinds, report_of }
-import ./helpers/requests { over }
+import ./helpers/requests { over, samples_at }
 import ./helpers/searches { checked_search_from }
 
 const pair: List<F64> = [0.3, 0.30000000000000004]
@@ -108,7 +108,7 @@ test "twins that tie on each side of a narrow sign change don't make a jump of i
 
 test "samples are twins if they're within 1/256 of the gap beside them" {
   (apart, expected) = each((1.0 / 257.0, "unfinished_gap"), (1.0 / 255.0, ""))
-  known = [(-apart, 0.999), (0.0, 1.0), (1.0, 1.1)].map(((x, value)) => Sample { x, value })
+  known = samples_at([(-apart, 0.999), (0.0, 1.0), (1.0, 1.1)])
   request = over(-apart, 1.0, 2, 0, resolution: 1e-8)
   report = report_of(checked_search_from(request, known, _ => 1.0))
   expect kinds(report) == expected
@@ -133,6 +133,6 @@ test "twins at an edge cost no call inside the undefined stretch" {
 
 test "nor do twins beside a gap that two sign changes probe" {
   known = [(-2e-9, -1.0), (-1e-9, -1.0), (0.0, 2.0), (2e-6, 1.0), (2.001e-6, -1.0), (2.0, 5.0)]
-  samples = known.map(((x, value)) => Sample { x, value })
+  samples = samples_at(known)
   _ = checked_search_from(over(-2e-9, 2.0, 2, 20, resolution: 1e-8), samples, _ => F64.nan())
 }

@@ -60,3 +60,9 @@ pub fn is_same_report(a: Report, b: Report) -> Bool {
 pub fn are_same(a: [Sample], b: [Sample]) -> Bool {
   a.map(each => (each.x, each.value.bits())) == b.map(each => (each.x, each.value.bits()))
 }
+
+// Expects the report to have one touch from `low` to `high`, and no other finding.
+pub fn expect_touch(report: Report, low: F64, high: F64) {
+  expect kinds(report) == "touch"
+  expect low <= report.roots[0].x <= high
+}

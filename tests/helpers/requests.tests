@@ -1,6 +1,7 @@
-// Builds the requests that tests use.
+// Builds the requests and the known samples that tests use.
 
 import ../../src/request { Request }
+import ../../src/sample { Sample }
 
 pub fn over(
   low: F64,
@@ -15,4 +16,9 @@ pub fn over(
 // The resolution is fine enough for the low decades.
 pub fn by_ratio(low: F64, high: F64, grid_points: Int, budget: Int = 500) -> Request {
   Request { ..over(low, high, grid_points, budget, resolution: 1e-15), spacing: :ratio }
+}
+
+// Makes known samples from pairs of an input and a value.
+pub fn samples_at(pairs: [(F64, F64)]) -> List<Sample> {
+  pairs.map(((x, value)) => Sample { x, value })
 }
