@@ -13,9 +13,11 @@ fn inputs_tried(low: F64, high: F64, formula: fn(F64) -> F64) -> List<F64> {
   tried
 }
 
-test "the first step is along the secant" { expect inputs_tried(0.0, 4.0, x => x - 1.0) == [1.0] }
+test "Brent's first step is along the secant" {
+  expect inputs_tried(0.0, 4.0, x => x - 1.0) == [1.0]
+}
 
-test "the second step is exact if x is a quadratic of the value" {
+test "Brent's second step is exact if x is a quadratic of the value" {
   // The first step stays on the better end's side, and so leaves three points to go through.
   expect inputs_tried(1.0, 6.0, x => x.sqrt() - 2.0)[1].is_near(4.0, 1e-14)
 }

@@ -7,12 +7,12 @@ fn known_points(request: Request, inputs: [F64]) -> List<Int> {
   List.filled_by(request.grid_points, index => index).filter(index => known.has_grid_point(index))
 }
 
-test "the samples in range are kept once each, in order" {
+test "the known samples in range are kept once each, in order" {
   known = Known.new(over(-1.0, 1.0, 3), at([1.0, 7.0, 0.0, -1.0, -0.0, 1.0, -1.5]))
   expect known.samples == at([-1.0, 0.0, 1.0])
 }
 
-test "an input's values have to be equal, or both be failures" {
+test "a known input's values have to be equal, or both be failures" {
   (nan, infinity) = (F64.nan(), F64.infinity())
   twice = [Sample { x: 0.5, value: each(nan, infinity, -infinity, 0.0, 2.0) }; 2]
   expect Known.new(over(0.0, 1.0, 3), twice).samples.size == 1
@@ -36,7 +36,7 @@ test "an inner grid point is known if an input is within rounding of it" {
   expect known_points(request, [side * 4.001e-15]).is_empty()
 }
 
-test "on a ratio grid, that rounding goes by the point's own size" {
+test "on a ratio grid, how near a known input has to be goes by the point's own size" {
   request = Request { ..over(1e-40, 1e40, 5), spacing: :ratio }
   (index, point) = each((1, 1e-20), (2, 1.0), (3, 1e20))
   side = each(-1.0, 1.0)
@@ -53,7 +53,7 @@ test "an input outside the range makes no grid point known" {
   expect known_points(over(1.0, 1.0 + 4.0 * F64.epsilon(), 5), [1.0.nextafter(0.0)]).is_empty()
 }
 
-test "the slack doesn't overflow in a huge range" {
+test "the slack around a grid point doesn't overflow in a huge range" {
   top = F64.max_value()
   expect known_points(over(-top, top, 3), [3.5e293]) == [1]
   expect known_points(over(-top, top, 3), [3.7e293, top]) == [2]

@@ -103,7 +103,9 @@ test "a stretch of zeros is finished within the budget that README.md advises" {
   expect kinds(checked_search(request, x => max(0.0, x - 9.0))) == "flat"
 }
 
-test "so is any stretch within tolerance" (seed: u64) {
+test "any stretch within tolerance is finished within the budget that README.md advises" (
+  seed: u64,
+) {
   var rng = random.new(seed)
   (from, to, level) = (2.0 + 30.0 * rng.float(), 36.0 + 30.0 * rng.float(), each(0.0, 1e-12))
   steps = (to.ceil() - from.floor()).to_int_clamped()
@@ -120,7 +122,7 @@ test "a noisy near miss is finished within the budget that README.md advises" {
   expect kinds(report) == ""
 }
 
-test "so is noise at any height above the tolerance, on a level or in a dip" (seed: u64) {
+test "noise at any height above the tolerance is finished within the advised budget" (seed: u64) {
   var rng = random.new(seed)
   size = between(edit rng, 1e-6, 1e-3)
   (clearance, bend) = (between(edit rng, 1.01, 199.0), between(edit rng, 1e-3, 1e4))

@@ -36,7 +36,7 @@ test "a gap that's unfinished without twins is unfinished with them" (seed: u64)
   check_unfinished_gaps(seed)
 }
 
-test "so is one where the twins are on a stair" {
+test "an unfinished gap stays unfinished with twins that are on a stair" {
   check_unfinished_gaps(each(1023, 263144, 12444956607964860340, 15691775046394849699))
 }
 

@@ -85,7 +85,7 @@ test "the rules hold with any known samples, and wherever the search is stopped"
   expect again.new_calls == 0 and is_same_report(report_of(again), report)
 }
 
-test "with nothing known and no stop, both ways give the same report" (seed: u64) {
+test "with nothing known and no stop, search_from_while gives the report of search" (seed: u64) {
   var rng = random.new(seed)
   (at, power) = (pick(edit rng, awkward), pick(edit rng, [-1.0, 0.5, 1.0, 2.0, 3.0]))
   request = awkward_request(edit rng, each(Spacing.all))
@@ -108,14 +108,14 @@ fn Feature.factor(self, offset: F64) -> F64 {
   }
 }
 
-test "the findings are just what was planted" (features: Features, seed: u64) {
+test "a search finds just what was planted" (features: Features, seed: u64) {
   var rng = random.new(seed)
   places = draw_places(edit rng, features)
   report = checked_search(over(0.0, 10.0, 41 + rng.below(40)), x => planted(x, features, places))
   expect_planted(report, features, places)
 }
 
-test "so are those on a fine grid, whose later rounds only look near the last calls" (
+test "rounds that only look near the last calls find just what was planted" (
   features: Features,
   seed: u64,
 ) {
@@ -125,7 +125,10 @@ test "so are those on a fine grid, whose later rounds only look near the last ca
   expect_planted(checked_search(request, x => planted(x, features, places)), features, places)
 }
 
-test "so are those of a search that's stopped again and again" (features: Features, seed: u64) {
+test "a search that's stopped again and again finds just what was planted" (
+  features: Features,
+  seed: u64,
+) {
   var rng = random.new(seed)
   places = draw_places(edit rng, features)
   request = over(0.0, 10.0, 41 + rng.below(40))
@@ -140,7 +143,10 @@ test "so are those of a search that's stopped again and again" (features: Featur
   }
 }
 
-test "so are those of a search that follows a rougher one" (features: Features, seed: u64) {
+test "a search that follows a rougher one finds just what was planted" (
+  features: Features,
+  seed: u64,
+) {
   var rng = random.new(seed)
   places = draw_places(edit rng, features)
   range = over(F64(rng.below(5) - 2), F64(8 + rng.below(5)), 2 + rng.below(80))
@@ -152,7 +158,7 @@ test "so are those of a search that follows a rougher one" (features: Features, 
   expect_planted(report_of(progress), features, places)
 }
 
-test "so are those on a ratio grid, in any decades, with known samples and stops" (
+test "a ratio grid finds just what was planted, in any decades, with known samples and stops" (
   features: Features,
   seed: u64,
 ) {

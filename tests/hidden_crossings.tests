@@ -14,7 +14,7 @@ test "a root on a grid point doesn't hide the crossing beside it, at a fine reso
   expect_crossings(checked_search(request, x => x * x - 9.7 * x + 23.5), [4.7, 5.0], 1e-8)
 }
 
-test "nor at a resolution of zero" {
+test "a root on a grid point doesn't hide the crossing beside it, at a resolution of zero" {
   request = over(0.0, 10.0, 11, 500, resolution: 0.0)
   expect_crossings(checked_search(request, x => x * x - 17.8 * x + 79.2), [8.8, 9.0], 1e-8)
 }
@@ -36,7 +36,7 @@ test "single precision doesn't hide the crossing beside a root" {
   expect_crossings(report, [4.4, 5.0], 1e-3)
 }
 
-test "nor does noise of a tenth of the tolerance" {
+test "noise of a tenth of the tolerance doesn't hide the crossing beside a root" {
   request = Request { ..over(0.0, 10.0, 11, 500, resolution: 1e-8), tolerance: 1e-6 }
   report = checked_search(request, x => (x - 6.0) * (x - 5.6) + 1e-7 * (1e9 * x).sin())
   expect_crossings(report, [5.6, 6.0], 1e-3)
@@ -98,7 +98,7 @@ test "no root on a grid point hides a plain crossing, in noise under half the to
   check_crossing_beside(edit rng, range, root, end, start - end)
 }
 
-test "nor does a simple root that's known, wherever it is" (seed: u64) {
+test "a simple root that's known doesn't hide a plain crossing, wherever it is" (seed: u64) {
   var rng = random.new(seed)
   at = 4.0 + rng.float()
   check_crossing_beside(edit rng, over(0.0, 10.0), :simple, at, either_sign(edit rng))

@@ -60,7 +60,7 @@ test "a known sample leads the search to what the grid misses" {
   expect_roots(report, [0.549, 0.551])
 }
 
-test "repeats count once, and samples outside the range are ignored" {
+test "known samples that repeat count once, and those outside the range are ignored" {
   known = samples_at([(0.0, 1.0), (-0.0, 1.0), (7.0, 1.0), (7.0, 2.0)])
   progress = checked_search_from(over(-1.0, 1.0, 3, 100, resolution: 1e-8), known, _ => 1.0)
   expect progress.new_calls == 2

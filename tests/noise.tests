@@ -27,7 +27,7 @@ test "any root in noise under half the tolerance is found, within 500 calls" (se
   check_roots_in_noise(seed)
 }
 
-test "so is one whose noise makes many twins" { check_roots_in_noise(528) }
+test "a root whose noise makes many twins is found, within 500 calls" { check_roots_in_noise(528) }
 
 fn check_roots_in_noise(seed: u64) {
   var rng = random.new(seed)

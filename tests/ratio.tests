@@ -15,14 +15,14 @@ fn expect_close(found: [F64], expected: [F64], part: F64) {
 
 fn ten_to(power: Int) -> F64 { F64.from_decimal(1, power) }
 
-test "each point is the same multiple of the one before" {
+test "each point of a ratio grid is the same multiple of the one before" {
   request = by_ratio(1e-6, 1.0, 7)
   expect kinds(checked_search(request, _ => 1.0)) == ""
   expect_close(grid_of(request), [1e-6, 1e-5, 1e-4, 1e-3, 0.01, 0.1, 1.0], 1e-15)
   expect grid_of(by_ratio(55.0, 880.0, 5)) == [55.0, 110.0, 220.0, 440.0, 880.0]
 }
 
-test "the points are those of the plain formula" (seed: u64) {
+test "a ratio grid's points are those of the plain formula" (seed: u64) {
   var rng = random.new(seed)
   low = ten_to(rng.below(570) - 300) * between(edit rng, 1.0, 10.0)
   high = low * (1.0 + between(edit rng, 1e-10, 1e30))
@@ -31,7 +31,7 @@ test "the points are those of the plain formula" (seed: u64) {
   expect_close(grid_of(by_ratio(low, high, points)), plain, 1e-14)
 }
 
-test "each decade gets the same share of the points" (seed: u64) {
+test "each decade gets the same share of a ratio grid's points" (seed: u64) {
   var rng = random.new(seed)
   first = rng.below(615) - 307
   (decades, share) = (1 + rng.below(308 - first), 1 + rng.below(4))
@@ -87,7 +87,9 @@ test "a finer ratio grid only pays for its new points" {
   expect_close(calls, List.filled_by(6, i => 3.16228 * ten_to(i - 6)), 1e-6)
 }
 
-test "no shared point is paid for again, even if the ranges differ" (seed: u64) {
+test "no point that two ratio grids share is paid for again, even if their ranges differ" (
+  seed: u64,
+) {
   var rng = random.new(seed)
   first = rng.below(600) - 300
   decades = 1 + rng.below(300 - first)

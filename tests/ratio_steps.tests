@@ -18,7 +18,7 @@ test "a root is flat if it lasts for steps, however narrow they are" {
   expect kinds(checked_search(request, x => min(0.0, x - 0.5) + max(0.0, x - 0.51))) == "crossing"
 }
 
-test "it takes 0.7 of the step that it's in, or of the lowest that it meets" {
+test "a flat root takes 0.7 of the step that it's in, or of the lowest that it meets" {
   point = F64.from_decimal(1, each(-8..-1))
   (from, to, kind) =
     each((2.0, 8.2, "crossing"), (2.0, 8.4, "flat"), (9.0, 15.2, "crossing"), (9.0, 15.4, "flat"))

@@ -71,7 +71,7 @@ test "a refusal gives the first reason that applies" {
   expect refusal(request, known) == "budget_too_small"
 }
 
-test "that reason comes after the grid's, and before those for known samples and the budget" {
+test "low_not_positive comes after a bad grid, and before bad known samples or a small budget" {
   expect refusal(by_ratio(0.0, -1.0, 7), []) == "bad_range"
   expect refusal(by_ratio(0.0, 1.0, 1), []) == "grid_too_small"
   expect refusal(by_ratio(0.0, 1.0, 7, 3), []) == "low_not_positive"

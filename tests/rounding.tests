@@ -22,7 +22,7 @@ test "a corner that's rounded to three decimals is a touch" {
   expect_touch(report, 1.0095, 1.0105)
 }
 
-test "so are both at any hundredth" {
+test "a corner in single precision or with three decimals is a touch at any hundredth" {
   request = over(0.0, 10.0, 11, 500, resolution: 1e-6)
   for hundredths in 101..=899 {
     at = F64(hundredths) / 100.0

@@ -131,7 +131,7 @@ test "twins at an edge cost no call inside the undefined stretch" {
   })
 }
 
-test "nor do twins beside a gap that two sign changes probe" {
+test "twins beside a gap that two sign changes probe cost no call between failures" {
   known = [(-2e-9, -1.0), (-1e-9, -1.0), (0.0, 2.0), (2e-6, 1.0), (2.001e-6, -1.0), (2.0, 5.0)]
   samples = samples_at(known)
   _ = checked_search_from(over(-2e-9, 2.0, 2, 20, resolution: 1e-8), samples, _ => F64.nan())
