@@ -5,6 +5,7 @@
 #include <time.h>
 
 #include "roots.h"
+#include "testing.h"
 
 #define COUNT(array) (sizeof(array) / sizeof(array)[0])
 
@@ -20,19 +21,23 @@ typedef struct {
 
 static double call(void *formula, double x) { return ((const Formula *)formula)->value(x); }
 
-static void check(const Formula *formula, roots_Request request, roots_SampleList known) {
+// Returns the search's report, and sets `seconds` to the time that it took.
+static roots_Report timed_search(const Formula *formula, roots_Request request, roots_SampleList known, double *seconds) {
   clock_t start = clock();
   roots_ProgressOrBadRequest result = roots_search_from(&request, known, call, (void *)formula);
-  double seconds = (double)(clock() - start) / CLOCKS_PER_SEC;
-  if (result.kind != roots_ProgressOrBadRequest_ok) abort();
+  *seconds = (double)(clock() - start) / CLOCKS_PER_SEC;
+  return report_of(result);
+}
 
-  size_t samples = result.ok.outcome.report.samples.size;
-  if (seconds > 0.1 + most_seconds * (double)samples) {
+static void check(const Formula *formula, roots_Request request, roots_SampleList known) {
+  double seconds;
+  roots_Report report = timed_search(formula, request, known, &seconds);
+  if (seconds > 0.1 + most_seconds * (double)report.samples.size) {
     fprintf(stderr, "FAILED: %s, with %zu known and a resolution of %g, took %.1f s for %zu samples\n",
-            formula->name, known.size, request.resolution, seconds, samples);
+            formula->name, known.size, request.resolution, seconds, report.samples.size);
     exit(1);
   }
-  roots_drop_Progress(&result.ok);
+  roots_drop_Report(&report);
 }
 
 // Each of these has its feature at 4.321.
@@ -73,6 +78,28 @@ static void test_close_looks(void) {
   }
 }
 
+// Takes a close look at a tiny range, and goes on from its samples to a wide one. That has to find
+// nothing, in under a second.
+static void check_going_on_from(double low, double high, double resolution, Formula formula) {
+  roots_Request request = over(low, high, many, many);
+  request.resolution = resolution;
+  roots_Report close_look = checked_search(request, formula.value);
+
+  request = over(0, 10, 11, 1000);
+  request.resolution = resolution;
+  double seconds;
+  roots_Report report = timed_search(&formula, request, close_look.samples, &seconds);
+  EXPECT(seconds < 1);
+  EXPECT(report.roots.size == 0 && report.suspects.size == 0 && report.unexamined.size == 0);
+  roots_drop_Report(&report);
+  roots_drop_Report(&close_look);
+}
+
+static void test_close_looks_at_misses(void) {
+  check_going_on_from(4.3209, 4.3209001, 1e-3, (Formula){"a near miss", near_miss});
+  check_going_on_from(4.3209998, 4.3209999, 1, (Formula){"a cliff", cliff});
+}
+
 // The grid only sees the troughs of these, and following one shows the next.
 static double rising_troughs(double x) { return 1e-6 * (10 + x) + pow(sin(M_PI * x), 2); }
 static double falling_troughs(double x) { return rising_troughs(10000 - x); }
@@ -98,6 +125,7 @@ static void test_endless_leads(void) {
 int main(void) {
   test_one_lead_after_another();
   test_close_looks();
+  test_close_looks_at_misses();
   test_endless_leads();
   puts("The search's time grows in step with its samples.");
 }

@@ -7,59 +7,7 @@
 #include <time.h>
 
 #include "roots.h"
-
-#define EXPECT(condition)                                          \
-  do {                                                             \
-    if (!(condition)) {                                            \
-      fprintf(stderr, "line %d: FAILED: %s\n", __LINE__, #condition); \
-      exit(1);                                                     \
-    }                                                              \
-  } while (0)
-
-// A formula, with the caller's own log of the inputs that it was given.
-typedef struct {
-  double (*formula)(double);
-  double *inputs;
-  size_t calls, budget;
-} Watched;
-
-static double call_watched(void *context, double x) {
-  Watched *watched = context;
-  EXPECT(watched->calls < watched->budget);
-  watched->inputs[watched->calls++] = x;
-  return watched->formula(x);
-}
-
-static int compare_doubles(const void *a, const void *b) {
-  double left = *(const double *)a, right = *(const double *)b;
-  return (left > right) - (left < right);
-}
-
-// Searches, and checks the promises about calls against the log.
-static roots_Report checked_search(roots_Request request, double (*formula)(double)) {
-  Watched watched = {formula, malloc((size_t)request.budget * sizeof(double)), 0, (size_t)request.budget};
-  EXPECT(watched.inputs);
-  roots_ReportOrBadRequest result = roots_search(&request, call_watched, &watched);
-  EXPECT(result.kind == roots_ReportOrBadRequest_ok);
-  roots_Report report = result.ok;
-
-  qsort(watched.inputs, watched.calls, sizeof(double), compare_doubles);
-  EXPECT(report.samples.size == watched.calls);
-  for (size_t i = 0; i < watched.calls; i++) {
-    double x = watched.inputs[i];
-    EXPECT(request.low <= x && x <= request.high);
-    EXPECT(i == 0 || watched.inputs[i - 1] < x);
-    EXPECT(report.samples.data[i].x == x);
-  }
-
-  free(watched.inputs);
-  return report;
-}
-
-static roots_Request over(double low, double high, int64_t grid_points, int64_t budget) {
-  return (roots_Request){.low = low, .high = high, .tolerance = 1e-9, .resolution = 1e-9,
-                         .grid_points = grid_points, .budget = budget};
-}
+#include "testing.h"
 
 static void test_samples(void) {
   roots_Report report = checked_search(over(0, 1, 5, 5), exp);
@@ -151,11 +99,6 @@ static void test_refusal(void) {
   roots_Request request = over(0, NAN, 5, 100);
   roots_ReportOrBadRequest result = roots_search(&request, call_watched, &never_called);
   EXPECT(result.kind == roots_ReportOrBadRequest_failed && result.failed == roots_BadRequest_bad_range);
-}
-
-static roots_Report report_of(roots_ProgressOrBadRequest result) {
-  EXPECT(result.kind == roots_ProgressOrBadRequest_ok && result.ok.outcome.kind == roots_Outcome_report);
-  return result.ok.outcome.report;
 }
 
 static void test_own_records(void) {
@@ -271,34 +214,6 @@ static void test_many_twins(void) {
   free(twins);
 }
 
-static double call_plain(void *context, double x) { return (*(double (**)(double))context)(x); }
-
-// Takes a close look at a tiny range, and goes on from its samples to a wide one.
-static void check_going_on_from(double low, double high, double resolution, double (*formula)(double)) {
-  roots_Request request = over(low, high, 100000, 100000);
-  request.resolution = resolution;
-  roots_Report close_look = checked_search(request, formula);
-
-  request = over(0, 10, 11, 1000);
-  request.resolution = resolution;
-  clock_t start = clock();
-  roots_ProgressOrBadRequest result = roots_search_from(&request, close_look.samples, call_plain, &formula);
-  EXPECT(clock() - start < CLOCKS_PER_SEC);
-
-  roots_Report report = report_of(result);
-  EXPECT(report.roots.size == 0 && report.suspects.size == 0 && report.unexamined.size == 0);
-  roots_drop_Progress(&result.ok);
-  roots_drop_Report(&close_look);
-}
-
-static double cliff(double x) { return (x > 4.321 ? 0.001 : 1) + fabs(x - 4.321); }
-static double near_miss(double x) { return (x - 4.321) * (x - 4.321) + 1e-6; }
-
-static void test_close_looks(void) {
-  check_going_on_from(4.3209, 4.3209001, 1e-3, near_miss);
-  check_going_on_from(4.3209998, 4.3209999, 1, cliff);
-}
-
 static double four_roots(double x) {
   double power = log10(x);
   return (power + 7) * (power + 6) * (power + 4) * (power + 3);
@@ -350,7 +265,6 @@ int main(void) {
   test_stop();
   test_many_known_samples();
   test_many_twins();
-  test_close_looks();
   test_spacing();
   test_large_ratio_grid();
   puts("The C tests passed.");
