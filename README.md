@@ -210,7 +210,7 @@ These hold whatever the formula returns. They're the claims in roots.stet, whose
 - Nothing is reported as unfinished unless the whole budget was spent or the search was stopped. It isn't proved that the search needed those calls, or how long it takes over them.
 - The samples and the roots are in strict order of `x`. The suspects and the stretches are in order of `low`.
 
-The claims count the calls of `call_formula` and `ask` in src/calls.stet. The callbacks are only passed on to those, which you can see by reading roots.stet and src/rounds.stet, and which the tests' own logs of the calls check. The proofs stop at the C interface.
+The claims count the calls of `call_formula` and `ask` in src/calls.stet. The callbacks are only passed on to those, which you can see by reading roots.stet, src/rounds.stet and src/pursuit.stet, and which the tests' own logs of the calls check. The proofs stop at the C interface.
 
 ## What's only tested
 - That the search finds what's between its grid points: which dips it follows and which it takes for noise, how closely it locates a touch, and that it follows a steep root past the resolution.

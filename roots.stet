@@ -7,7 +7,7 @@ must terminate
 import ./src/calls { ask, ask_and_call, call_formula, has_recorded_calls, may_ask, may_call }
 import ./src/findings { report_on }
 import ./src/known {
-  Known, are_consistent, covers_same_points, is_known, keeps_all, unknown_points,
+  Known, are_consistent, covers_same_points, is_known, keeps_all, still_keeps_all, unknown_points,
 }
 import ./src/ledger { Ledger }
 import ./src/report { Outcome, Progress, Report }
@@ -152,7 +152,7 @@ export fn search_from_while(
     samples = ledger.samples.sorted_by(sample => sample.x)
     prove not covers_grid(samples, request, known, request.grid_points)
     prove every sample in samples { request.low <= sample.x <= request.high }
-    prove keeps_all(samples, known, request)
+    proof still_keeps_all(start, samples, known)
     return progress(ledger, :grid_incomplete(samples))
   }
 
@@ -162,7 +162,7 @@ export fn search_from_while(
   prove every sample in ledger.samples { is_among(sample, report.samples) }
   prove covers_grid(report.samples, request, known, request.grid_points)
   prove every sample in report.samples { request.low <= sample.x <= request.high }
-  prove keeps_all(report.samples, known, request)
+  proof still_keeps_all(start, report.samples, known)
   progress(ledger, :report(report))
 }
 

@@ -112,6 +112,12 @@ pub spec fn keeps_all(samples: [Sample], given: [Sample], request: Request) -> B
   }
 }
 
+pub proof fn still_keeps_all(known: Known, samples: [Sample], given: [Sample]) {
+  require keeps_all(known.samples, given, known.request)
+  require every sample in known.samples { is_among(sample, samples) }
+  claim keeps_all(samples, given, known.request)
+}
+
 spec fn agree(a: Sample, b: Sample) -> Bool {
   a.x == b.x and if a.value.is_nan() { b.value.is_nan() } else { a.value == b.value }
 }

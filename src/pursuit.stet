@@ -1,6 +1,7 @@
 // Spends calls on one lead.
 
 import ./brent { Brent }
+import ./calls { ask, ask_and_call, call_formula, has_recorded_calls, may_ask, may_call }
 import ./dip { Dip }
 import ./ledger { Ledger }
 import ./request { Request }
@@ -24,7 +25,8 @@ pub fn pursue(
   turn: Int,
   request: Request,
   edit ledger: Ledger,
-  formula: fn(F64) -> F64?,
+  formula: fn(F64) -> F64,
+  go_on: fn() -> Bool,
 ) {
   require request.grid_points >= 2
 
@@ -35,8 +37,15 @@ pub fn pursue(
 
   claim if (old ledger).is_spent() { ledger.is_spent() }
 
+  claim before ask(_) { may_ask(old ledger) }
+  claim before call_formula(x, _) { may_call(x, old ledger) }
+  claim has_recorded_calls(old ledger, ledger)
+  claim if go_on() { ledger.is_stopped == (old ledger).is_stopped }
+
   var pursuit = Pursuit.new(lead, request)
   for calls in 0..turn {
+    invariant has_recorded_calls(old ledger, ledger)
+    invariant ledger.is_stopped == (old ledger).is_stopped
     invariant ledger.samples.size == (old ledger).samples.size + calls
     invariant if calls == 0 {
       identical(ledger, old ledger) and identical(pursuit, Pursuit.new(lead, request))
@@ -44,7 +53,7 @@ pub fn pursue(
 
     x = pursuit.next_input()
     prove if calls == 0 and lead.is_open_in(ledger.samples) { is_untried(x, ledger.samples) }
-    sample = ledger.evaluate(x, formula) else return
+    sample = ledger.evaluate(x, input => ask_and_call(input, formula, go_on)) else return
     if not pursuit.advance(sample, request) { return }
   }
 }

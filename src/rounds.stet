@@ -1,7 +1,7 @@
 // Follows the leads that the samples show, in rounds. A round gives each of its leads one turn of
 // calls, and those calls may show the leads for the next.
 
-import ./calls { ask, ask_and_call, call_formula, has_recorded_calls, may_ask, may_call }
+import ./calls { ask, call_formula, has_recorded_calls, may_ask, may_call }
 import ./ledger { Ledger }
 import ./pursuit { pursue }
 import ./recent { Recent }
@@ -95,6 +95,6 @@ fn run_round(
       ledger.samples.size > (old ledger).samples.size or ledger.is_spent()
     }
 
-    pursue(lead, turn, request, edit ledger, x => ask_and_call(x, formula, go_on))
+    pursue(lead, turn, request, edit ledger, formula, go_on)
   }
 }
