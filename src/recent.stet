@@ -25,7 +25,6 @@ pub fn Recent.leads_after(edit self, calls: [Sample], total: Size, survey: Surve
   inputs = calls.map(call => call.x).sorted_by(x => x)
   var window = first_window
   while window <= widest {
-    invariant window > 0
     decreases widest - window
 
     leads = @leads_near(inputs, window, survey)

@@ -77,9 +77,7 @@ fn run_round(
   require request.grid_points >= 2
 
   // The first lead gets a call if the budget and the caller allow one.
-  spec can_begin = turn > 0 and leads.size > 0 and leads[0].is_open_in((old ledger).samples)
-
-  claim if can_begin {
+  claim if turn > 0 and leads.size > 0 and leads[0].is_open_in((old ledger).samples) {
     ledger.samples.size > (old ledger).samples.size or ledger.is_spent()
   }
 
@@ -88,12 +86,8 @@ fn run_round(
   claim has_recorded_calls(old ledger, ledger)
   claim if go_on() { ledger.is_stopped == (old ledger).is_stopped }
 
-  for done, lead in leads {
+  for lead in leads {
     invariant has_recorded_calls(old ledger, ledger)
-    invariant if done == 0 { identical(ledger, old ledger) }
-    invariant if can_begin and done > 0 {
-      ledger.samples.size > (old ledger).samples.size or ledger.is_spent()
-    }
 
     pursue(lead, turn, request, edit ledger, formula, go_on)
   }
