@@ -1,9 +1,11 @@
 # roots
 
-A library for C programs that searches a range for the inputs at which a slow, sometimes undefined formula is zero. It samples the range on a grid, looks closer at suspicious dips, and narrows each sign change with Brent's method. It returns roots, suspected jumps and blowups, and the stretches that it couldn't examine, each with the samples that support it.
+This is a library for C programs. It searches a range for the inputs at which your formula is zero, and it's meant for a formula that's slow to call and sometimes undefined. It samples the range on a grid, looks closer at suspicious dips, and narrows each sign change with Brent's method. It returns the roots, the suspected jumps and blowups, and the stretches that it couldn't examine, each with the samples that support it.
 
-## Using it
-Put this in example.c. The formula returns NaN wherever it fails.
+It's proved that each root is an input at which your formula came within your tolerance of zero. It's also proved that the formula is never called twice with one input, outside your range or beyond your budget. How well the search finds what lies between its grid points is only tested, and it [can miss a root](#what-it-doesnt-find). The last sections say in full [what's proved](#whats-proved) and [what's only tested](#whats-only-tested).
+
+## A first search
+You need `stet` and a C compiler. Put this in example.c, in the folder that has roots.stet. It finds where log(x) equals 1. A formula returns NaN wherever it fails, as `log` does below zero.
 ```c
 #include <math.h>
 #include <stdio.h>
@@ -30,6 +32,7 @@ int main(void) {
   roots_drop_Report(&report);
 }
 ```
+Then build the library and the example, and run it. **Expect the first command to take about four minutes** on four cores, since it proves the library's claims and runs its tests before it builds anything. It prints its progress, and a line that says "still trying" is no fault.
 ```sh
 stet release roots.stet --lib c -o out
 cc -O2 -iquote out example.c out/roots_rt.c out/libroots.a -pthread -lm -o example
@@ -39,7 +42,12 @@ cc -O2 -iquote out example.c out/roots_rt.c out/libroots.a -pthread -lm -o examp
 root at 2.71828
 0 suspects, 1 unexamined
 ```
-out/roots.h documents each field. hosts/c/waveguide.c is a caller that prints all three lists.
+The unexamined stretch is the one below zero, where the formula failed.
+
+To try the library without that wait, write `stet build` in place of `stet release`. That takes seconds, but it proves and tests nothing, so ship what `stet release` makes.
+
+## Reading the report
+A report has three lists of findings, each in order of x. The header out/roots.h documents each field, and hosts/c/waveguide.c is a caller that prints all three lists.
 
 | List | Kind | What it means |
 |-|-|-|
@@ -52,6 +60,44 @@ out/roots.h documents each field. hosts/c/waveguide.c is a caller that prints al
 | | `unfinished_sign_change`, `unfinished_dip`, `unfinished_gap` | The budget ran out, or you stopped the search. Going on may find more there. |
 
 Each finding's `evidence` has the `low` and `high` inputs that enclose it, and its `samples`. The report's own `samples` are all of the calls, with any known samples in the range.
+
+## Choosing the request
+- **Grid.** Make it finer than the formula's features. Anything between two grid points that leaves no sign change or dip in the samples is missed, and three roots in one step may be found as one.
+- **Resolution.** Keep it under 1/50 of the width of the formula's sharpest bend. Otherwise a steep root, a jump and a blowup may be taken for each other. One that's coarser than 1/256 of a grid step is sharpened to that. A resolution that's finer than the formula's own rounding gains nothing, and can cost thousands of calls near a pole.
+- **Tolerance.** Keep it at least twice the formula's own noise, or one root becomes a cluster of roots and tiny jumps, which can take the whole budget. Even then, noise now and again adds a `touch` beside a root, where the values flicker in and out of tolerance.
+- **Budget.** It has to cover the grid. Beyond that, allow about 7 calls for each simple root, and up to 80 for any other root, jump, pole or edge. A stretch of zeros or of noise costs more, as [the table of calls](#how-many-calls-to-allow) shows. If the budget runs out, the report says what's unfinished, and you can [go on from there](#going-on-from-known-samples).
+
+## What it doesn't find
+- **Two zeros that are close together** are one root if they're less than 0.7 of a grid step apart and the formula stays within tolerance between them, since rounding makes a double root look just like that. The evidence encloses both, and a smaller tolerance separates them.
+- **A crossing right beside another root** can be missed if it's within the resolution of that root, or if the formula gets no more than 16 tolerances from zero between them. Otherwise a root on a grid point doesn't hide it, so long as the noise is under half the tolerance. But a `flat` root can take in a crossing beside it, if a sample lands on that crossing before any falls between them.
+- **A jump or a pole where the sign stays the same,** as in `1 / (x - 4.3)^2`, isn't looked for. It's only reported if a sample there is infinite.
+- **A touch that no double brings within tolerance** leaves no finding, as with `sqrt(2 - x*x)` at its edge and a tolerance of 1e-9, or `sin(x)^2` and a tolerance of 0. A crossing like that is a jump. A root at an edge can also be missed if just one double is within tolerance and the formula rounds its input, as `sqrt(log(x / a))` does.
+- **A root inside an undefined stretch** is missed, since only the grid's calls are made there. So is one at an edge if the formula is only defined within a resolution of the range's end, as `sqrt(1e-7 - x)` is on [0, 10] with a resolution of 1e-6.
+- **A touch between stairs that are tilted or uneven.** A formula that rounds its input or output moves by stairs, and a corner is followed down them to zero. Samples count as one stair if their values agree to one part in 10,000. If other terms tilt a stair by more than that, the touch can be missed, and the stairs can take the whole budget. It can also be missed if the stair at zero is narrower than a quarter of the span of the tied samples beside or around it. That can't happen at a corner, but can at the cusp of a rounded `sqrt(fabs(x))`.
+- **A stretch that's zero but for rounding** may come out as many roots, one for each chance zero or sign change, and not as one flat one. A finer grid gives more of them. With 1,000 grid points on [0, 10], `sin(x)^2 + cos(x)^2 - 1` has about 360.
+- **A root that's steeper than the resolution can show** may be given up as a jump or a blowup, since a suspect isn't narrowed past the resolution to be sure of it.
+
+## How many calls to allow
+Beyond the grid, allow these calls for each feature. They're for a resolution of 1e-8 grid steps and the formulas in tests/costs.tests. A resolution of 1e-4 steps saves over a third on a triple root, a jump, a pole or an edge. It saves nothing on a simple root, which still has to come within tolerance. On a ratio grid with a point or more to each decade, allow six calls more than the worst.
+
+| Feature | Calls on average | At worst |
+|-|-|-|
+| Simple root | 5 to 6 | 7 |
+| Double root | 8 to 16 | 19 |
+| Two roots, from 0.1 to 0.0001 of a step apart | 23 to 54 | 60 |
+| Sharp, lopsided corner that touches zero, rounded or not | 57 to 63 | 70 |
+| Triple root | 77 | 80 |
+| Jump | 29 to 42 | 55 |
+| Pole | 34 to 44 | 55 |
+| Edge of an undefined stretch | 27 to 30 | 35 |
+| Root at such an edge, as of a square root | 62 | 70 |
+| Stretch of zeros, or of values of one sign within tolerance, **for each grid step** that it meets | 1 | 1 |
+| Edge of such a stretch | 27 | 35 |
+| Noisy near miss, **for each grid step** that it meets | 50 to 1,000 | 2,500 |
+
+Two of these grow with the grid, and can outweigh all the rest.
+- **A stretch of zeros.** `fmax(0, x - 9)` on [0, 10] with 1,000 grid points is zero over 900 steps and has one edge, so allow 1,000 + 900 + 35 calls. If noise flips the sign within a stretch, each flip that's seen is narrowed as a jump is.
+- **A noisy near miss** is wherever the formula is outside the tolerance by less than 200 times its own noise. Each ripple there is a dip that might reach zero, and a tolerance of twice the noise doesn't prevent that. `0.01 + (x - 1.3)^2 + 0.001 * sin(1e9 * x)` with a tolerance of 0.002 is such a miss from 0.86 to 1.74. With 50 grid points on [0, 3] that meets 15 steps, so allow 50 + 15 × 2,500 calls. It takes about 2,400, and a level stretch costs the most. A coarser grid costs less, and a tolerance that takes in the whole miss makes it a root.
 
 ## Spacing the grid by ratio
 The grid is even unless you ask otherwise. If the input runs over several decades, as a concentration or a frequency does, an even grid puts nearly all of its points in the top one. A ratio grid gives each decade the same share.
@@ -138,42 +184,23 @@ int main(void) {
 
 `roots_drop_Progress` frees either.
 
-## Choosing the request
-- **Grid.** Make it finer than the formula's features. Anything between two grid points that leaves no sign change or dip in the samples is missed, and three roots in one step may be found as one.
-- **Resolution.** Keep it under 1/50 of the width of the formula's sharpest bend. Otherwise a steep root, a jump and a blowup may be taken for each other. One that's coarser than 1/256 of a grid step is sharpened to that. A resolution that's finer than the formula's own rounding gains nothing, and can cost thousands of calls near a pole.
-- **Tolerance.** Keep it at least twice the formula's own noise, or one root becomes a cluster of roots and tiny jumps, which can take the whole budget. Even then, noise now and again adds a `touch` beside a root, where the values flicker in and out of tolerance.
-- **Budget.** Beyond the grid, allow these calls for each feature. They're for a resolution of 1e-8 grid steps and the formulas in tests/costs.tests. A resolution of 1e-4 steps saves over a third on a triple root, a jump, a pole or an edge. It saves nothing on a simple root, which still has to come within tolerance. On a ratio grid with a point or more to each decade, allow six calls more than the worst.
+## Threads and memory
+The library keeps no state, so several threads may search at once, and a formula may run a search of its own. The formula is called on the caller's thread, in the processor's default floating-point mode.
 
-| Feature | Calls on average | At worst |
-|-|-|-|
-| Simple root | 5 to 6 | 7 |
-| Double root | 8 to 16 | 19 |
-| Two roots, from 0.1 to 0.0001 of a step apart | 23 to 54 | 60 |
-| Sharp, lopsided corner that touches zero, rounded or not | 57 to 63 | 70 |
-| Triple root | 77 | 80 |
-| Jump | 29 to 42 | 55 |
-| Pole | 34 to 44 | 55 |
-| Edge of an undefined stretch | 27 to 30 | 35 |
-| Root at such an edge, as of a square root | 62 | 70 |
-| Stretch of zeros, or of values of one sign within tolerance, **for each grid step** that it meets | 1 | 1 |
-| Edge of such a stretch | 27 | 35 |
-| Noisy near miss, **for each grid step** that it meets | 50 to 1,000 | 2,500 |
+A search takes about 80 bytes for each call. Running out of memory aborts the process, unless the search is inside `roots_TRY`, which out/roots_rt.h explains.
 
-Two of these grow with the grid, and can outweigh all the rest.
-- **A stretch of zeros.** `fmax(0, x - 9)` on [0, 10] with 1,000 grid points is zero over 900 steps and has one edge, so allow 1,000 + 900 + 35 calls. If noise flips the sign within a stretch, each flip that's seen is narrowed as a jump is.
-- **A noisy near miss** is wherever the formula is outside the tolerance by less than 200 times its own noise. Each ripple there is a dip that might reach zero, and a tolerance of twice the noise doesn't prevent that. `0.01 + (x - 1.3)^2 + 0.001 * sin(1e9 * x)` with a tolerance of 0.002 is such a miss from 0.86 to 1.74. With 50 grid points on [0, 3] that meets 15 steps, so allow 50 + 15 × 2,500 calls. It takes about 2,400, and a level stretch costs the most. A coarser grid costs less, and a tolerance that takes in the whole miss makes it a root.
+## The search's own time
+Apart from your formula, the search usually takes about half a microsecond for each call, and its time grows about in step with its samples. These cases take more.
 
-The search's own time grows about in step with its samples. It usually takes about half a microsecond and 80 bytes for each call. It takes up to about 10 microseconds in noise, where each lead only shows the next, or if a tolerance of zero has it follow a root down to x = 0, and 10 nanoseconds for each grid point that repeats another in a tiny range. A million known samples take about a third of a second, or up to about a second if they're all twins, as those of a close look are in a wide range. If some are known and the budget is less than `grid_points`, checking it takes about 10 nanoseconds for each grid point that's known or that the budget covers. A ratio grid adds about 0.15 microseconds for each point, in that check too. With a million points it also adds about a microsecond for each call, or up to 10 where the formula stays within tolerance. The library keeps no state, so threads may search at once, and a formula may run a search of its own. The formula is called on the caller's thread, in the processor's default floating-point mode. Running out of memory aborts the process, unless the call is inside `roots_TRY` (see out/roots_rt.h).
-
-## What it doesn't find
-- **Two zeros that are close together** are one root if they're less than 0.7 of a grid step apart and the formula stays within tolerance between them, since rounding makes a double root look just like that. The evidence encloses both, and a smaller tolerance separates them.
-- **A crossing right beside another root** can be missed if it's within the resolution of that root, or if the formula gets no more than 16 tolerances from zero between them. Otherwise a root on a grid point doesn't hide it, so long as the noise is under half the tolerance. But a `flat` root can take in a crossing beside it, if a sample lands on that crossing before any falls between them.
-- **A jump or a pole where the sign stays the same,** as in `1 / (x - 4.3)^2`, isn't looked for. It's only reported if a sample there is infinite.
-- **A touch that no double brings within tolerance** leaves no finding, as with `sqrt(2 - x*x)` at its edge and a tolerance of 1e-9, or `sin(x)^2` and a tolerance of 0. A crossing like that is a jump. A root at an edge can also be missed if just one double is within tolerance and the formula rounds its input, as `sqrt(log(x / a))` does.
-- **A root inside an undefined stretch** is missed, since only the grid's calls are made there. So is one at an edge if the formula is only defined within a resolution of the range's end, as `sqrt(1e-7 - x)` is on [0, 10] with a resolution of 1e-6.
-- **A touch between stairs that are tilted or uneven.** A formula that rounds its input or output moves by stairs, and a corner is followed down them to zero. Samples count as one stair if their values agree to one part in 10,000. If other terms tilt a stair by more than that, the touch can be missed, and the stairs can take the whole budget. It can also be missed if the stair at zero is narrower than a quarter of the span of the tied samples beside or around it. That can't happen at a corner, but can at the cusp of a rounded `sqrt(fabs(x))`.
-- **A stretch that's zero but for rounding** may come out as many roots, one for each chance zero or sign change, and not as one flat one. A finer grid gives more of them. With 1,000 grid points on [0, 10], `sin(x)^2 + cos(x)^2 - 1` has about 360.
-- **A root that's steeper than the resolution can show** may be given up as a jump or a blowup, since a suspect isn't narrowed past the resolution to be sure of it.
+| Case | Time |
+|-|-|
+| Noise, a chain of leads that each show only the next, or a root at x = 0 with a tolerance of zero | Up to about 10 microseconds for each call |
+| A million known samples | About a third of a second |
+| A million known samples that are all twins, as those of a close look are in a wide range | Up to about a second |
+| A grid point that repeats another, in a tiny range | About 10 nanoseconds |
+| Checking a budget that's less than `grid_points`, if some samples are known | About 10 nanoseconds for each grid point that's known or that the budget covers |
+| A ratio grid | About 0.15 microseconds more for each point, in that check too |
+| A ratio grid of a million points | About a microsecond more for each call, or up to 10 where the formula stays within tolerance |
 
 ## What's proved
 These hold whatever the formula returns. They're the claims in roots.stet, whose terms are in src/promises.stet, src/grid.stet and src/known.stet.
@@ -213,6 +240,7 @@ These hold whatever the formula returns. They're the claims in roots.stet, whose
 The claims count the calls of `call_formula` and `ask` in src/calls.stet. The callbacks are only passed on to those, which you can see by reading roots.stet, src/rounds.stet and src/pursuit.stet, and which the tests' own logs of the calls check. The proofs stop at the C interface.
 
 ## What's only tested
+Tests check each of these, but no proof covers them.
 - That the search finds what's between its grid points: which dips it follows and which it takes for noise, how closely it locates a touch, and that it follows a steep root past the resolution.
 - That a dip which the search had no calls left for is reported as unfinished. So the proofs don't say that a report with nothing unfinished has followed every dip.
 - That a long stretch of zeros is called flat, and when zeros with only values within tolerance between them count as separate roots.
@@ -229,4 +257,4 @@ The claims count the calls of `call_formula` and `ask` in src/calls.stet. The ca
 - That the search's own time grows in step with its samples, which hosts/c/growth.c times.
 - An even grid's spacing in a huge or a tiny range, that a gap can be halved unless its ends are neighboring doubles, and which reason a refusal gives.
 
-The tests use known formulas, generated ones with planted features, and ones that answer at random. hosts/c/tests.c covers the C interface, threads, a million grid points with each spacing, a million known samples and a million twins. The time and memory for each call were measured by hand.
+The tests use known formulas, generated ones with planted features, and ones that answer at random. hosts/c/tests.c covers the C interface, threads, a million grid points with each spacing, a million known samples and a million twins. test/readme.sh runs the first example from this page, and slow/fresh_clone.sh does so with `stet release`. The time and memory for each call were measured by hand.
