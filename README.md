@@ -32,7 +32,7 @@ int main(void) {
   roots_drop_Report(&report);
 }
 ```
-Then build the library and the example, and run it. **Expect the first command to take about four minutes** on four cores, since it proves the library's claims and runs its tests before it builds anything. It prints its progress, and a line that says "still trying" is no fault.
+Then build the library and the example, and run it. **Expect the first command to take three or four minutes** on four cores, since it proves the library's claims and runs its tests before it builds anything. It prints its progress, and a line that says "still trying" is no fault.
 ```sh
 stet release roots.stet --lib c -o out
 cc -O2 -iquote out example.c out/roots_rt.c out/libroots.a -pthread -lm -o example

@@ -46,15 +46,17 @@ fn breaks(survey: Survey) -> List<Suspect> {
 
   var suspects = List<Suspect>()
   for index in 0..survey.samples.size {
+    // Without this and the step below, the proof is slow and only just passes.
+    invariant every earlier in 0..index { has_break_if_due(survey, suspects, earlier) }
+
     gap = survey.gap(index) else continue
     if not gap.changes_sign() or survey.request.is_near_zero(gap.best()) { continue }
     if survey.gap_lead(index) is not none { continue }
 
     margin = samples_showing_blowup(survey, index)
-    suspects.push(Suspect {
-      kind: if margin is none { :jump } else { :blowup },
-      evidence: evidence(survey, Run { first: index, last: index + 1 }, margin else steps_to_judge),
-    })
+    around = evidence(survey, Run { first: index, last: index + 1 }, margin else steps_to_judge)
+    prove around.encloses(gap.left, gap.right)
+    suspects.push(Suspect { kind: if margin is none { :jump } else { :blowup }, evidence: around })
   }
 
   suspects

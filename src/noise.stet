@@ -46,6 +46,7 @@ fn Survey.is_below_neighbors(self, index: Size) -> Bool {
 // samples close beside a floor turn back down.
 fn Survey.count_crests(self, end: Size, outward: Direction) -> Size {
   require end < @samples.size
+  claim result <= nearby_samples
 
   start = @samples[end]
   last = @walk(end, outward, sample => @request.is_fine(Gap.joining(start, sample)), nearby_samples)
@@ -53,7 +54,7 @@ fn Survey.count_crests(self, end: Size, outward: Direction) -> Size {
   if outward is :left { path.reverse() }
 
   var crests = 0, stair = start, is_climbing = true
-  for sample in path {
+  for sample in path[1..] {
     if is_one_stair(stair, sample) { continue }
 
     if is_climbing and sample.height() < stair.height() { crests += 1 }

@@ -27,6 +27,7 @@ inline fn Survey.walk(
 ) -> Size {
   require start < @samples.size
   claim result < @samples.size
+  claim if limit is some(steps) { start - steps <= result <= start + steps }
 
   var end = start
   for _ in 0..(limit else @samples.size) {
